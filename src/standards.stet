@@ -1,0 +1,68 @@
+// What a city requires of every plan: its design storm, its targets and its tables.
+pub module
+
+import json { Json }
+import ./amounts { Amount, Load, Percent, Quantity }
+import ./names { Name }
+
+pub data Standards is Json {
+  storm_depth_mm: Positive,
+  required: Rates,
+  surfaces: Map<Text, Surface>,
+  feature_kinds: Map<Text, FeatureKind>,
+}
+
+// Every plan would pass a storm of no depth.
+pub type Positive = Decimal(3) where it > 0
+
+// How much of the water is retained, and how much of the sediment is removed.
+pub data Rates { retention_percent: Percent, sediment_removal_percent: Percent }
+
+pub data Surface { runoff_coefficient: Coefficient, sediment_mg_per_liter: Quantity }
+
+// The share of the rain that runs off.
+pub type Coefficient = Decimal(3) where 0 <= it <= 1
+
+// A row of the removal table, such as the one for rain gardens.
+pub data FeatureKind {
+  credit: Rates,
+  // How long a feature has to empty into the soil. It's none for a kind that doesn't rely on the
+  // soil, such as a lined pond.
+  drawdown_hours: Amount? = none,
+  siting: List<Condition>,
+}
+
+// The range, ends included, that something measured at a feature's site has to be in.
+pub data Condition { measurement: Name, min: Reading? = none, max: Reading? = none }
+  where is_range(min, max), "min is above max"
+
+// A reading may be negative, as when the water table is above a feature's floor.
+pub type Reading = Decimal(3)
+
+pub fn is_range(least: Reading?, most: Reading?) -> Bool {
+  not (least is some(low) and most is some(high) and low > high)
+}
+
+// An unknown field is refused, so that a misspelled condition can't go unenforced.
+pub fn Standards.from_json(source: [u8]) -> Standards fails json.Error {
+  json.decode_strict<Standards>(source)
+}
+
+// Returns what a storm washes off an area of this surface, to the nearest liter and milligram, or
+// none if that's too much to count. A millimeter of rain on a square meter is a liter.
+pub fn Surface.runoff(self, area_m2: Quantity, storm_depth_mm: Positive) -> Load? {
+  // Each of the three factors is counted in thousandths.
+  spec nanoliters = area_m2.units * (storm_depth_mm.units * @runoff_coefficient.units)
+
+  claim if result is some(load) {
+    (load.liters * 1_000_000_000 - nanoliters).abs() <= 500_000_000
+  }
+
+  claim if result is some(load) {
+    (load.sediment_mg * 1000 - load.liters * @sediment_mg_per_liter.units).abs() <= 500
+  }
+
+  runoff_depth_nm = try storm_depth_mm.units.checked_mul(@runoff_coefficient.units)
+  liters = try area_m2.units.mul_div(runoff_depth_nm, 1_000_000_000, :half_up)
+  Load { liters, sediment_mg: try liters.mul_div(@sediment_mg_per_liter.units, 1000, :half_up) }
+}
