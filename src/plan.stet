@@ -1,0 +1,28 @@
+// A development's drainage plan, as its engineer describes it. Areas, features and outlets share
+// one set of names, and links refer to them by those.
+pub module
+
+import json { Json }
+import ./amounts { Amount, Quantity }
+import ./names { Name }
+import ./standards { Positive, Reading }
+
+pub data Plan is Json { areas: List<Area>, features: List<Feature> = [], outlets: List<Name> }
+
+// A roof, a parking lot or any other surface that rain runs off.
+pub data Area { name: Name, surface: Name, area_m2: Quantity, drains_to: Name }
+
+// A rain garden, a swale, a pond or any other kind that's in the city's table.
+pub data Feature {
+  name: Name,
+  kind: Name,
+  storage_liters: Amount,
+  footprint_m2: Positive,
+  // Soil results and other measurements, under the names that the city's conditions use.
+  site: Map<Text, Reading> = Map(),
+  drains_to: Name,
+  // If this is none, the overflow rejoins the treated water.
+  overflows_to: Name? = none,
+}
+
+pub fn Plan.from_json(source: [u8]) -> Plan fails json.Error { json.decode_strict<Plan>(source) }

@@ -1,0 +1,91 @@
+// Decides whether a feature may be where it is, and how much water it can treat there.
+pub module
+
+import ./amounts { Amount }
+import ./plan { Feature }
+import ./standards { Condition, FeatureKind, Rates, Reading }
+
+// The soil result that says how quickly a feature empties into the ground.
+pub const infiltration = "infiltration_mm_per_hour"
+
+// A siting condition that a feature fails. `measured` is none if the plan has no such reading.
+pub data Violation { condition: Condition, measured: Reading? }
+
+pub data Rating {
+  violations: List<Violation>,
+  // The rates in the city's table, which apply only to the water that the feature treats.
+  rates: Rates,
+  storage_liters: Amount,
+  // What the soil can take in the drawdown time, or none for a kind that doesn't rely on the soil.
+  soil_liters: Amount?,
+}
+
+// The most water that the feature is credited with treating in one storm.
+pub fn Rating.capacity_liters(self) -> Amount {
+  if not @violations.is_empty() { return 0 }
+  if @soil_liters is some(soil_liters) {
+    min(@storage_liters, soil_liters)
+  } else {
+    @storage_liters
+  }
+}
+
+// Every condition has a reading in its range, and a kind that relies on the soil has a soil result.
+pub spec fn is_well_sited(feature: Feature, kind: FeatureKind) -> Bool {
+  is_soil_tested = feature.site.get(infiltration) is some(speed) and speed >= 0
+  (kind.drawdown_hours is none or is_soil_tested) and every condition in kind.siting {
+    feature.site.get(condition.measurement) is some(reading)
+      and (condition.min else reading) <= reading <= (condition.max else reading)
+  }
+}
+
+// Returns none if the soil could take more water than can be counted.
+pub fn rate(feature: Feature, kind: FeatureKind) -> Rating? {
+  claim if result is some(rating) { rating.violations.is_empty() == is_well_sited(feature, kind) }
+  claim if result is some(rating) {
+    rating.rates == kind.credit and rating.storage_liters == feature.storage_liters
+  }
+
+  var rating = Rating {
+    violations: violations(feature, kind),
+    rates: kind.credit,
+    storage_liters: feature.storage_liters,
+    soil_liters: none,
+  }
+
+  if kind.drawdown_hours is some(hours) { rating.soil_liters = try soil_liters(feature, hours) }
+  rating
+}
+
+fn violations(feature: Feature, kind: FeatureKind) -> List<Violation> {
+  claim result.is_empty() == is_well_sited(feature, kind)
+
+  var found = kind.siting.filter_map(condition => violation(feature, condition))
+  is_soil_reported = found.any(each => each.condition.measurement == infiltration)
+  if kind.drawdown_hours is not none and not is_soil_reported {
+    soil_test = Condition { measurement: infiltration, min: 0 }
+    if violation(feature, soil_test) is some(untested) { found.push(untested) }
+  }
+
+  found
+}
+
+fn violation(feature: Feature, condition: Condition) -> Violation? {
+  reading = feature.site.get(condition.measurement)
+    else return Violation { condition, measured: none }
+  is_low = condition.min is some(least) and reading < least
+  is_high = condition.max is some(most) and reading > most
+  if is_low or is_high { Violation { condition, measured: reading } } else { none }
+}
+
+// Returns the whole liters that soak through a feature's footprint in this many hours, or none if
+// that's too many to count.
+fn soil_liters(feature: Feature, hours: Amount) -> Amount? {
+  // Soil without a usable result is credited with nothing, and `violations` reports it.
+  mm_per_hour = feature.site.get(infiltration) else return 0
+  if mm_per_hour < 0 { return 0 }
+
+  // The rate and the footprint are both counted in thousandths.
+  depth_um = try mm_per_hour.units.checked_mul(hours)
+  try feature.footprint_m2.units.mul_div(depth_um, 1_000_000, :floor)
+}
