@@ -1,0 +1,137 @@
+// Checks that a plan makes sense, and turns it into a numbered network that water can be routed
+// through. A node is a place that water can drain to. The features come first, each before those
+// that it drains to, and the outlets follow them.
+pub module
+
+import graph
+import ./amounts { Load }
+import ./names { Name }
+import ./plan { Area, Feature, Plan }
+import ./rating { Rating, rate }
+import ./standards { Standards }
+
+// Why a plan can't be reviewed at all.
+pub type PlanError =
+  | no_areas
+  | repeated_name(Name)
+  | unknown_surface(area: Name, surface: Name)
+  | unknown_kind(feature: Name, kind: Name)
+  | unknown_target(source: Name, target: Name)
+  | circular_drainage(features: List<Name>)
+  | too_large(Name)
+
+pub PlanError is Shown {
+  fn text(self) -> Text {
+    match self {
+      :no_areas => "the plan has no areas"
+      :repeated_name(name) => "the name \"{name}\" is used more than once"
+      :unknown_surface(area, surface) => "\"{area}\": the city has no surface \"{surface}\""
+      :unknown_kind(feature, kind) => "\"{feature}\": the city has no feature kind \"{kind}\""
+      :unknown_target(source, target) => "\"{source}\": \"{target}\" isn't a feature or an outlet"
+      :circular_drainage(features) => "water drains in a circle through {features.join(", ")}"
+      :too_large(name) => "\"{name}\": the water or sediment is too much to count"
+    }
+  }
+}
+
+// An area, with its runoff and the node that it drains to.
+internal data Source { name: Name, runoff: Load, drains_to: Size }
+
+// A feature, with its rating and the nodes that it drains to.
+internal data Stage { name: Name, kind: Name, rating: Rating, drains_to: Size, overflows_to: Size }
+
+internal data Network { sources: List<Source>, stages: List<Stage>, outlets: List<Name> }
+  where every source in sources { source.drains_to < stages.size + outlets.size },
+    every node, stage in stages {
+      node < stage.drains_to < stages.size + outlets.size
+        and node < stage.overflows_to < stages.size + outlets.size
+    }
+
+internal fn Network.node_count(self) -> Int { @stages.size + @outlets.size }
+
+internal fn Network.of(plan: Plan, standards: Standards) -> Network fails PlanError {
+  // With no areas there's no runoff, so a plan that left them out would pass.
+  if plan.areas.is_empty() { fail :no_areas }
+  check_names(plan)
+
+  features = upstream_first(plan)
+  nodes = number_nodes(features, plan.outlets)
+  sources = plan.areas.map(area => source_for(area, standards, nodes))
+  stages = features.map(feature => stage_for(feature, standards, nodes))
+  check_total(sources)
+
+  Network { sources, stages, outlets: plan.outlets }
+}
+
+fn check_names(plan: Plan) {
+  var seen = Set<Text>()
+  for name in plan.areas.map(area => area.name) + node_names(plan.features, plan.outlets) {
+    if seen.has(name) { fail PlanError.repeated_name(name) }
+    seen.add(name)
+  }
+}
+
+fn node_names(features: [Feature], outlets: [Name]) -> List<Name> {
+  features.map(feature => feature.name) + outlets
+}
+
+fn number_nodes(features: [Feature], outlets: [Name]) -> Map<Text, Size> {
+  var nodes = Map<Text, Size>()
+  for node, name in node_names(features, outlets) { nodes[name] = node }
+  nodes
+}
+
+fn follow_link(source: Name, target: Name, nodes: Map<Text, Size>) -> Size {
+  nodes.get(target) else fail PlanError.unknown_target(source, target)
+}
+
+// Returns the nodes that a feature's treated water and its overflow go to.
+fn targets(feature: Feature, nodes: Map<Text, Size>) -> (Size, Size) {
+  drains_to = follow_link(feature.name, feature.drains_to, nodes)
+  overflow_target = feature.overflows_to else return (drains_to, drains_to)
+  (drains_to, follow_link(feature.name, overflow_target, nodes))
+}
+
+fn upstream_first(plan: Plan) -> List<Feature> {
+  nodes = number_nodes(plan.features, plan.outlets)
+  var feeders = List.filled(plan.features.size, List<Int>())
+  for index, feature in plan.features {
+    (drains_to, overflows_to) = targets(feature, nodes)
+    for target in [drains_to, overflows_to] {
+      if target < plan.features.size { feeders[target].push(index) }
+    }
+  }
+
+  order = graph.Graph.of_lists(feeders).reverse_toposort() catch cycle {
+    names = cycle.nodes.reversed().map(index => plan.features[index].name)
+    fail PlanError.circular_drainage(names)
+  }
+
+  order.map(index => plan.features[index])
+}
+
+fn source_for(area: Area, standards: Standards, nodes: Map<Text, Size>) -> Source {
+  surface = standards.surfaces.get(area.surface)
+    else fail PlanError.unknown_surface(area.name, area.surface)
+  runoff =
+    surface.runoff(area.area_m2, standards.storm_depth_mm) else fail PlanError.too_large(area.name)
+  Source { name: area.name, runoff, drains_to: follow_link(area.name, area.drains_to, nodes) }
+}
+
+fn stage_for(feature: Feature, standards: Standards, nodes: Map<Text, Size>) -> Stage {
+  kind = standards.feature_kinds.get(feature.kind)
+    else fail PlanError.unknown_kind(feature.name, feature.kind)
+  rating = rate(feature, kind) else fail PlanError.too_large(feature.name)
+  (drains_to, overflows_to) = targets(feature, nodes)
+  Stage { name: feature.name, kind: feature.kind, rating, drains_to, overflows_to }
+}
+
+// Every later sum is a part of the site's runoff, so none can overflow if this one doesn't.
+fn check_total(sources: [Source]) {
+  var liters = 0, sediment_mg = 0
+  for source in sources {
+    liters = liters.checked_add(source.runoff.liters) else fail PlanError.too_large(source.name)
+    sediment_mg =
+      sediment_mg.checked_add(source.runoff.sediment_mg) else fail PlanError.too_large(source.name)
+  }
+}

@@ -1,0 +1,65 @@
+import ./samples { city, load, paved, sited }
+
+fn network_of(areas: List<Area>, features: List<Feature> = []) -> Network {
+  Network.of(Plan { areas, features, outlets: ["creek"] }, city())
+}
+
+test "features are numbered upstream first, along overflows too" {
+  network = network_of(
+    [paved("lot", 100, "first")],
+    [
+      sited("third", "pond", 1, "creek"),
+      sited("first", "garden", 1, "creek", overflows_to: "second"),
+      sited("second", "swale", 1, "third"),
+    ],
+  )
+  expect network.sources == [Source { name: "lot", runoff: load(1000, 100_000), drains_to: 0 }]
+  expect network.stages.map(stage => (stage.name, stage.drains_to, stage.overflows_to))
+    == [("first", 3, 1), ("second", 2, 2), ("third", 3, 3)]
+}
+
+test "a plan needs an area" { expect network_of([]) fails :no_areas }
+
+test "a name can't be used twice, even for different kinds of thing" {
+  lot = paved("lot", 1, "creek")
+  expect network_of([lot, lot]) fails :repeated_name("lot")
+  expect network_of([lot], [sited("lot", "pond", 1, "creek")]) fails :repeated_name("lot")
+  expect network_of([lot], [sited("creek", "pond", 1, "creek")]) fails :repeated_name("creek")
+}
+
+test "surfaces and kinds have to be in the city's tables" {
+  lot = paved("lot", 1, "creek")
+  expect network_of([Area { ..lot, surface: "ice" }]) fails :unknown_surface("lot", "ice")
+  expect network_of([lot], [sited("a", "moat", 1, "creek")]) fails :unknown_kind("a", "moat")
+}
+
+test "every link has to lead to a feature or an outlet" {
+  lot = paved("lot", 1, "creek")
+  expect network_of([paved("lot", 1, "sea")]) fails :unknown_target("lot", "sea")
+  expect network_of([lot], [sited("a", "pond", 1, "lot")]) fails :unknown_target("a", "lot")
+  expect network_of([lot], [sited("a", "pond", 1, "creek", "sea")]) fails :unknown_target(
+    "a",
+    "sea",
+  )
+}
+
+test "water can't drain in a circle" {
+  lot = paved("lot", 1, "a")
+  expect network_of([lot], [sited("a", "pond", 1, "a")]) fails :circular_drainage(["a"])
+  expect network_of(
+    [lot],
+    [
+      sited("a", "pond", 1, "b"),
+      sited("b", "pond", 1, "c"),
+      sited("c", "pond", 1, "creek", overflows_to: "a"),
+    ],
+  ) fails :circular_drainage(["b", "c", "a"])
+}
+
+test "runoff that's too much to count is refused, for one area or in total" {
+  huge = paved("a", 5_000_000_000_000_000, "creek")
+  expect network_of([huge, Area { ..huge, name: "b" }]) fails :too_large("b")
+
+  plan = Plan { areas: [huge], outlets: ["creek"] }
+  expect Network.of(plan, Standards { ..city(), storm_depth_mm: 20 }) fails :too_large("a")
+}

@@ -1,0 +1,57 @@
+// Standards with round numbers, and short ways to write a plan, for the other tests.
+import ./amounts { Amount, Load, Percent, Quantity }
+import ./names { Name }
+import ./plan { Area, Feature }
+import ./standards { Condition, FeatureKind, Rates, Standards, Surface }
+
+pub fn rates(retention_percent: Percent, sediment_removal_percent: Percent) -> Rates {
+  Rates { retention_percent, sediment_removal_percent }
+}
+
+fn kind_with(credit: Rates) -> FeatureKind {
+  FeatureKind { credit, siting: [Condition { measurement: "setback_m", min: 3 }] }
+}
+
+// A square meter of pavement sheds 10 liters, and each liter carries 100 mg.
+pub fn city(required: Rates = rates(50, 80)) -> Standards {
+  Standards {
+    storm_depth_mm: 10,
+    required,
+    surfaces: Map.of_pairs([
+      ("pavement", Surface { runoff_coefficient: 1, sediment_mg_per_liter: 100 }),
+    ]),
+    feature_kinds: Map.of_pairs([
+      ("garden", kind_with(rates(80, 75))),
+      ("swale", kind_with(rates(40, 50))),
+      ("pond", kind_with(rates(0, 80))),
+    ]),
+  }
+}
+
+pub fn paved(name: Name, area_m2: Quantity, drains_to: Name) -> Area {
+  Area { name, surface: "pavement", area_m2, drains_to }
+}
+
+pub fn sited(
+  name: Name,
+  kind: Name,
+  storage_liters: Amount,
+  drains_to: Name,
+  overflows_to: Name? = none,
+) -> Feature {
+  Feature {
+    name,
+    kind,
+    storage_liters,
+    footprint_m2: 10,
+    site: Map.of_pairs([("setback_m", 5)]),
+    drains_to,
+    overflows_to,
+  }
+}
+
+pub fn badly_sited(take feature: Feature) -> Feature {
+  Feature { ..feature, site: Map.of_pairs([("setback_m", 1)]) }
+}
+
+pub fn load(liters: Amount, sediment_mg: Amount) -> Load { Load { liters, sediment_mg } }
