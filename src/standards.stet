@@ -2,7 +2,7 @@
 pub module
 
 import json { Json }
-import ./amounts { Amount, Load, Percent, Quantity }
+import ./amounts { Amount, Load, Measure, Percent, Quantity }
 import ./names { Name }
 
 pub data Standards is Json {
@@ -17,6 +17,13 @@ pub type Positive = Decimal(3) where it > 0
 
 // How much of the water is retained, and how much of the sediment is removed.
 pub data Rates { retention_percent: Percent, sediment_removal_percent: Percent }
+
+pub fn Rates.percent(self, measure: Measure) -> Percent {
+  match measure {
+    :water => @retention_percent
+    :sediment => @sediment_removal_percent
+  }
+}
 
 pub data Surface { runoff_coefficient: Coefficient, sediment_mg_per_liter: Quantity }
 

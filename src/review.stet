@@ -1,0 +1,138 @@
+// The library's entry point, which judges a plan against a city's standards.
+pub module
+
+import ./amounts { Amount, Load, Measure, percent_of }
+import ./names { Name }
+import ./network { Network, PlanError }
+import ./plan { Plan }
+import ./rating { Rating }
+import ./routing { Flow, route, total_credit, total_kept, total_load }
+import ./standards { Rates, Standards }
+import ./treatment { Treatment }
+
+// Areas and outlets are in the plan's order. Each feature comes before those that it drains to.
+pub data Review {
+  areas: List<AreaReview>,
+  features: List<FeatureReview>,
+  outlets: List<OutletReview>,
+}
+
+pub data AreaReview { name: Name, runoff: Load }
+pub data FeatureReview { name: Name, kind: Name, rating: Rating, treatment: Treatment }
+
+pub data OutletReview {
+  name: Name,
+  // The runoff that was headed for this outlet, all of which is either kept or discharged.
+  runoff: Load,
+  kept: Load,
+  discharged: Load,
+  // How much has to be kept.
+  required: Load,
+  shortfalls: List<Shortfall>,
+}
+
+// A requirement that an outlet misses. `amount` is in liters or milligrams, as its measure is.
+pub data Shortfall { measure: Measure, amount: Amount }
+
+pub fn OutletReview.passes(self) -> Bool { @shortfalls.is_empty() }
+pub fn Review.passes(self) -> Bool { @outlets.all(outlet => outlet.passes()) }
+
+// Less than a whole liter is missing from the one percentage, and less than a whole milligram from
+// the other. A percentage's units are hundredths.
+pub spec fn OutletReview.meets(self, required: Rates) -> Bool {
+  (@kept.liters + 1) * 10_000 > @runoff.liters * required.retention_percent.units
+    and (@kept.sediment_mg + 1) * 10_000
+      > @runoff.sediment_mg * required.sediment_removal_percent.units
+}
+
+pub spec fn OutletReview.adds_up(self) -> Bool {
+  @kept.liters + @discharged.liters == @runoff.liters
+    and @kept.sediment_mg + @discharged.sediment_mg == @runoff.sediment_mg
+}
+
+pub fn Review.of(plan: Plan, standards: Standards) -> Review fails PlanError {
+  review_network(Network.of(plan, standards), standards.required)
+}
+
+fn review_network(network: Network, required: Rates) -> Review {
+  claim result.areas.size == network.sources.size and result.features.size == network.stages.size
+  claim result.outlets.size == network.outlets.size
+
+  // What the features keep and what the outlets discharge add up exactly to the runoff.
+  claim every measure: Measure {
+    result.features.sum(feature => feature.treatment.kept.amount(measure))
+        + result.outlets.sum(outlet => outlet.discharged.amount(measure))
+      == result.areas.sum(area => area.runoff.amount(measure))
+  }
+
+  // The outlets are credited with just what the features keep.
+  claim every measure: Measure {
+    result.outlets.sum(outlet => outlet.kept.amount(measure))
+      == result.features.sum(feature => feature.treatment.kept.amount(measure))
+  }
+
+  claim every feature in result.features {
+    feature.treatment.adds_up() and feature.treatment.is_earned(feature.rating)
+  }
+
+  claim every outlet in result.outlets {
+    outlet.adds_up() and outlet.passes() == outlet.meets(required)
+  }
+
+  routing = route(network)
+  areas = network.sources.map(source => AreaReview { name: source.name, runoff: source.runoff })
+
+  var features = List<FeatureReview>()
+  for node, passage in routing.passages {
+    invariant every measure: Measure {
+      features.sum(feature => feature.treatment.kept.amount(measure))
+        == total_kept(routing.passages[..node], measure)
+    }
+
+    stage = network.stages[node]
+    features.push(FeatureReview {
+      name: stage.name,
+      kind: stage.kind,
+      rating: stage.rating,
+      treatment: passage.treatment,
+    })
+  }
+
+  var outlets = List<OutletReview>()
+  for index, discharge in routing.discharges {
+    invariant every measure: Measure {
+      done = routing.discharges[..index]
+      outlets.sum(outlet => outlet.discharged.amount(measure)) == total_load(done, measure)
+        and outlets.sum(outlet => outlet.kept.amount(measure)) == total_credit(done, measure)
+    }
+
+    outlets.push(judge(network.outlets[index], discharge, required))
+  }
+
+  Review { areas, features, outlets }
+}
+
+fn judge(name: Name, discharge: Flow, rates: Rates) -> OutletReview {
+  claim result.kept == discharge.credit and result.discharged == discharge.load
+  claim result.adds_up() and result.passes() == result.meets(rates)
+
+  runoff = discharge.runoff()
+  required = Load {
+    liters: percent_of(runoff.liters, rates.retention_percent),
+    sediment_mg: percent_of(runoff.sediment_mg, rates.sediment_removal_percent),
+  }
+
+  shortfalls = Measure.all.filter_map(measure => {
+    amount = required.amount(measure) - discharge.credit.amount(measure)
+    if amount > 0 { Shortfall { measure, amount } } else { none }
+  })
+
+  OutletReview {
+    name,
+    runoff,
+    kept: discharge.credit,
+    discharged: discharge.load,
+    required,
+    shortfalls,
+  }
+}
