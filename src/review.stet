@@ -2,6 +2,7 @@
 pub module
 
 import ./amounts { Amount, Load, Measure, percent_of }
+import ./causes { Cause, Leaks }
 import ./names { Name }
 import ./network { Network, PlanError }
 import ./plan { Plan }
@@ -32,7 +33,7 @@ pub data OutletReview {
 }
 
 // A requirement that an outlet misses. `amount` is in liters or milligrams, as its measure is.
-pub data Shortfall { measure: Measure, amount: Amount }
+pub data Shortfall { measure: Measure, amount: Amount, causes: List<Cause> }
 
 pub fn OutletReview.passes(self) -> Bool { @shortfalls.is_empty() }
 pub fn Review.passes(self) -> Bool { @outlets.all(outlet => outlet.passes()) }
@@ -98,6 +99,7 @@ fn review_network(network: Network, required: Rates) -> Review {
     })
   }
 
+  leaks = Leaks.find(network, routing.passages, required)
   var outlets = List<OutletReview>()
   for index, discharge in routing.discharges {
     invariant every measure: Measure {
@@ -106,13 +108,20 @@ fn review_network(network: Network, required: Rates) -> Review {
         and outlets.sum(outlet => outlet.kept.amount(measure)) == total_credit(done, measure)
     }
 
-    outlets.push(judge(network.outlets[index], discharge, required))
+    name = network.outlets[index]
+    node = network.stages.size + index
+    outlets.push(judge(name, discharge, required, measure => leaks.causes(node, measure)))
   }
 
   Review { areas, features, outlets }
 }
 
-fn judge(name: Name, discharge: Flow, rates: Rates) -> OutletReview {
+fn judge(
+  name: Name,
+  discharge: Flow,
+  rates: Rates,
+  causes: fn(Measure) -> List<Cause>,
+) -> OutletReview {
   claim result.kept == discharge.credit and result.discharged == discharge.load
   claim result.adds_up() and result.passes() == result.meets(rates)
 
@@ -124,7 +133,7 @@ fn judge(name: Name, discharge: Flow, rates: Rates) -> OutletReview {
 
   shortfalls = Measure.all.filter_map(measure => {
     amount = required.amount(measure) - discharge.credit.amount(measure)
-    if amount > 0 { Shortfall { measure, amount } } else { none }
+    if amount > 0 { Shortfall { measure, amount, causes: causes(measure) } } else { none }
   })
 
   OutletReview {

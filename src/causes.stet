@@ -1,0 +1,94 @@
+// Explains a shortfall. A leak is a flow that would miss the requirement if it were judged by
+// itself. An outlet can only fall short if a leak reaches it, so its causes are found by following
+// leaks upstream. That leaves out a fault that a later feature has made up for.
+pub module
+
+import graph
+import ./amounts { Amount, Measure, left_after }
+import ./names { Name }
+import ./network { Network, Stage }
+import ./routing { Flow, Passage }
+import ./standards { Rates }
+
+pub type Reason =
+  | untreated_area  // It drains straight to the outlet.
+  | failed_siting
+  | undersized
+  | weak_treatment  // The city's table credits this kind with too little, whatever its size.
+
+// `amount` is the liters or milligrams that the area or feature lets through for this reason. A
+// later feature may catch some of that.
+pub data Cause { name: Name, reason: Reason, amount: Amount }
+
+// `node` is the feature that it comes from, or none for an area.
+type Leak { node: Size?, cause: Cause }
+
+// A flow on its way to a node, with what's at fault if it's a leak.
+type Link { to: Size, flow: Flow, reason: Reason }
+
+// The leaks that reach each node.
+internal type Leaks { required: Rates, into: Map<(Size, Measure), List<Leak>> = Map() }
+
+internal fn Leaks.find(network: Network, passages: [Passage], required: Rates) -> Leaks {
+  var leaks = Leaks { required }
+  for source in network.sources {
+    flow = Flow { load: source.runoff }
+    link = Link { to: source.drains_to, flow, reason: :untreated_area }
+
+    // Once an area drains to a feature, that feature answers for it.
+    if link.to < network.stages.size { continue }
+    for measure in Measure.all { leaks.add_if_leaking(source.name, none, link, measure) }
+  }
+
+  for node, stage in network.stages {
+    for measure in Measure.all {
+      for link in links_from(stage, passages[node], measure) {
+        leaks.add_if_leaking(stage.name, node, link, measure)
+      }
+    }
+  }
+
+  leaks
+}
+
+fn links_from(stage: Stage, passage: Passage, measure: Measure) -> List<Link> {
+  release = Link { to: stage.drains_to, flow: passage.release, reason: :weak_treatment }
+
+  // Enlarging or moving a pond that retains nothing wouldn't save any water, so its size and its
+  // site aren't blamed for that, unless they send the water another way.
+  if stage.overflows_to == stage.drains_to and not reduces(stage.rating.rates, measure) {
+    return [Link { ..release, flow: passage.release.plus(passage.overflow) }]
+  }
+
+  reason: Reason = if stage.rating.violations.is_empty() { :undersized } else { :failed_siting }
+  [release, Link { to: stage.overflows_to, flow: passage.overflow, reason }]
+}
+
+fn reduces(rates: Rates, measure: Measure) -> Bool {
+  // Retaining water removes its sediment too.
+  rates.retention_percent > 0 or rates.percent(measure) > 0
+}
+
+fn Leaks.add_if_leaking(edit self, name: Name, node: Size?, link: Link, measure: Measure) {
+  amount = link.flow.load.amount(measure)
+  allowed = left_after(link.flow.runoff().amount(measure), @required.percent(measure))
+  if amount <= allowed { return }
+
+  cause = Cause { name, reason: link.reason, amount }
+  @into.get_or_insert((link.to, measure), []).push(Leak { node, cause })
+}
+
+// Returns the causes of a shortfall at a node, largest first. Features that work as well as the
+// table allows come after the others.
+internal fn Leaks.causes(self, outlet_node: Size, measure: Measure) -> List<Cause> {
+  nodes =
+    graph.reachable([outlet_node], node => @reaching(node, measure).filter_map(leak => leak.node))
+  nodes.keys()
+    .flat_map(node => @reaching(node, measure).map(leak => leak.cause))
+    .sorted_by(cause => (cause.reason == :weak_treatment, -cause.amount, cause.name[..]))
+}
+
+fn Leaks.reaching(self, node: Size, measure: Measure) -> [Leak] {
+  leaks = @into.get((node, measure)) else return []
+  leaks
+}

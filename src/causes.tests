@@ -1,0 +1,74 @@
+import ./plan { Area, Feature, Plan }
+import ./review { Review }
+import ./samples { badly_sited, city, paved, sited }
+
+// Returns the causes of the creek's shortfall.
+fn blamed(
+  measure: Measure,
+  areas: List<Area>,
+  features: List<Feature>,
+) -> List<(Name, Reason, Amount)> {
+  creek = Review.of(Plan { areas, features, outlets: ["sewer", "creek"] }, city()).outlets[1]
+  shortfall = creek.shortfalls.first_where(each => each.measure == measure)
+    else panic("the creek has no such shortfall")
+  shortfall.causes.map(cause => (cause.name, cause.reason, cause.amount))
+}
+
+test "untreated areas are blamed, largest first, and a good feature beside them isn't" {
+  areas: List<Area> = [
+    paved("walk", 20, "creek"),
+    paved("lot", 90, "creek"),
+    paved("roof", 10, "a"),
+  ]
+  expect blamed(:water, areas, [sited("a", "garden", 1000, "creek")])
+    == [("lot", :untreated_area, 900), ("walk", :untreated_area, 200)]
+}
+
+test "what drains to another outlet isn't blamed" {
+  areas: List<Area> = [
+    paved("walk", 20, "creek"),
+    paved("lot", 90, "sewer"),
+    paved("roof", 10, "a"),
+  ]
+  expect blamed(:water, areas, [sited("a", "garden", 1, "sewer")])
+    == [("walk", :untreated_area, 200)]
+}
+
+test "every fault in a series is named" {
+  features: List<Feature> = [
+    badly_sited(sited("a", "garden", 1000, "b")),
+    sited("b", "pond", 400, "creek"),
+  ]
+  expect blamed(:sediment, [paved("lot", 100, "a")], features)
+    == [("a", :failed_siting, 100_000), ("b", :undersized, 60_000)]
+}
+
+test "a fault that a later feature makes up for isn't blamed" {
+  areas: List<Area> = [paved("lot", 100, "a"), paved("road", 500, "creek")]
+  features: List<Feature> = [sited("a", "garden", 10, "b"), sited("b", "garden", 1000, "creek")]
+  expect blamed(:sediment, areas, features) == [("road", :untreated_area, 500_000)]
+}
+
+test "an overflow from elsewhere is blamed on the feature that spills it" {
+  garden = sited("a", "garden", 900, "sewer", overflows_to: "creek")
+  expect blamed(:water, [paved("lot", 100, "a")], [garden]) == [("a", :undersized, 100)]
+}
+
+test "a feature that's large enough but too weak is named as that" {
+  expect blamed(:sediment, [paved("lot", 100, "a")], [sited("a", "swale", 1000, "creek")])
+    == [("a", :weak_treatment, 30_000)]
+}
+
+test "a pond's size isn't blamed for water that no pond would retain" {
+  features: List<Feature> = [sited("a", "garden", 100, "b"), sited("b", "pond", 400, "creek")]
+  expect blamed(:water, [paved("lot", 100, "a")], features)
+    == [("a", :undersized, 900), ("b", :weak_treatment, 920)]
+}
+
+test "a pond's size is blamed when its overflow misses a garden" {
+  features: List<Feature> = [
+    sited("a", "pond", 400, "b", overflows_to: "creek"),
+    sited("b", "garden", 1000, "creek"),
+  ]
+  expect blamed(:water, [paved("lot", 100, "a")], features) == [("a", :undersized, 600)]
+}
