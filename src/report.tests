@@ -1,0 +1,42 @@
+import ./plan { Plan }
+import ./samples { city, paved, sited }
+import ./standards { Standards }
+
+const city_json: [u8] = embed "../examples/city.json"
+const plan_json: [u8] = embed "../examples/plan.json"
+const expected: [u8] = embed "../examples/report.txt"
+
+fn report_on(plan: [u8]) -> Text {
+  text(Review.of(Plan.from_json(plan), Standards.from_json(city_json)))
+}
+
+test "the example's whole report" { expect report_on(plan_json) == expected.utf8_lossy() }
+
+test "a missing or low reading is explained" {
+  expect report_on(plan_json.replace(`, "slope_percent": 6`, ""))
+    .contains("lot swale (swale) earns no credit: slope_percent wasn't measured\n")
+  expect report_on(plan_json.replace(`"building_setback_m": 20`, `"building_setback_m": 5.5`))
+    .contains("earns no credit: building_setback_m is 5.5, and must be at least 6\n")
+}
+
+test "only the limit that's too low is named" {
+  expect report_on(plan_json.replace("10000", "18000"))
+    .contains("back garden (rain garden) receives 18,000 L, but its soil takes 7,200 L\n")
+}
+
+test "a feature that's just large enough has no finding, but may be too weak" {
+  plan = Plan {
+    areas: [paved("lot", 10, "a")],
+    features: [sited("a", "pond", 100, "creek")],
+    outlets: ["creek"],
+  }
+
+  report = text(Review.of(plan, city()))
+  expect not report.contains("receives")
+  expect report.contains("a is of a kind that earns too little credit, and lets 100 L through\n")
+}
+
+test "a plan with no features has no table of them" {
+  plan = Plan { areas: [paved("lot", 10, "creek")], outlets: ["creek"] }
+  expect not text(Review.of(plan, city())).contains("Feature")
+}
