@@ -1,0 +1,50 @@
+// What another project gets by importing this library.
+pub module
+
+import ./src/amounts
+import ./src/causes
+import ./src/names
+import ./src/network
+import ./src/plan
+import ./src/rating
+import ./src/report
+import ./src/review
+import ./src/standards
+import ./src/treatment
+
+// Names and units.
+pub type Name = names.Name
+pub type Amount = amounts.Amount
+pub type Quantity = amounts.Quantity
+pub type Percent = amounts.Percent
+pub type Reading = standards.Reading
+pub type Load = amounts.Load
+pub type Measure = amounts.Measure
+
+// The city's standards.
+pub type Standards = standards.Standards
+pub type Rates = standards.Rates
+pub type Surface = standards.Surface
+pub type FeatureKind = standards.FeatureKind
+pub type Condition = standards.Condition
+
+// The plan.
+pub type Plan = plan.Plan
+pub type Area = plan.Area
+pub type Feature = plan.Feature
+pub type PlanError = network.PlanError
+
+// What `Review.of(plan, standards)` finds.
+pub type Review = review.Review
+pub type AreaReview = review.AreaReview
+pub type FeatureReview = review.FeatureReview
+pub type Rating = rating.Rating
+pub type Violation = rating.Violation
+pub type Treatment = treatment.Treatment
+pub type OutletReview = review.OutletReview
+pub type Shortfall = review.Shortfall
+pub type Cause = causes.Cause
+pub type Reason = causes.Reason
+
+// Returns the report that the command prints.
+pub fn report_text(finished: Review) -> Text { report.text(finished) }
