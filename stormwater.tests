@@ -5,6 +5,7 @@ test "a plan can be built in code" {
   found = Review.of(Plan { areas: [roof], outlets: ["ditch"] }, Standards.from_json(city_json))
 
   cause = Cause { name: "shed", reason: :untreated_area, amount: 950 }
-  expect found.outlets[0].shortfalls[0] == Shortfall { measure: :water, amount: 475, causes: [cause] }
+  expect found.outlets[0].shortfalls[0]
+    == Shortfall { measure: :water, amount: 475, causes: [cause] }
   expect report_text(found).contains("Outlet ditch: FAIL\n")
 }

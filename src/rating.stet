@@ -46,6 +46,13 @@ pub fn rate(feature: Feature, kind: FeatureKind) -> Rating? {
     rating.rates == kind.credit and rating.storage_liters == feature.storage_liters
   }
 
+  // The soil is credited with no more than soaks through the footprint in the drawdown time.
+  claim if result is some(rating) and kind.drawdown_hours is some(hours) {
+    depth_um = max((feature.site.get(infiltration) else 0).units, 0) * hours
+    rating.soil_liters is some(liters)
+      and liters * 1_000_000 <= feature.footprint_m2.units * depth_um
+  }
+
   var rating = Rating {
     violations: violations(feature, kind),
     rates: kind.credit,

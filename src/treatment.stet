@@ -37,6 +37,12 @@ pub fn treat(inflow: Load, rating: Rating) -> Treatment {
   // Water bypasses a feature only once it's full.
   claim result.bypassed.liters == max(inflow.liters - rating.capacity_liters(), 0)
 
+  // It retains the table's percentage of what it treats, rounded up to a liter.
+  claim result.kept.liters
+    == ((inflow.liters - result.bypassed.liters) * rating.rates.retention_percent.units).ceil_div(
+      10_000
+    )
+
   excess = max(inflow.liters - rating.capacity_liters(), 0)
   bypassed = Load { liters: excess, sediment_mg: share(inflow.sediment_mg, excess, inflow.liters) }
   treated = inflow.minus(bypassed)
