@@ -14,3 +14,17 @@ SPEC.md gives no formulas. These are the answers that the program uses, for the 
 4. A feature is credited only for the water that it can really treat. The rest bypasses it, and keeps its sediment.
 5. An outlet passes exactly when it meets both requirements, and a plan passes only when every outlet does.
 6. Every shortfall names at least one cause, and never blames anything that doesn't drain to that outlet.
+
+## Other rules
+- Runoff and its sediment round to the nearest unit, with halves going up. What a feature lets through, what its soil can take and what an outlet must keep all round down.
+- A reading that's exactly on a condition's `min` or `max` meets it. A negative infiltration rate fails any kind that has a drawdown time.
+- Siting uses only the readings in the plan. If a city limits something such as the area that drains to a feature, the plan has to give that as a reading.
+- Where a feature's overflow goes another way than its treated water, the credit from upstream divides as the water does. The feature's own credit goes with the treated water. So an outlet that gets nothing but untreated overflow fails.
+- All the water that reaches a badly sited feature leaves by its overflow link.
+- An outlet that nothing reaches passes.
+- Causes are traced upstream only along flows that would miss the requirement by themselves, so a fault that a later feature makes up for isn't blamed. The report still notes every badly sited or overflowing feature.
+- An area is called untreated only if it drains straight to an outlet. Otherwise the features on its way are named.
+- A feature's size or site isn't blamed for what its kind can't reduce, such as water for a pond, unless its overflow goes another way.
+- Causes are listed largest first, and those whose kind earns too little credit come last.
+- A plan is refused if it has no areas, repeats a name, names a surface or a kind that the city lacks, links to anything but a feature or an outlet, drains in a circle, or has amounts that don't fit in 64 bits.
+- A name is one line of text that isn't blank and has no control characters. Names are compared exactly.
