@@ -5,6 +5,7 @@ SPEC.md gives no formulas. These are the answers that the program uses, for the 
 - **What must an outlet achieve?** The city sets two percentages: of the runoff to retain, and of the sediment to remove. Each outlet has to meet both, and a surplus at one doesn't help another.
 - **Is the storm a volume or a flow over time?** One volume. Peak flows aren't judged, and a feature fills only once.
 - **Does a removal rate include the sediment in retained water?** No. Retained water leaves all of its sediment behind, and the rate applies to the treated water that flows on. A table of overall rates has to be converted first, or it gives too much credit.
+- **Who gets the credit when a feature overflows to a second outlet?** Credit from upstream divides as the water does, and the feature's own goes with the treated water. So an outlet that gets nothing but untreated overflow fails.
 - **Which way do fractions go?** To the plan, by less than a liter or a milligram at each rounding. Otherwise ponds rated at 80% would miss an 80% requirement by a milligram.
 
 ## Rules that must always hold
@@ -19,7 +20,6 @@ SPEC.md gives no formulas. These are the answers that the program uses, for the 
 - Runoff and its sediment round to the nearest unit, with halves going up. What a feature lets through, what its soil can take and what an outlet must keep all round down.
 - A reading that's exactly on a condition's `min` or `max` meets it. A negative infiltration rate fails any kind that has a drawdown time.
 - Siting uses only the readings in the plan. If a city limits something such as the area that drains to a feature, the plan has to give that as a reading.
-- Where a feature's overflow goes another way than its treated water, the credit from upstream divides as the water does. The feature's own credit goes with the treated water. So an outlet that gets nothing but untreated overflow fails.
 - All the water that reaches a badly sited feature leaves by its overflow link.
 - An outlet that nothing reaches passes.
 - Causes are traced upstream only along flows that would miss the requirement by themselves, so a fault that a later feature makes up for isn't blamed. The report still notes every badly sited or overflowing feature.
