@@ -61,6 +61,15 @@ test "a mistake in the plan is refused, with no report" with scenarios {
   })
 }
 
+test "a condition with no bounds is refused, and doesn't let the plan pass" with scenarios {
+  no_bounds = each("", `, "min": null, "max": null`)
+  with_examples(() => {
+    write_file("city", example_city.replace(`, "min": 0.5, "max": 4`, no_bounds))
+    expect run_command("city plan")
+      == refusal(`city: "feature_kinds.*.siting[0], line 22": needs a min, a max or both`)
+  })
+}
+
 test "a file that's missing or isn't the city's is refused" with scenarios {
   with_examples(() => {
     expect run_command("x plan") == refusal("x: no such file or folder")

@@ -18,6 +18,16 @@ test "a city's tables are read exactly" {
     == [Condition { measurement: "slope_percent", min: 0.5, max: 4 }]
 }
 
+test "a condition may have either bound alone, or two that are equal" {
+  (bounds, condition) = each(
+    (`"min": 0.5`, Condition { measurement: "slope_percent", min: 0.5 }),
+    (`"max": 4`, Condition { measurement: "slope_percent", max: 4 }),
+    (`"min": 4, "max": 4`, Condition { measurement: "slope_percent", min: 4, max: 4 }),
+  )
+  standards = Standards.from_json(city.replace(`"min": 0.5, "max": 4`, bounds))
+  expect standards.feature_kinds["swale"].siting == [condition]
+}
+
 test "a mistake in the tables is refused, with its place" {
   (right, wrong, place) = each(
     (`"storm_depth_mm": 25`, `"storm_depth_mm": 0`, "storm_depth_mm"),
