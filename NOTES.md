@@ -21,6 +21,7 @@ SPEC.md gives no formulas. These are the answers that the program uses, for the 
 - A reading that's exactly on a condition's `min` or `max` meets it. A negative infiltration rate fails any kind that has a drawdown time.
 - Siting uses only the readings in the plan. If a city limits something such as the area that drains to a feature, the plan has to give that as a reading.
 - All the water that reaches a badly sited feature leaves by its overflow link.
+- Credit that reaches a feature with no water, since all of it was retained upstream, goes where the first liter would: down the main link, or by the overflow link if the feature can treat nothing.
 - An outlet that nothing reaches passes.
 - Causes are traced upstream only along flows that would miss the requirement by themselves, so a fault that a later feature makes up for isn't blamed. The report still notes every badly sited or overflowing feature.
 - An area is called untreated only if it drains straight to an outlet. Otherwise the features on its way are named.

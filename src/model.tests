@@ -111,11 +111,12 @@ fn reaching(name: Str, plan: Plan, city: Standards) -> Stream {
 }
 
 fn leaving(feature: Feature, inflow: Stream, city: Standards) -> (Stream, Stream) {
-  if inflow.liters == 0 { return (inflow, Stream {}) }
   kind = city.feature_kinds[feature.kind]
-  treated = min(inflow.liters, room_in(feature, kind))
-  if treated == 0 { return (Stream {}, inflow) }
+  room = room_in(feature, kind)
+  if room == 0 { return (Stream {}, inflow) }
+  if inflow.liters == 0 { return (inflow, Stream {}) }
 
+  treated = min(inflow.liters, room)
   overflow = Stream {
     liters: inflow.liters - treated,
     mg: inflow.mg * (inflow.liters - treated) / inflow.liters,

@@ -56,3 +56,12 @@ test "a badly sited feature is as good as none" {
   expect reviewed([paved("lot", 100, "a")], [garden]).outlets[0].missing()
     == [(:water, 500), (:sediment, 80_000)]
 }
+
+test "an outlet can't pass on credit from a link that no water could take" {
+  pond = sited("b", "pond", 1000, "creek", overflows_to: "sewer")
+  useless = each(badly_sited(pond), Feature { ..pond, storage_liters: 0 })
+  areas: List<Area> = [paved("lot", 100, "a"), paved("road", 10, "creek")]
+  review = reviewed(areas, [sited("a", "cistern", 1000, "b"), useless])
+  expect review.outlets.map(outlet => outlet.kept) == [load(0, 0), load(1000, 100_000)]
+  expect review.outlets[0].missing() == [(:water, 50), (:sediment, 8000)]
+}

@@ -138,6 +138,13 @@ fn pass_through(arrival: Flow, rating: Rating) -> Passage {
   claim result.treatment.adds_up() and result.treatment.is_earned(rating)
 
   treatment = treat(arrival.load, rating)
+
+  // Credit can arrive with no water, if all of that was retained upstream. It then goes where the
+  // first liter would have, which is never the main link of a feature that can treat nothing.
+  if rating.capacity_liters() == 0 {
+    return Passage { treatment, release: Flow {}, overflow: arrival }
+  }
+
   treated_liters = arrival.load.liters - treatment.bypassed.liters
   inherited = Load {
     liters: share(arrival.credit.liters, treated_liters, arrival.load.liters),

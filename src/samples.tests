@@ -24,6 +24,7 @@ pub fn city(required: Rates = rates(50, 80)) -> Standards {
       ("garden", kind_with(rates(80, 75))),
       ("swale", kind_with(rates(40, 50))),
       ("pond", kind_with(rates(0, 80))),
+      ("cistern", kind_with(rates(100, 0))),
     ]),
   }
 }
