@@ -4,84 +4,9 @@ import ./amounts { Amount, Load, Percent, Quantity }
 import ./names { Name }
 import ./plan { Area, Feature, Plan }
 import ./review { Review }
+import ./samples { badly_sited, paved, rates, sited }
+import ./sketches { Sketch }
 import ./standards { FeatureKind, Positive, Rates, Reading, Standards, Surface }
-
-const city_json: [u8] = embed "../examples/city.json"
-
-// Each link is a choice among the nodes that come later, so every sketch is a valid plan.
-type Choice = Int where 0 <= it <= 2
-type Small = Int where 0 <= it <= 500
-type Site = good | slow_soil | steep_and_close | unmeasured
-type AreaSketch { surface: Choice, size: Small, drains_to: Small }
-
-type FeatureSketch {
-  kind: Choice,
-  size: Small,
-  site: Site,
-  drains_to: Choice,
-  overflows_to: Small?,
-}
-
-type Sketch {
-  areas: List<AreaSketch>,
-  features: List<FeatureSketch>,
-  retention: Choice,
-  removal: Choice,
-} where areas.size >= 1, features.size <= 8
-
-fn Sketch.standards(self) -> Standards {
-  targets: List<Percent> = [80, 40, 100]
-  required = Rates {
-    retention_percent: targets[@retention],
-    sediment_removal_percent: targets[@removal],
-  }
-
-  Standards { ..Standards.from_json(city_json), required }
-}
-
-fn Sketch.node_from(self, first: Int, choice: Int) -> Name {
-  "node {first + choice % (@features.size + 2 - first)}"
-}
-
-fn Site.readings(self) -> Map<Text, Reading> {
-  if self == :unmeasured { return Map() }
-  Map.of_pairs([
-    ("infiltration_mm_per_hour", if self == :slow_soil { 13 } else { 90.5 }),
-    ("water_table_clearance_m", 1),
-    ("building_setback_m", if self == :steep_and_close { 3 } else { 10 }),
-    ("slope_percent", if self == :steep_and_close { 4.5 } else { 4 }),
-  ])
-}
-
-fn Sketch.plan(self) -> Plan {
-  var plan = Plan {
-    areas: [],
-    outlets: [@node_from(@features.size, 0), @node_from(@features.size, 1)],
-  }
-
-  for index, area in @areas {
-    plan.areas.push(Area {
-      name: "area {index}",
-      surface: ["roof", "pavement", "lawn"][area.surface],
-      area_m2: Quantity.units(area.size * 1370),
-      drains_to: @node_from(0, area.drains_to),
-    })
-  }
-
-  for index, feature in @features {
-    plan.features.push(Feature {
-      name: "node {index}",
-      kind: ["rain garden", "swale", "pond"][feature.kind],
-      storage_liters: feature.size * 31,
-      footprint_m2: 2.5,
-      site: feature.site.readings(),
-      drains_to: @node_from(index + 1, feature.drains_to),
-      overflows_to: feature.overflows_to.map(choice => @node_from(index + 1, choice)),
-    })
-  }
-
-  plan
-}
 
 type Stream { liters: Int = 0, mg: Int = 0, retained: Int = 0, removed: Int = 0 }
 
@@ -140,6 +65,7 @@ fn room_in(feature: Feature, kind: FeatureKind) -> Int {
 
   hours = kind.drawdown_hours else return feature.storage_liters
   speed = feature.site.get("infiltration_mm_per_hour") else return 0
+  if speed < 0 { return 0 }
   min(feature.storage_liters, feature.footprint_m2.units * speed.units * hours / 1_000_000)
 }
 
@@ -153,8 +79,7 @@ fn leads_to(name: Str, outlet: Str, plan: Plan) -> Bool {
     or (feature.overflows_to is some(target) and leads_to(target, outlet, plan))
 }
 
-test "every flow and verdict matches the model" (sketch: Sketch) {
-  (plan, city) = (sketch.plan(), sketch.standards())
+fn compare_with_model(plan: Plan, city: Standards) {
   review = Review.of(plan, city)
   expect review.features.map(feature => feature.name).sorted()
     == plan.features.map(feature => feature.name)
@@ -177,6 +102,38 @@ test "every flow and verdict matches the model" (sketch: Sketch) {
   }
 
   expect review.passes() == all_pass
+}
+
+test "every flow and verdict matches the model" (sketch: Sketch) {
+  compare_with_model(sketch.plan(), sketch.standards())
+}
+
+// Returns a feature of each kind, with no room, too little, enough or a bad site, and with or
+// without an overflow to the sewer.
+fn variations(name: Name, drains_to: Name) -> List<Feature> {
+  var features = List<Feature>()
+  for kind in samples.city().feature_kinds.keys() {
+    for overflows_to in [none, some("sewer")] {
+      large = sited(name, kind, 2000, drains_to, overflows_to)
+      for storage_liters in [0, 333, 2000] { features.push(Feature { ..large, storage_liters }) }
+      features.push(badly_sited(large))
+    }
+  }
+
+  features
+}
+
+// Generated plans may miss a pair, such as one that retains everything above one that's badly
+// sited.
+test "every pair of features in a series matches the model" {
+  city = samples.city(each(rates(0, 0), rates(40, 80), rates(100, 100)))
+  areas: List<Area> = [paved("lot", 100.7, "a"), paved("walk", 9.1, each("b", "creek"))]
+  for first in variations("a", "b") {
+    for second in variations("b", "creek") {
+      plan = Plan { areas, features: [first, second], outlets: ["creek", "sewer"] }
+      compare_with_model(plan, city)
+    }
+  }
 }
 
 test "causes drain to their outlet, and let through enough to explain its shortfall" (
