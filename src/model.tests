@@ -1,9 +1,10 @@
 // Tries generated plans against a slow model. The model starts at an outlet and works upstream by
 // name, and calls none of the library's arithmetic.
-import ./amounts { Amount, Load, Percent, Quantity }
+import ./amounts { Amount, Load, Measure, Quantity }
+import ./causes { Cause, Reason }
 import ./names { Name }
 import ./plan { Area, Feature, Plan }
-import ./review { Review }
+import ./review { Review, Shortfall }
 import ./samples { badly_sited, paved, rates, sited }
 import ./sketches { Sketch }
 import ./standards { FeatureKind, Positive, Rates, Reading, Standards, Surface }
@@ -17,14 +18,28 @@ fn Stream.add(edit self, other: Stream) {
   @removed += other.removed
 }
 
+// Returns how much of the measure is still in the stream, and how much was kept from it.
+fn Stream.split(self, measure: Measure) -> (Int, Int) {
+  if measure == :water { (@liters, @retained) } else { (@mg, @removed) }
+}
+
+fn hundredths(percents: Rates, measure: Measure) -> Int {
+  match measure {
+    :water => percents.retention_percent.units
+    :sediment => percents.sediment_removal_percent.units
+  }
+}
+
+fn shed_by(area: Area, city: Standards) -> Stream {
+  surface = city.surfaces[area.surface]
+  nanoliters = area.area_m2.units * city.storm_depth_mm.units * surface.runoff_coefficient.units
+  liters = (nanoliters + 500_000_000) / 1_000_000_000
+  Stream { liters, mg: (liters * surface.sediment_mg_per_liter.units + 500) / 1000 }
+}
+
 fn reaching(name: Str, plan: Plan, city: Standards) -> Stream {
   var stream = Stream {}
-  for area in plan.areas.filter(each => each.drains_to == name) {
-    surface = city.surfaces[area.surface]
-    nanoliters = area.area_m2.units * city.storm_depth_mm.units * surface.runoff_coefficient.units
-    liters = (nanoliters + 500_000_000) / 1_000_000_000
-    stream.add(Stream { liters, mg: (liters * surface.sediment_mg_per_liter.units + 500) / 1000 })
-  }
+  for area in plan.areas.filter(each => each.drains_to == name) { stream.add(shed_by(area, city)) }
 
   for feature in plan.features.filter(each => each.drains_to == name or each.overflows_to == name) {
     (release, overflow) = leaving(feature, reaching(feature.name, plan, city), city)
@@ -57,16 +72,84 @@ fn leaving(feature: Feature, inflow: Stream, city: Standards) -> (Stream, Stream
   (Stream { liters, mg, retained, removed }, overflow)
 }
 
-fn room_in(feature: Feature, kind: FeatureKind) -> Int {
+fn may_be_there(feature: Feature, kind: FeatureKind) -> Bool {
   for condition in kind.siting {
-    reading = feature.site.get(condition.measurement) else return 0
-    if reading < (condition.min else reading) or reading > (condition.max else reading) { return 0 }
+    reading = feature.site.get(condition.measurement) else return false
+    if reading < (condition.min else reading) { return false }
+    if reading > (condition.max else reading) { return false }
   }
 
+  kind.drawdown_hours is none or (feature.site.get("infiltration_mm_per_hour") else -1) >= 0
+}
+
+fn room_in(feature: Feature, kind: FeatureKind) -> Int {
+  if not may_be_there(feature, kind) { return 0 }
   hours = kind.drawdown_hours else return feature.storage_liters
-  speed = feature.site.get("infiltration_mm_per_hour") else return 0
-  if speed < 0 { return 0 }
+  speed = feature.site["infiltration_mm_per_hour"]
   min(feature.storage_liters, feature.footprint_m2.units * speed.units * hours / 1_000_000)
+}
+
+// Whether less than the required share of a stream was kept, with no rounding.
+fn falls_short(stream: Stream, measure: Measure, city: Standards) -> Bool {
+  (left, kept) = stream.split(measure)
+  kept * 10_000 < (left + kept) * hundredths(city.required, measure)
+}
+
+// Returns each stream that leaves a feature, with where it goes and what it would be blamed on.
+fn outflows(
+  feature: Feature,
+  measure: Measure,
+  plan: Plan,
+  city: Standards,
+) -> List<(Name, Stream, Reason)> {
+  kind = city.feature_kinds[feature.kind]
+  inflow = reaching(feature.name, plan, city)
+  overflows_to = feature.overflows_to else feature.drains_to
+  is_useless = hundredths(kind.credit, :water) + hundredths(kind.credit, measure) == 0
+  if is_useless and overflows_to == feature.drains_to {
+    return [(feature.drains_to, inflow, :weak_treatment)]
+  }
+
+  (release, overflow) = leaving(feature, inflow, city)
+  fault: Reason = if may_be_there(feature, kind) { :undersized } else { :failed_siting }
+  [(feature.drains_to, release, :weak_treatment), (overflows_to, overflow, fault)]
+}
+
+fn faults_above(name: Str, measure: Measure, plan: Plan, city: Standards) -> List<Cause> {
+  var causes = List<Cause>()
+  for feature in plan.features.filter(each => each.drains_to == name or each.overflows_to == name) {
+    faults = outflows(feature, measure, plan, city).filter_map(((target, stream, reason)) => {
+      if target != name or not falls_short(stream, measure, city) { return none }
+      Cause { name: feature.name, reason, amount: stream.split(measure).0 }
+    })
+
+    if faults.is_empty() { continue }
+    for cause in faults + faults_above(feature.name, measure, plan, city) {
+      causes.push_unique(cause)
+    }
+  }
+
+  causes
+}
+
+fn shortfall_at(outlet: Str, measure: Measure, plan: Plan, city: Standards) -> Shortfall? {
+  (left, kept) = reaching(outlet, plan, city).split(measure)
+  required = (left + kept) * hundredths(city.required, measure) / 10_000
+  if kept >= required { return none }
+
+  var causes = faults_above(outlet, measure, plan, city)
+  for area in plan.areas.filter(each => each.drains_to == outlet) {
+    (amount, _) = shed_by(area, city).split(measure)
+    if amount > 0 {
+      causes.push(Cause { name: area.name, reason: :untreated_area, amount })
+    }
+  }
+
+  // The sorts are stable, so the last one matters most.
+  causes.sort_by(cause => cause.name[..])
+  causes.sort_by(cause => -cause.amount)
+  causes.sort_by(cause => cause.reason == :weak_treatment)
+  Shortfall { measure, amount: required - kept, causes }
 }
 
 fn leads_to(name: Str, outlet: Str, plan: Plan) -> Bool {
@@ -98,6 +181,8 @@ fn compare_with_model(plan: Plan, city: Standards) {
     passes = retained >= (liters + retained) * city.required.retention_percent.units / 10_000
       and removed >= (mg + removed) * city.required.sediment_removal_percent.units / 10_000
     expect outlet.passes() == passes
+    expect outlet.shortfalls
+      == Measure.all.filter_map(measure => shortfall_at(outlet.name, measure, plan, city))
     all_pass = all_pass and passes
   }
 
@@ -146,6 +231,41 @@ test "causes drain to their outlet, and let through enough to explain its shortf
       expect shortfall.causes.all(
         cause => cause.amount > 0 and leads_to(cause.name, outlet.name, plan)
       )
+    }
+  }
+}
+
+// The model shares the library's idea of a cause, so this asks only whether each one is true.
+test "nothing is blamed for a fault that it doesn't have" (sketch: Sketch) {
+  (plan, city) = (sketch.plan(), sketch.standards())
+  for outlet in Review.of(plan, city).outlets {
+    for shortfall in outlet.shortfalls {
+      for cause in shortfall.causes {
+        expect is_fair(cause, outlet.name, shortfall.measure, plan, city)
+        expect shortfall.causes.count(
+          each => (each.name, each.reason) == (cause.name, cause.reason)
+        ) == 1
+      }
+    }
+  }
+}
+
+fn is_fair(cause: Cause, outlet: Str, measure: Measure, plan: Plan, city: Standards) -> Bool {
+  if plan.areas.first_where(each => each.name == cause.name) is some(area) {
+    return cause.reason == :untreated_area and area.drains_to == outlet
+  }
+
+  feature = plan.features.first_where(each => each.name == cause.name) else return false
+  kind = city.feature_kinds[feature.kind]
+  match cause.reason {
+    :untreated_area => false
+    :failed_siting => not may_be_there(feature, kind)
+    :undersized => may_be_there(feature, kind)
+      and reaching(feature.name, plan, city).liters > room_in(feature, kind)
+    :weak_treatment => {
+      removal = if measure == :sediment { hundredths(kind.credit, :sediment) } else { 0 }
+      let_through = (10_000 - hundredths(kind.credit, :water)) * (10_000 - removal)
+      let_through > (10_000 - hundredths(city.required, measure)) * 10_000
     }
   }
 }
