@@ -39,18 +39,35 @@ pub spec fn is_well_sited(feature: Feature, kind: FeatureKind) -> Bool {
   }
 }
 
+// How deep a column of water the soil takes in this many hours. A missing or negative result counts
+// as no infiltration.
+pub spec fn soak_depth_um(feature: Feature, hours: Int) -> Int {
+  max((feature.site.get(infiltration) else 0).units, 0) * hours
+}
+
+// What soaks through the footprint in this many hours, rounded down.
+pub spec fn soaked_liters(feature: Feature, hours: Int) -> Int {
+  feature.footprint_m2.units * soak_depth_um(feature, hours) / 1_000_000
+}
+
+// The rating comes from this feature's readings and size, and from this kind's row of the table.
+pub spec fn Rating.is_for(self, feature: Feature, kind: FeatureKind) -> Bool {
+  @violations.is_empty() == is_well_sited(feature, kind)
+    and @rates == kind.credit
+    and @storage_liters == feature.storage_liters
+    and if kind.drawdown_hours is some(hours) {
+      @soil_liters is some(liters) and liters == soaked_liters(feature, hours)
+    } else {
+      @soil_liters is none
+    }
+}
+
 // Returns none if the soil could take more water than can be counted.
 pub fn rate(feature: Feature, kind: FeatureKind) -> Rating? {
-  claim if result is some(rating) { rating.violations.is_empty() == is_well_sited(feature, kind) }
-  claim if result is some(rating) {
-    rating.rates == kind.credit and rating.storage_liters == feature.storage_liters
-  }
-
-  // The soil is credited with no more than soaks through the footprint in the drawdown time.
-  claim if result is some(rating) and kind.drawdown_hours is some(hours) {
-    depth_um = max((feature.site.get(infiltration) else 0).units, 0) * hours
-    rating.soil_liters is some(liters)
-      and liters * 1_000_000 <= feature.footprint_m2.units * depth_um
+  claim if result is some(rating) { rating.is_for(feature, kind) }
+  claim if result is none {
+    kind.drawdown_hours is some(hours)
+      and max(soak_depth_um(feature, hours), soaked_liters(feature, hours)) > Int.max_value()
   }
 
   var rating = Rating {
