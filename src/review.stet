@@ -72,9 +72,7 @@ fn review_network(network: Network, required: Rates) -> Review {
       == result.features.sum(feature => feature.treatment.kept.amount(measure))
   }
 
-  claim every feature in result.features {
-    feature.treatment.adds_up() and feature.treatment.is_earned(feature.rating)
-  }
+  claim every feature in result.features { feature.treatment.is_right(feature.rating) }
 
   claim every outlet in result.outlets {
     outlet.adds_up() and outlet.passes() == outlet.meets(required)

@@ -55,7 +55,7 @@ internal fn route(network: Network) -> Routing {
   claim result.passages.size == network.stages.size
   claim result.discharges.size == network.outlets.size
   claim every node, passage in result.passages {
-    passage.treatment.adds_up() and passage.treatment.is_earned(network.stages[node].rating)
+    passage.treatment.adds_up() and passage.treatment.is_right(network.stages[node].rating)
   }
 
   // Nothing is lost or made up on the way, and what's kept is credited to the outlets just once.
@@ -135,7 +135,7 @@ fn send(edit arrivals: List<Flow>, node: Size, flow: Flow) {
 // Credit from upstream divides as the water does. The feature's own goes with the water it treated.
 fn pass_through(arrival: Flow, rating: Rating) -> Passage {
   claim result.treatment.inflow == arrival.load
-  claim result.treatment.adds_up() and result.treatment.is_earned(rating)
+  claim result.treatment.adds_up() and result.treatment.is_right(rating)
 
   treatment = treat(arrival.load, rating)
 
