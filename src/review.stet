@@ -51,7 +51,37 @@ pub spec fn OutletReview.adds_up(self) -> Bool {
     and @kept.sediment_mg + @discharged.sediment_mg == @runoff.sediment_mg
 }
 
+// An outlet has to keep each percentage of its runoff, rounded down. It has one shortfall for each
+// that it misses, of exactly what's missing.
+pub spec fn OutletReview.has_exact_shortfalls(self, rates: Rates) -> Bool {
+  missing_liters = @required.liters - @kept.liters
+  missing_mg = @required.sediment_mg - @kept.sediment_mg
+  @required.liters == @runoff.liters * rates.retention_percent.units / 10_000
+    and @required.sediment_mg == @runoff.sediment_mg * rates.sediment_removal_percent.units / 10_000
+    and @is_short_by(:water, missing_liters)
+    and @is_short_by(:sediment, missing_mg)
+}
+
+pub spec fn OutletReview.is_short_by(self, measure: Measure, missing: Int) -> Bool {
+  @shortfalls.count(shortfall => shortfall.measure == measure) == (if missing > 0 { 1 } else { 0 })
+    and every shortfall in @shortfalls {
+      shortfall.measure != measure or shortfall.amount == missing
+    }
+}
+
 pub fn Review.of(plan: Plan, standards: Standards) -> Review fails PlanError {
+  // An outlet passes exactly when it meets both requirements, and a plan when every outlet does.
+  claim if succeeds {
+    every outlet in result.outlets {
+      outlet.passes() == outlet.meets(standards.required)
+        and outlet.has_exact_shortfalls(standards.required)
+    }
+  }
+
+  claim if succeeds {
+    result.passes() == every outlet in result.outlets { outlet.meets(standards.required) }
+  }
+
   review_network(Network.of(plan, standards), standards.required)
 }
 
@@ -75,7 +105,9 @@ fn review_network(network: Network, required: Rates) -> Review {
   claim every feature in result.features { feature.treatment.is_right(feature.rating) }
 
   claim every outlet in result.outlets {
-    outlet.adds_up() and outlet.passes() == outlet.meets(required)
+    outlet.adds_up()
+      and outlet.passes() == outlet.meets(required)
+      and outlet.has_exact_shortfalls(required)
   }
 
   routing = route(network)
@@ -122,6 +154,7 @@ fn judge(
 ) -> OutletReview {
   claim result.kept == discharge.credit and result.discharged == discharge.load
   claim result.adds_up() and result.passes() == result.meets(rates)
+  claim result.has_exact_shortfalls(rates)
 
   runoff = discharge.runoff()
   required = Load {
