@@ -22,6 +22,9 @@ pub type Measure = water | sediment
 pub data Load is Json { liters: Amount = 0, sediment_mg: Amount = 0 }
 
 pub fn Load.amount(self, measure: Measure) -> Amount {
+  // Claims about every measure rely on this to cover both.
+  claim result == if measure == :water { @liters } else { @sediment_mg }
+
   match measure {
     :water => @liters
     :sediment => @sediment_mg

@@ -50,6 +50,16 @@ internal data Network { sources: List<Source>, stages: List<Stage>, outlets: Lis
 internal fn Network.node_count(self) -> Int { @stages.size + @outlets.size }
 
 internal fn Network.of(plan: Plan, standards: Standards) -> Network fails PlanError {
+  claim if succeeds {
+    result.outlets == plan.outlets and result.sources.size == plan.areas.size
+  }
+
+  claim if succeeds {
+    every index, source in result.sources {
+      source.name == plan.areas[index].name and plan.areas[index].sheds(source.runoff, standards)
+    }
+  }
+
   // With no areas there's no runoff, so a plan that left them out would pass.
   if plan.areas.is_empty() { fail :no_areas }
   check_names(plan)
@@ -111,6 +121,10 @@ fn upstream_first(plan: Plan) -> List<Feature> {
 }
 
 fn source_for(area: Area, standards: Standards, nodes: Map<Text, Size>) -> Source {
+  claim if succeeds {
+    result.name == area.name and area.sheds(result.runoff, standards)
+  }
+
   surface = standards.surfaces.get(area.surface)
     else fail PlanError.unknown_surface(area.name, area.surface)
   runoff =

@@ -3,9 +3,9 @@
 pub module
 
 import json { Json }
-import ./amounts { Amount, Quantity }
+import ./amounts { Amount, Load, Quantity }
 import ./names { Name }
-import ./standards { Positive, Reading }
+import ./standards { Positive, Reading, Standards }
 
 pub data Plan is Json { areas: List<Area>, features: List<Feature> = [], outlets: List<Name> }
 
@@ -26,3 +26,12 @@ pub data Feature {
 }
 
 pub fn Plan.from_json(source: [u8]) -> Plan fails json.Error { json.decode_strict<Plan>(source) }
+
+// The load is what the city's storm washes off this area, given its size and its surface.
+pub spec fn Area.sheds(self, load: Load, standards: Standards) -> Bool {
+  opaque
+
+  standards.surfaces.get(@surface) is some(surface)
+    and load.liters == surface.runoff_liters(@area_m2, standards.storm_depth_mm)
+    and load.sediment_mg == surface.sediment_mg_in(load.liters)
+}

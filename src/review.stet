@@ -51,6 +51,15 @@ pub spec fn OutletReview.adds_up(self) -> Bool {
     and @kept.sediment_mg + @discharged.sediment_mg == @runoff.sediment_mg
 }
 
+pub spec fn Review.adds_up(self) -> Bool {
+  (every outlet in @outlets { outlet.adds_up() }) and every measure: Measure {
+    runoff = @areas.sum(area => area.runoff.amount(measure))
+    kept = @features.sum(feature => feature.treatment.kept.amount(measure))
+    discharged = @outlets.sum(outlet => outlet.discharged.amount(measure))
+    kept + discharged == runoff and @outlets.sum(outlet => outlet.kept.amount(measure)) == kept
+  }
+}
+
 // An outlet has to keep each percentage of its runoff, rounded down. It has one shortfall for each
 // that it misses, of exactly what's missing.
 pub spec fn OutletReview.has_exact_shortfalls(self, rates: Rates) -> Bool {
@@ -70,6 +79,20 @@ pub spec fn OutletReview.is_short_by(self, measure: Measure, missing: Int) -> Bo
 }
 
 pub fn Review.of(plan: Plan, standards: Standards) -> Review fails PlanError {
+  // Each of the plan's areas is counted once, with the runoff of its own size and surface.
+  claim if succeeds {
+    result.areas.size == plan.areas.size and every index, area in plan.areas {
+      result.areas[index].name == area.name and area.sheds(result.areas[index].runoff, standards)
+    }
+  }
+
+  // Each of its outlets is judged once.
+  claim if succeeds { result.outlets.map(outlet => outlet.name) == plan.outlets }
+
+  // Water retained and water discharged add up exactly to the runoff, and so does sediment. The
+  // outlets are credited with just what the features keep.
+  claim if succeeds { result.adds_up() }
+
   // An outlet passes exactly when it meets both requirements, and a plan when every outlet does.
   claim if succeeds {
     every outlet in result.outlets {
@@ -89,25 +112,16 @@ fn review_network(network: Network, required: Rates) -> Review {
   claim result.areas.size == network.sources.size and result.features.size == network.stages.size
   claim result.outlets.size == network.outlets.size
 
-  // What the features keep and what the outlets discharge add up exactly to the runoff.
-  claim every measure: Measure {
-    result.features.sum(feature => feature.treatment.kept.amount(measure))
-        + result.outlets.sum(outlet => outlet.discharged.amount(measure))
-      == result.areas.sum(area => area.runoff.amount(measure))
+  claim every index, area in result.areas {
+    area.name == network.sources[index].name and area.runoff == network.sources[index].runoff
   }
 
-  // The outlets are credited with just what the features keep.
-  claim every measure: Measure {
-    result.outlets.sum(outlet => outlet.kept.amount(measure))
-      == result.features.sum(feature => feature.treatment.kept.amount(measure))
-  }
-
+  claim every index, outlet in result.outlets { outlet.name == network.outlets[index] }
+  claim result.adds_up()
   claim every feature in result.features { feature.treatment.is_right(feature.rating) }
 
   claim every outlet in result.outlets {
-    outlet.adds_up()
-      and outlet.passes() == outlet.meets(required)
-      and outlet.has_exact_shortfalls(required)
+    outlet.passes() == outlet.meets(required) and outlet.has_exact_shortfalls(required)
   }
 
   routing = route(network)
@@ -152,7 +166,9 @@ fn judge(
   rates: Rates,
   causes: fn(Measure) -> List<Cause>,
 ) -> OutletReview {
-  claim result.kept == discharge.credit and result.discharged == discharge.load
+  claim result.name == name
+    and result.kept == discharge.credit
+    and result.discharged == discharge.load
   claim result.adds_up() and result.passes() == result.meets(rates)
   claim result.has_exact_shortfalls(rates)
 

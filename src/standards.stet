@@ -57,18 +57,27 @@ pub fn Standards.from_json(source: [u8]) -> Standards fails json.Error {
   json.decode_strict<Standards>(source)
 }
 
-// Returns what a storm washes off an area of this surface, to the nearest liter and milligram, or
-// none if that's too much to count. A millimeter of rain on a square meter is a liter.
+// A millimeter of rain on a square meter is a liter. Each factor is counted in thousandths, and the
+// results are rounded to the nearest unit, with halves going up.
+pub spec fn Surface.runoff_liters(self, area_m2: Quantity, storm_depth_mm: Positive) -> Int {
+  nanoliters = area_m2.units * (storm_depth_mm.units * @runoff_coefficient.units)
+  (nanoliters + 500_000_000) / 1_000_000_000
+}
+
+pub spec fn Surface.sediment_mg_in(self, liters: Int) -> Int {
+  (liters * @sediment_mg_per_liter.units + 500) / 1000
+}
+
+// Returns what a storm washes off an area of this surface, or none if that's too much to count.
 pub fn Surface.runoff(self, area_m2: Quantity, storm_depth_mm: Positive) -> Load? {
-  // Each of the three factors is counted in thousandths.
-  spec nanoliters = area_m2.units * (storm_depth_mm.units * @runoff_coefficient.units)
+  spec exact_liters = @runoff_liters(area_m2, storm_depth_mm)
+  spec exact_mg = @sediment_mg_in(exact_liters)
 
   claim if result is some(load) {
-    (load.liters * 1_000_000_000 - nanoliters).abs() <= 500_000_000
-  }
-
-  claim if result is some(load) {
-    (load.sediment_mg * 1000 - load.liters * @sediment_mg_per_liter.units).abs() <= 500
+    load.liters == exact_liters and load.sediment_mg == exact_mg
+  } else {
+    max(exact_liters, exact_mg) > Int.max_value()
+      or storm_depth_mm.units * @runoff_coefficient.units > Int.max_value()
   }
 
   runoff_depth_nm = try storm_depth_mm.units.checked_mul(@runoff_coefficient.units)
