@@ -49,6 +49,11 @@ internal data Network { sources: List<Source>, stages: List<Stage>, outlets: Lis
 
 internal fn Network.node_count(self) -> Int { @stages.size + @outlets.size }
 
+// The stage is this feature, rated by its own readings and by its own kind's row of the table.
+internal spec fn Stage.is_for(self, feature: Feature, standards: Standards) -> Bool {
+  @name == feature.name and @kind == feature.kind and @rating.is_fair_to(feature, standards)
+}
+
 internal fn Network.of(plan: Plan, standards: Standards) -> Network fails PlanError {
   claim if succeeds {
     result.outlets == plan.outlets and result.sources.size == plan.areas.size
@@ -57,6 +62,17 @@ internal fn Network.of(plan: Plan, standards: Standards) -> Network fails PlanEr
   claim if succeeds {
     every index, source in result.sources {
       source.name == plan.areas[index].name and plan.areas[index].sheds(source.runoff, standards)
+    }
+  }
+
+  claim if succeeds {
+    result.stages.size == plan.features.size and result.stages.all_distinct(stage => stage.name)
+  }
+
+  claim if succeeds { plan.features.all_distinct(feature => feature.name) }
+  claim if succeeds {
+    every feature in plan.features {
+      any stage in result.stages { stage.is_for(feature, standards) }
     }
   }
 
@@ -74,8 +90,18 @@ internal fn Network.of(plan: Plan, standards: Standards) -> Network fails PlanEr
 }
 
 fn check_names(plan: Plan) {
+  claim if succeeds { plan.features.all_distinct(feature => feature.name) }
+
+  names = plan.areas.map(area => area.name) + node_names(plan.features, plan.outlets)
+  prove every index, feature in plan.features { names[plan.areas.size + index] == feature.name }
+
   var seen = Set<Text>()
-  for name in plan.areas.map(area => area.name) + node_names(plan.features, plan.outlets) {
+  for index, name in names {
+    invariant every done in 0..index { seen.has(names[done]) }
+    invariant every done in 0..index {
+      every other in 0..done { names[done] != names[other] }
+    }
+
     if seen.has(name) { fail PlanError.repeated_name(name) }
     seen.add(name)
   }
@@ -103,6 +129,17 @@ fn targets(feature: Feature, nodes: Map<Text, Size>) -> (Size, Size) {
 }
 
 fn upstream_first(plan: Plan) -> List<Feature> {
+  proved require plan.features.all_distinct(feature => feature.name)
+  claim if succeeds {
+    result.size == plan.features.size and result.all_distinct(feature => feature.name)
+  }
+
+  claim if succeeds {
+    every feature in plan.features {
+      any placed in result { identical(placed, feature) }
+    }
+  }
+
   nodes = number_nodes(plan.features, plan.outlets)
   var feeders = List.filled(plan.features.size, List<Int>())
   for index, feature in plan.features {
@@ -117,6 +154,7 @@ fn upstream_first(plan: Plan) -> List<Feature> {
     fail PlanError.circular_drainage(names)
   }
 
+  proof pigeonhole(range_list(0, order.size), index => index, order.map(index => Int(index)))
   order.map(index => plan.features[index])
 }
 
@@ -133,6 +171,8 @@ fn source_for(area: Area, standards: Standards, nodes: Map<Text, Size>) -> Sourc
 }
 
 fn stage_for(feature: Feature, standards: Standards, nodes: Map<Text, Size>) -> Stage {
+  claim if succeeds { result.is_for(feature, standards) }
+
   kind = standards.feature_kinds.get(feature.kind)
     else fail PlanError.unknown_kind(feature.name, feature.kind)
   rating = rate(feature, kind) else fail PlanError.too_large(feature.name)

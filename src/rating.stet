@@ -3,7 +3,7 @@ pub module
 
 import ./amounts { Amount }
 import ./plan { Feature }
-import ./standards { Condition, FeatureKind, Rates, Reading }
+import ./standards { Condition, FeatureKind, Rates, Reading, Standards }
 
 // The soil result that says how quickly a feature empties into the ground.
 pub const infiltration = "infiltration_mm_per_hour"
@@ -60,6 +60,13 @@ pub spec fn Rating.is_for(self, feature: Feature, kind: FeatureKind) -> Bool {
     } else {
       @soil_liters is none
     }
+}
+
+// The same, for the kind that the plan gives the feature.
+pub spec fn Rating.is_fair_to(self, feature: Feature, standards: Standards) -> Bool {
+  opaque
+
+  standards.feature_kinds.get(feature.kind) is some(kind) and @is_for(feature, kind)
 }
 
 // Returns none if the soil could take more water than can be counted.

@@ -6,7 +6,7 @@ import ./causes { Cause, Leaks }
 import ./names { Name }
 import ./network { Network, PlanError }
 import ./plan { Plan }
-import ./rating { Rating }
+import ./rating { Rating, is_well_sited }
 import ./routing { Flow, route, total_credit, total_kept, total_load }
 import ./standards { Rates, Standards }
 import ./treatment { Treatment }
@@ -86,6 +86,37 @@ pub fn Review.of(plan: Plan, standards: Standards) -> Review fails PlanError {
     }
   }
 
+  // Each of its features appears once, is rated by its own readings and kind, and treats just what
+  // that rating allows.
+  claim if succeeds {
+    result.features.size == plan.features.size and result.features.all_distinct(found => found.name)
+  }
+
+  claim if succeeds {
+    every feature in plan.features {
+      any found in result.features {
+        found.name == feature.name
+          and found.kind == feature.kind
+          and found.rating.is_fair_to(feature, standards)
+      }
+    }
+  }
+
+  claim if succeeds {
+    every found in result.features { found.treatment.is_right(found.rating) }
+  }
+
+  // A feature that fails its siting conditions earns no credit.
+  claim if succeeds {
+    every feature in plan.features {
+      every found in result.features {
+        if found.name == feature.name and found.treatment.kept != Load {} {
+          standards.feature_kinds.get(feature.kind) is some(kind) and is_well_sited(feature, kind)
+        }
+      }
+    }
+  }
+
   // Each of its outlets is judged once.
   claim if succeeds { result.outlets.map(outlet => outlet.name) == plan.outlets }
 
@@ -114,6 +145,11 @@ fn review_network(network: Network, required: Rates) -> Review {
 
   claim every index, area in result.areas {
     area.name == network.sources[index].name and area.runoff == network.sources[index].runoff
+  }
+
+  claim every node, stage in network.stages {
+    found = result.features[node]
+    found.name == stage.name and found.kind == stage.kind and found.rating == stage.rating
   }
 
   claim every index, outlet in result.outlets { outlet.name == network.outlets[index] }
