@@ -3,6 +3,8 @@
 // that it drains to, and the outlets follow them.
 pub module
 
+part proofs/network
+
 import graph
 import ./amounts { Load }
 import ./names { Name }
@@ -54,6 +56,24 @@ internal spec fn Stage.is_for(self, feature: Feature, standards: Standards) -> B
   @name == feature.name and @kind == feature.kind and @rating.is_fair_to(feature, standards)
 }
 
+// Each node's name.
+internal spec fn Network.names(self) -> [Name] { @stages.map(stage => stage.name) + @outlets }
+
+// The network has every link that the plan has, and no others.
+internal spec fn Network.has_links_of(self, plan: Plan) -> Bool {
+  opaque
+
+  every node, target in @names() {
+    (every source in @sources {
+      plan.drains(source.name, target) == (source.drains_to == node)
+    })
+      and every stage in @stages {
+        plan.drains(stage.name, target) == (stage.drains_to == node)
+          and plan.overflows(stage.name, target) == (stage.overflows_to == node)
+      }
+  }
+}
+
 internal fn Network.of(plan: Plan, standards: Standards) -> Network fails PlanError {
   claim if succeeds {
     result.outlets == plan.outlets and result.sources.size == plan.areas.size
@@ -76,9 +96,12 @@ internal fn Network.of(plan: Plan, standards: Standards) -> Network fails PlanEr
     }
   }
 
+  claim if succeeds { result.has_links_of(plan) }
+
   // With no areas there's no runoff, so a plan that left them out would pass.
   if plan.areas.is_empty() { fail :no_areas }
   check_names(plan)
+  proof names_differ(plan)
 
   features = upstream_first(plan)
   nodes = number_nodes(features, plan.outlets)
@@ -86,15 +109,15 @@ internal fn Network.of(plan: Plan, standards: Standards) -> Network fails PlanEr
   stages = features.map(feature => stage_for(feature, standards, nodes))
   check_total(sources)
 
-  Network { sources, stages, outlets: plan.outlets }
+  network = Network { sources, stages, outlets: plan.outlets }
+  proof links_match(network, plan, features, nodes)
+  network
 }
 
 fn check_names(plan: Plan) {
-  claim if succeeds { plan.features.all_distinct(feature => feature.name) }
+  claim if succeeds { plan.names().all_distinct(name => name) }
 
   names = plan.areas.map(area => area.name) + node_names(plan.features, plan.outlets)
-  prove every index, feature in plan.features { names[plan.areas.size + index] == feature.name }
-
   var seen = Set<Text>()
   for index, name in names {
     invariant every done in 0..index { seen.has(names[done]) }
@@ -112,6 +135,8 @@ fn node_names(features: [Feature], outlets: [Name]) -> List<Name> {
 }
 
 fn number_nodes(features: [Feature], outlets: [Name]) -> Map<Text, Size> {
+  claim numbers(result, features.map(feature => feature.name) + outlets)
+
   var nodes = Map<Text, Size>()
   for node, name in node_names(features, outlets) { nodes[name] = node }
   nodes
@@ -140,6 +165,12 @@ fn upstream_first(plan: Plan) -> List<Feature> {
     }
   }
 
+  claim if succeeds {
+    every placed in result {
+      any feature in plan.features { identical(placed, feature) }
+    }
+  }
+
   nodes = number_nodes(plan.features, plan.outlets)
   var feeders = List.filled(plan.features.size, List<Int>())
   for index, feature in plan.features {
@@ -163,6 +194,8 @@ fn source_for(area: Area, standards: Standards, nodes: Map<Text, Size>) -> Sourc
     result.name == area.name and area.sheds(result.runoff, standards)
   }
 
+  claim if succeeds { nodes.get(area.drains_to) == result.drains_to }
+
   surface = standards.surfaces.get(area.surface)
     else fail PlanError.unknown_surface(area.name, area.surface)
   runoff =
@@ -171,7 +204,9 @@ fn source_for(area: Area, standards: Standards, nodes: Map<Text, Size>) -> Sourc
 }
 
 fn stage_for(feature: Feature, standards: Standards, nodes: Map<Text, Size>) -> Stage {
-  claim if succeeds { result.is_for(feature, standards) }
+  claim if succeeds {
+    result.is_for(feature, standards) and result.is_linked_as(feature, nodes)
+  }
 
   kind = standards.feature_kinds.get(feature.kind)
     else fail PlanError.unknown_kind(feature.name, feature.kind)

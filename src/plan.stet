@@ -35,3 +35,24 @@ pub spec fn Area.sheds(self, load: Load, standards: Standards) -> Bool {
     and load.liters == surface.runoff_liters(@area_m2, standards.storm_depth_mm)
     and load.sediment_mg == surface.sediment_mg_in(load.liters)
 }
+
+pub spec fn Plan.names(self) -> [Name] {
+  @areas.map(area => area.name) + (@features.map(feature => feature.name) + @outlets)
+}
+
+// The plan sends this area's runoff, or this feature's treated water, straight to the target.
+pub spec fn Plan.drains(self, name: Name, target: Name) -> Bool {
+  opaque
+
+  (any area in @areas { area.name == name and area.drains_to == target })
+    or any feature in @features { feature.name == name and feature.drains_to == target }
+}
+
+// The plan sends this feature's overflow straight to the target.
+pub spec fn Plan.overflows(self, name: Name, target: Name) -> Bool {
+  opaque
+
+  any feature in @features {
+    feature.name == name and (feature.overflows_to else feature.drains_to) == target
+  }
+}

@@ -1,13 +1,17 @@
 // The library's entry point, which judges a plan against a city's standards.
 pub module
 
+part proofs/review
+
 import ./amounts { Amount, Load, Measure, percent_of }
 import ./causes { Cause, Leaks }
 import ./names { Name }
 import ./network { Network, PlanError }
 import ./plan { Plan }
 import ./rating { Rating, is_well_sited }
-import ./routing { Flow, route, total_credit, total_kept, total_load }
+import ./routing {
+  Flow, Routing, delivered, route, runoff_to, total_credit, total_kept, total_load,
+}
 import ./standards { Rates, Standards }
 import ./treatment { Treatment }
 
@@ -58,6 +62,24 @@ pub spec fn Review.adds_up(self) -> Bool {
     discharged = @outlets.sum(outlet => outlet.discharged.amount(measure))
     kept + discharged == runoff and @outlets.sum(outlet => outlet.kept.amount(measure)) == kept
   }
+}
+
+// What the areas and features send to a feature or an outlet, along the links in the plan.
+pub spec fn Review.brought_to(self, target: Name, plan: Plan, measure: Measure) -> Int {
+  opaque
+
+  @areas.sum(area => area.sent_to(target, plan, measure))
+    + @features.sum(feature => feature.sent_to(target, plan, measure))
+}
+
+pub spec fn AreaReview.sent_to(self, target: Name, plan: Plan, measure: Measure) -> Int {
+  if plan.drains(@name, target) { @runoff.amount(measure) } else { 0 }
+}
+
+pub spec fn FeatureReview.sent_to(self, target: Name, plan: Plan, measure: Measure) -> Int {
+  released = if plan.drains(@name, target) { @treatment.released.amount(measure) } else { 0 }
+  bypassed = if plan.overflows(@name, target) { @treatment.bypassed.amount(measure) } else { 0 }
+  released + bypassed
 }
 
 // An outlet has to keep each percentage of its runoff, rounded down. It has one shortfall for each
@@ -124,6 +146,25 @@ pub fn Review.of(plan: Plan, standards: Standards) -> Review fails PlanError {
   // outlets are credited with just what the features keep.
   claim if succeeds { result.adds_up() }
 
+  // A feature or an outlet receives exactly what the plan's links bring it. So features in a series
+  // can remove only the sediment that reaches them.
+  claim if succeeds {
+    every measure: Measure {
+      every found in result.features {
+        found.treatment.kept.amount(measure) <= found.treatment.inflow.amount(measure)
+          and found.treatment.inflow.amount(measure) == result.brought_to(found.name, plan, measure)
+      }
+    }
+  }
+
+  claim if succeeds {
+    every measure: Measure {
+      every outlet in result.outlets {
+        outlet.discharged.amount(measure) == result.brought_to(outlet.name, plan, measure)
+      }
+    }
+  }
+
   // An outlet passes exactly when it meets both requirements, and a plan when every outlet does.
   claim if succeeds {
     every outlet in result.outlets {
@@ -136,31 +177,28 @@ pub fn Review.of(plan: Plan, standards: Standards) -> Review fails PlanError {
     result.passes() == every outlet in result.outlets { outlet.meets(standards.required) }
   }
 
-  review_network(Network.of(plan, standards), standards.required)
+  network = Network.of(plan, standards)
+  routing = route(network)
+  review = review_network(network, routing, standards.required)
+  prove every measure: Measure {
+    every node, name in network.names() {
+      review.brought_to(name, plan, measure) == delivered(network, routing.passages, node, measure)
+    }
+  } by {
+    links_agree(review, plan, network, routing, node, measure)
+  }
+
+  review
 }
 
-fn review_network(network: Network, required: Rates) -> Review {
-  claim result.areas.size == network.sources.size and result.features.size == network.stages.size
-  claim result.outlets.size == network.outlets.size
-
-  claim every index, area in result.areas {
-    area.name == network.sources[index].name and area.runoff == network.sources[index].runoff
-  }
-
-  claim every node, stage in network.stages {
-    found = result.features[node]
-    found.name == stage.name and found.kind == stage.kind and found.rating == stage.rating
-  }
-
-  claim every index, outlet in result.outlets { outlet.name == network.outlets[index] }
+fn review_network(network: Network, routing: Routing, required: Rates) -> Review {
+  proved require routing.adds_up(network)
+  claim result.reports(network, routing)
   claim result.adds_up()
-  claim every feature in result.features { feature.treatment.is_right(feature.rating) }
-
   claim every outlet in result.outlets {
     outlet.passes() == outlet.meets(required) and outlet.has_exact_shortfalls(required)
   }
 
-  routing = route(network)
   areas = network.sources.map(source => AreaReview { name: source.name, runoff: source.runoff })
 
   var features = List<FeatureReview>()

@@ -22,12 +22,17 @@ internal data Passage { treatment: Treatment, release: Flow, overflow: Flow }
 internal data Routing { passages: List<Passage>, discharges: List<Flow> }
 
 // What drains to a node straight from the areas.
-spec fn runoff_to(sources: [Source], node: Int, measure: Measure) -> Int {
+internal spec fn runoff_to(sources: [Source], node: Int, measure: Measure) -> Int {
   sources.sum(source => if source.drains_to == node { source.runoff.amount(measure) } else { 0 })
 }
 
 // What the areas, and the features that have been passed so far, send to a node.
-spec fn delivered(network: Network, passages: [Passage], node: Int, measure: Measure) -> Int {
+internal spec fn delivered(
+  network: Network,
+  passages: [Passage],
+  node: Int,
+  measure: Measure,
+) -> Int {
   passage = passages.last() else return runoff_to(network.sources, node, measure)
   stage = network.stages.get(passages.size - 1) else return 0
   released = if stage.drains_to == node { passage.treatment.released.amount(measure) } else { 0 }
@@ -51,18 +56,21 @@ internal spec fn total_credit(flows: [Flow], measure: Measure) -> Int {
   flows.sum(flow => flow.credit.amount(measure))
 }
 
+// Nothing is lost or made up on the way, and what's kept is credited to the outlets just once.
+internal spec fn Routing.adds_up(self, network: Network) -> Bool {
+  @passages.size == network.stages.size
+    and @discharges.size == network.outlets.size
+    and every measure: Measure {
+      kept = total_kept(@passages, measure)
+      kept + total_load(@discharges, measure) == total_runoff(network.sources, measure)
+        and total_credit(@discharges, measure) == kept
+    }
+}
+
 internal fn route(network: Network) -> Routing {
-  claim result.passages.size == network.stages.size
-  claim result.discharges.size == network.outlets.size
+  claim result.adds_up(network)
   claim every node, passage in result.passages {
     passage.treatment.adds_up() and passage.treatment.is_right(network.stages[node].rating)
-  }
-
-  // Nothing is lost or made up on the way, and what's kept is credited to the outlets just once.
-  claim every measure: Measure {
-    kept = total_kept(result.passages, measure)
-    kept + total_load(result.discharges, measure) == total_runoff(network.sources, measure)
-      and total_credit(result.discharges, measure) == kept
   }
 
   // A feature or an outlet gets exactly what its links bring from upstream.

@@ -1,0 +1,90 @@
+// Lemmas about a plan whose names are all different.
+part of network
+
+proof fn names_differ(plan: Plan) {
+  require plan.names().all_distinct(name => name)
+  claim plan.areas.all_distinct(area => area.name)
+  claim plan.features.all_distinct(feature => feature.name)
+  claim plan.outlets.all_distinct(name => name)
+  claim every feature in plan.features {
+    (every area in plan.areas { area.name != feature.name })
+      and every name in plan.outlets { name != feature.name }
+  }
+
+  names = plan.names()
+  prove every index, area in plan.areas { names[index] == area.name }
+  prove every index, feature in plan.features { names[plan.areas.size + index] == feature.name }
+  prove every index, name in plan.outlets {
+    names[plan.areas.size + plan.features.size + index] == name
+  }
+}
+
+// Each name in the map leads to a node of that name.
+spec fn numbers(nodes: Map<Text, Size>, names: [Name]) -> Bool {
+  every name: Text {
+    if nodes.get(name) is some(node) { node < names.size and names[node] == name }
+  }
+}
+
+spec fn Stage.is_linked_as(self, feature: Feature, nodes: Map<Text, Size>) -> Bool {
+  @name == feature.name
+    and nodes.get(feature.drains_to) == @drains_to
+    and nodes.get(feature.overflows_to else feature.drains_to) == @overflows_to
+}
+
+// `features` are the plan's, in the network's order.
+proof fn links_match(network: Network, plan: Plan, features: [Feature], nodes: Map<Text, Size>) {
+  require plan.names().all_distinct(name => name), features.all_distinct(feature => feature.name)
+  require every placed in features {
+    any feature in plan.features { identical(placed, feature) }
+  }
+
+  require numbers(nodes, features.map(feature => feature.name) + plan.outlets)
+  require network.outlets == plan.outlets
+  require network.sources.size == plan.areas.size, network.stages.size == features.size
+  require every index, source in network.sources {
+    source.name == plan.areas[index].name
+      and nodes.get(plan.areas[index].drains_to) == source.drains_to
+  }
+
+  require every node, stage in network.stages { stage.is_linked_as(features[node], nodes) }
+  claim network.has_links_of(plan)
+
+  names_differ(plan)
+  names = network.names()
+  prove names == features.map(feature => feature.name) + plan.outlets
+  prove names.all_distinct(name => name)
+  prove every node, target in names {
+    every index, source in network.sources {
+      plan.drains(source.name, target) == (source.drains_to == node)
+    }
+  } by {
+    area_has_one_link(plan, index, target)
+  }
+
+  prove every node, target in names {
+    every index, stage in network.stages {
+      plan.drains(stage.name, target) == (stage.drains_to == node)
+        and plan.overflows(stage.name, target) == (stage.overflows_to == node)
+    }
+  } by {
+    feature_has_two_links(plan, features[index], target)
+  }
+}
+
+proof fn area_has_one_link(plan: Plan, index: Int, target: Name) {
+  require plan.names().all_distinct(name => name), 0 <= index < plan.areas.size
+  claim plan.drains(plan.areas[index].name, target) == (plan.areas[index].drains_to == target)
+
+  names_differ(plan)
+}
+
+proof fn feature_has_two_links(plan: Plan, feature: Feature, target: Name) {
+  require plan.names().all_distinct(name => name)
+  require any other in plan.features { identical(feature, other) }
+  claim plan.drains(feature.name, target) == (feature.drains_to == target)
+  claim plan.overflows(feature.name, target)
+    == ((feature.overflows_to else feature.drains_to) == target)
+
+  names_differ(plan)
+}
