@@ -7,6 +7,7 @@ part proofs/network
 
 import graph
 import ./amounts { Load }
+import ./catchment { is_catchment }
 import ./names { Name }
 import ./plan { Area, Feature, Plan }
 import ./rating { Rating, rate }
@@ -74,6 +75,23 @@ internal spec fn Network.has_links_of(self, plan: Plan) -> Bool {
   }
 }
 
+internal spec fn Network.is_among(self, node: Int, names: [Name]) -> Bool {
+  opaque
+
+  @names().get(node) is some(name) and names.has(name)
+}
+
+// This is `catchment.is_catchment`, for a network's links.
+internal spec fn Network.is_catchment(self, names: [Name]) -> Bool {
+  (every source in @sources {
+    if @is_among(source.drains_to, names) { names.has(source.name) }
+  })
+    and every node, stage in @stages {
+      releases_into = stage.rating.violations.is_empty() and @is_among(stage.drains_to, names)
+      if releases_into or @is_among(stage.overflows_to, names) { @is_among(node, names) }
+    }
+}
+
 internal fn Network.of(plan: Plan, standards: Standards) -> Network fails PlanError {
   claim if succeeds {
     result.outlets == plan.outlets and result.sources.size == plan.areas.size
@@ -96,7 +114,15 @@ internal fn Network.of(plan: Plan, standards: Standards) -> Network fails PlanEr
     }
   }
 
-  claim if succeeds { result.has_links_of(plan) }
+  claim if succeeds {
+    every stage in result.stages {
+      any feature in plan.features { stage.is_for(feature, standards) }
+    }
+  }
+
+  claim if succeeds {
+    plan.names().all_distinct(name => name) and result.has_links_of(plan)
+  }
 
   // With no areas there's no runoff, so a plan that left them out would pass.
   if plan.areas.is_empty() { fail :no_areas }

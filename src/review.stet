@@ -4,13 +4,15 @@ pub module
 part proofs/review
 
 import ./amounts { Amount, Load, Measure, percent_of }
+import ./catchment { is_catchment }
 import ./causes { Cause, Leaks }
 import ./names { Name }
-import ./network { Network, PlanError }
+import ./network { Network, PlanError, catchments_match }
 import ./plan { Plan }
 import ./rating { Rating, is_well_sited }
 import ./routing {
-  Flow, Routing, delivered, route, runoff_to, total_credit, total_kept, total_load,
+  Flow, Routing, Tally, delivered, discharge_is_limited, route, runoff_to, shed, total_credit,
+  total_kept, total_load,
 }
 import ./standards { Rates, Standards }
 import ./treatment { Treatment }
@@ -80,6 +82,31 @@ pub spec fn FeatureReview.sent_to(self, target: Name, plan: Plan, measure: Measu
   released = if plan.drains(@name, target) { @treatment.released.amount(measure) } else { 0 }
   bypassed = if plan.overflows(@name, target) { @treatment.bypassed.amount(measure) } else { 0 }
   released + bypassed
+}
+
+// The outlets with these names are credited with no more than the features with these names keep,
+// and their runoff is no more than that of the areas with these names.
+pub spec fn Review.is_supplied_by(self, names: [Name], measure: Measure) -> Bool {
+  opaque
+
+  kept_for(@outlets, names, measure) <= kept_by(@features, names, measure)
+    and runoff_for(@outlets, names, measure) <= runoff_from(@areas, names, measure)
+}
+
+pub spec fn runoff_from(areas: [AreaReview], names: [Name], measure: Measure) -> Int {
+  areas.sum(area => if names.has(area.name) { area.runoff.amount(measure) } else { 0 })
+}
+
+pub spec fn kept_by(features: [FeatureReview], names: [Name], measure: Measure) -> Int {
+  features.sum(each => if names.has(each.name) { each.treatment.kept.amount(measure) } else { 0 })
+}
+
+pub spec fn runoff_for(outlets: [OutletReview], names: [Name], measure: Measure) -> Int {
+  outlets.sum(outlet => if names.has(outlet.name) { outlet.runoff.amount(measure) } else { 0 })
+}
+
+pub spec fn kept_for(outlets: [OutletReview], names: [Name], measure: Measure) -> Int {
+  outlets.sum(outlet => if names.has(outlet.name) { outlet.kept.amount(measure) } else { 0 })
 }
 
 // An outlet has to keep each percentage of its runoff, rounded down. It has one shortfall for each
@@ -165,6 +192,15 @@ pub fn Review.of(plan: Plan, standards: Standards) -> Review fails PlanError {
     }
   }
 
+  // An outlet's credit and runoff come only from the features and areas that drain to it.
+  claim if succeeds {
+    every names: List<Name> {
+      every measure: Measure {
+        if is_catchment(names, plan, standards) { result.is_supplied_by(names, measure) }
+      }
+    }
+  }
+
   // An outlet passes exactly when it meets both requirements, and a plan when every outlet does.
   claim if succeeds {
     every outlet in result.outlets {
@@ -182,10 +218,20 @@ pub fn Review.of(plan: Plan, standards: Standards) -> Review fails PlanError {
   review = review_network(network, routing, standards.required)
   prove every measure: Measure {
     every node, name in network.names() {
-      review.brought_to(name, plan, measure) == delivered(network, routing.passages, node, measure)
+      review.brought_to(name, plan, measure)
+        == delivered(network, routing.passages, node, :load(measure))
     }
   } by {
     links_agree(review, plan, network, routing, node, measure)
+  }
+
+  prove every names: List<Name> {
+    every measure: Measure {
+      if is_catchment(names, plan, standards) { review.is_supplied_by(names, measure) }
+    }
+  } by {
+    catchments_match(network, plan, standards, names)
+    catchment_supplies_itself(review, network, routing, names, measure)
   }
 
   review

@@ -1,5 +1,8 @@
 // Carries water and sediment from the areas, through the features, to the outlets.
+part proofs/routing
+
 import ./amounts { Load, Measure, share }
+import ./names { Name }
 import ./network { Network, Source }
 import ./rating { Rating }
 import ./treatment { Treatment, treat }
@@ -21,23 +24,38 @@ internal data Passage { treatment: Treatment, release: Flow, overflow: Flow }
 // There's a passage for each of the network's stages, and a discharge for each of its outlets.
 internal data Routing { passages: List<Passage>, discharges: List<Flow> }
 
+// One of the four amounts that a flow has.
+internal type Tally = load(Measure) | credit(Measure)
+
+internal spec fn Tally.of(self, flow: Flow) -> Int {
+  match self {
+    :load(measure) => flow.load.amount(measure)
+    :credit(measure) => flow.credit.amount(measure)
+  }
+}
+
+internal spec fn Tally.of_source(self, source: Source) -> Int { @of(Flow { load: source.runoff }) }
+
+// What a feature keeps leaves the load, and joins the credit.
+internal spec fn Tally.gain_at(self, passage: Passage) -> Int {
+  match self {
+    :load(measure) => -passage.treatment.kept.amount(measure)
+    :credit(measure) => passage.treatment.kept.amount(measure)
+  }
+}
+
 // What drains to a node straight from the areas.
-internal spec fn runoff_to(sources: [Source], node: Int, measure: Measure) -> Int {
-  sources.sum(source => if source.drains_to == node { source.runoff.amount(measure) } else { 0 })
+internal spec fn runoff_to(sources: [Source], node: Int, tally: Tally) -> Int {
+  sources.sum(source => if source.drains_to == node { tally.of_source(source) } else { 0 })
 }
 
 // What the areas, and the features that have been passed so far, send to a node.
-internal spec fn delivered(
-  network: Network,
-  passages: [Passage],
-  node: Int,
-  measure: Measure,
-) -> Int {
-  passage = passages.last() else return runoff_to(network.sources, node, measure)
+internal spec fn delivered(network: Network, passages: [Passage], node: Int, tally: Tally) -> Int {
+  passage = passages.last() else return runoff_to(network.sources, node, tally)
   stage = network.stages.get(passages.size - 1) else return 0
-  released = if stage.drains_to == node { passage.treatment.released.amount(measure) } else { 0 }
-  bypassed = if stage.overflows_to == node { passage.treatment.bypassed.amount(measure) } else { 0 }
-  delivered(network, passages[..passages.size - 1], node, measure) + released + bypassed
+  released = if stage.drains_to == node { tally.of(passage.release) } else { 0 }
+  bypassed = if stage.overflows_to == node { tally.of(passage.overflow) } else { 0 }
+  delivered(network, passages[..passages.size - 1], node, tally) + released + bypassed
 }
 
 internal spec fn total_runoff(sources: [Source], measure: Measure) -> Int {
@@ -67,25 +85,38 @@ internal spec fn Routing.adds_up(self, network: Network) -> Bool {
     }
 }
 
+// The treated water and the overflow each take their own link. Nothing, not even credit, takes the
+// main link of a feature that can treat nothing.
+internal spec fn Passage.is_right(self, rating: Rating) -> Bool {
+  @treatment.is_right(rating)
+    and @release.load == @treatment.released
+    and @overflow.load == @treatment.bypassed
+    and (rating.capacity_liters() > 0 or @release == Flow {})
+}
+
+// What must have reached a feature, given what left it.
+internal spec fn Passage.arrived(self, tally: Tally) -> Int {
+  tally.of(@release) + tally.of(@overflow) - tally.gain_at(self)
+}
+
+// A feature or an outlet gets exactly the water, sediment and credit that its links bring.
+internal spec fn Routing.follows(self, network: Network) -> Bool {
+  @passages.size == network.stages.size
+    and @discharges.size == network.outlets.size
+    and (every node, passage in @passages { passage.is_right(network.stages[node].rating) })
+    and every tally: Tally {
+      (every node, passage in @passages {
+        passage.arrived(tally) == delivered(network, @passages, node, tally)
+      })
+        and every outlet, flow in @discharges {
+          tally.of(flow) == delivered(network, @passages, network.stages.size + outlet, tally)
+        }
+    }
+}
+
 internal fn route(network: Network) -> Routing {
   claim result.adds_up(network)
-  claim every node, passage in result.passages {
-    passage.treatment.adds_up() and passage.treatment.is_right(network.stages[node].rating)
-  }
-
-  // A feature or an outlet gets exactly what its links bring from upstream.
-  claim every measure: Measure {
-    every node, passage in result.passages {
-      passage.treatment.inflow.amount(measure) == delivered(network, result.passages, node, measure)
-    }
-  }
-
-  claim every measure: Measure {
-    every outlet, flow in result.discharges {
-      node = network.stages.size + outlet
-      flow.load.amount(measure) == delivered(network, result.passages, node, measure)
-    }
-  }
+  claim result.follows(network)
 
   var arrivals = collect_runoff(network), passages = List<Passage>()
   for node, stage in network.stages {
@@ -96,13 +127,14 @@ internal fn route(network: Network) -> Routing {
         and total_credit(arrivals, measure) == kept
     }
 
-    invariant every measure: Measure {
+    invariant every tally: Tally {
       every other, flow in arrivals {
-        load = if other < node { passages[other].treatment.inflow } else { flow.load }
-        load.amount(measure) == delivered(network, passages, other, measure)
+        amount = if other < node { passages[other].arrived(tally) } else { tally.of(flow) }
+        amount == delivered(network, passages, other, tally)
       }
     }
 
+    invariant every done in 0..node { passages[done].is_right(network.stages[done].rating) }
     invariant every done in 0..node { arrivals[done] == Flow {} }
 
     passage = pass_through(replace(edit arrivals[node], Flow {}), stage.rating)
@@ -122,10 +154,8 @@ fn collect_runoff(network: Network) -> List<Flow> {
       and total_credit(result, measure) == 0
   }
 
-  claim every measure: Measure {
-    every node, flow in result {
-      flow.load.amount(measure) == runoff_to(network.sources, node, measure)
-    }
+  claim every tally: Tally {
+    every node, flow in result { tally.of(flow) == runoff_to(network.sources, node, tally) }
   }
 
   var arrivals = List.filled(network.node_count(), Flow {})
@@ -143,7 +173,15 @@ fn send(edit arrivals: List<Flow>, node: Size, flow: Flow) {
 // Credit from upstream divides as the water does. The feature's own goes with the water it treated.
 fn pass_through(arrival: Flow, rating: Rating) -> Passage {
   claim result.treatment.inflow == arrival.load
-  claim result.treatment.adds_up() and result.treatment.is_right(rating)
+  claim result.treatment.adds_up() and result.is_right(rating)
+  claim every tally: Tally { result.arrived(tally) == tally.of(arrival) }
+  claim every measure: Measure {
+    from_upstream = result.release.credit.amount(measure) - result.treatment.kept.amount(measure)
+    treated = arrival.load.liters - result.overflow.load.liters
+    if arrival.load.liters > 0 {
+      from_upstream == arrival.credit.amount(measure) * treated / arrival.load.liters
+    }
+  }
 
   treatment = treat(arrival.load, rating)
 

@@ -88,3 +88,39 @@ proof fn feature_has_two_links(plan: Plan, feature: Feature, target: Name) {
 
   names_differ(plan)
 }
+
+internal proof fn catchments_match(
+  network: Network,
+  plan: Plan,
+  standards: Standards,
+  names: [Name],
+) {
+  require plan.names().all_distinct(name => name), network.has_links_of(plan)
+  require network.sources.size == plan.areas.size
+  require every index, source in network.sources { source.name == plan.areas[index].name }
+  require every stage in network.stages {
+    any feature in plan.features { stage.is_for(feature, standards) }
+  }
+
+  require is_catchment(names, plan, standards)
+  claim network.is_catchment(names)
+
+  targets = network.names()
+  prove every index, source in network.sources {
+    if network.is_among(source.drains_to, names) { names.has(source.name) }
+  } by {
+    area_has_one_link(plan, index, targets[source.drains_to])
+  }
+
+  prove every stage in network.stages {
+    every feature in plan.features {
+      if stage.name == feature.name {
+        targets[stage.drains_to] == feature.drains_to
+          and targets[stage.overflows_to] == (feature.overflows_to else feature.drains_to)
+      }
+    }
+  } by {
+    feature_has_two_links(plan, feature, targets[stage.drains_to])
+    feature_has_two_links(plan, feature, targets[stage.overflows_to])
+  }
+}

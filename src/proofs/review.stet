@@ -34,20 +34,59 @@ proof fn links_agree(
   node: Int,
   measure: Measure,
 ) {
-  require network.has_links_of(plan), review.reports(network, routing)
+  require network.has_links_of(plan), routing.follows(network), review.reports(network, routing)
   require 0 <= node < network.names().size
   claim review.brought_to(network.names()[node], plan, measure)
-    == delivered(network, routing.passages, node, measure)
+    == delivered(network, routing.passages, node, :load(measure))
 
   target = network.names()[node]
   prove every count in 0..review.areas.size + 1 {
     review.areas[..count].sum(area => area.sent_to(target, plan, measure))
-      == runoff_to(network.sources[..count], node, measure)
+      == runoff_to(network.sources[..count], node, :load(measure))
   }
 
   prove every count in 0..review.features.size + 1 {
-    runoff_to(network.sources, node, measure)
+    runoff_to(network.sources, node, :load(measure))
         + review.features[..count].sum(feature => feature.sent_to(target, plan, measure))
-      == delivered(network, routing.passages[..count], node, measure)
+      == delivered(network, routing.passages[..count], node, :load(measure))
   }
+}
+
+proof fn catchment_supplies_itself(
+  review: Review,
+  network: Network,
+  routing: Routing,
+  names: [Name],
+  measure: Measure,
+) {
+  require routing.follows(network), network.is_catchment(names), review.reports(network, routing)
+  require every outlet in review.outlets { outlet.adds_up() }
+  claim review.is_supplied_by(names, measure)
+
+  load = Tally.load(measure)
+  credit = Tally.credit(measure)
+  discharge_is_limited(routing, network, names, load)
+  discharge_is_limited(routing, network, names, credit)
+  prove every count in 0..review.areas.size + 1 {
+    runoff_from(review.areas[..count], names, measure)
+        == shed(network.sources[..count], names, load)
+      and shed(network.sources[..count], names, credit) == 0
+  }
+
+  prove every count in 0..review.features.size + 1 {
+    kept = kept_by(review.features[..count], names, measure)
+    routing.gained(network, names, count, credit) == kept
+      and routing.gained(network, names, count, load) == -kept
+  }
+
+  prove every count in 0..review.outlets.size + 1 {
+    kept = routing.discharged(network, names, count, credit)
+    runoff = kept + routing.discharged(network, names, count, load)
+    kept_for(review.outlets[..count], names, measure) == kept
+      and runoff_for(review.outlets[..count], names, measure) == runoff
+  }
+
+  prove runoff_from(review.areas[..review.areas.size], names, measure)
+    == shed(network.sources, names, load)
+  prove shed(network.sources, names, credit) == 0
 }

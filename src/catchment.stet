@@ -1,0 +1,25 @@
+// Lets claims say what drains to an outlet, however many features lie between.
+pub module
+
+import ./names { Name }
+import ./plan { Plan }
+import ./rating { is_well_sited }
+import ./standards { Standards }
+
+// A catchment is a set of a plan's areas, features and outlets that nothing else drains into. The
+// smallest that has some outlet is just that outlet and what drains to it, so a claim about every
+// catchment is also about that one. A badly sited feature's main link is dry, and doesn't count.
+pub spec fn is_catchment(names: [Name], plan: Plan, standards: Standards) -> Bool {
+  opaque
+
+  (every area in plan.areas {
+    if names.has(area.drains_to) { names.has(area.name) }
+  })
+    and every feature in plan.features {
+      may_treat =
+        standards.feature_kinds.get(feature.kind) is some(kind) and is_well_sited(feature, kind)
+      releases_into = may_treat and names.has(feature.drains_to)
+      overflows_into = names.has(feature.overflows_to else feature.drains_to)
+      if releases_into or overflows_into { names.has(feature.name) }
+    }
+}
