@@ -4,7 +4,7 @@
 pub module
 
 import graph
-import ./amounts { Amount, Measure, left_after }
+import ./amounts { Amount, Measure, Percent, left_after }
 import ./names { Name }
 import ./network { Network, Stage }
 import ./routing { Flow, Passage }
@@ -26,25 +26,27 @@ type Leak { node: Size?, cause: Cause }
 // A flow on its way to a node, with what's at fault if it's a leak.
 type Link { to: Size, flow: Flow, reason: Reason }
 
-// The leaks that reach each node.
-internal type Leaks { required: Rates, into: Map<(Size, Measure), List<Leak>> = Map() }
+// The leaks of water, or else of sediment, that reach each node.
+internal type Leaks { measure: Measure, required: Percent, into: Map<Size, List<Leak>> = Map() }
 
-internal fn Leaks.find(network: Network, passages: [Passage], required: Rates) -> Leaks {
-  var leaks = Leaks { required }
+internal fn Leaks.find(
+  network: Network,
+  passages: [Passage],
+  measure: Measure,
+  required: Percent,
+) -> Leaks {
+  var leaks = Leaks { measure, required }
   for source in network.sources {
     flow = Flow { load: source.runoff }
     link = Link { to: source.drains_to, flow, reason: :untreated_area }
 
     // Once an area drains to a feature, that feature answers for it.
-    if link.to < network.stages.size { continue }
-    for measure in Measure.all { leaks.add_if_leaking(source.name, none, link, measure) }
+    if link.to >= network.stages.size { leaks.add_if_leaking(source.name, none, link) }
   }
 
   for node, stage in network.stages {
-    for measure in Measure.all {
-      for link in links_from(stage, passages[node], measure) {
-        leaks.add_if_leaking(stage.name, node, link, measure)
-      }
+    for link in links_from(stage, passages[node], measure) {
+      leaks.add_if_leaking(stage.name, node, link)
     }
   }
 
@@ -69,26 +71,25 @@ fn reduces(rates: Rates, measure: Measure) -> Bool {
   rates.retention_percent > 0 or rates.percent(measure) > 0
 }
 
-fn Leaks.add_if_leaking(edit self, name: Name, node: Size?, link: Link, measure: Measure) {
-  amount = link.flow.load.amount(measure)
-  allowed = left_after(link.flow.runoff().amount(measure), @required.percent(measure))
+fn Leaks.add_if_leaking(edit self, name: Name, node: Size?, link: Link) {
+  amount = link.flow.load.amount(@measure)
+  allowed = left_after(link.flow.runoff().amount(@measure), @required)
   if amount <= allowed { return }
 
   cause = Cause { name, reason: link.reason, amount }
-  @into.get_or_insert((link.to, measure), []).push(Leak { node, cause })
+  @into.get_or_insert(link.to, []).push(Leak { node, cause })
 }
 
 // Returns the causes of a shortfall at a node, largest first. Features that work as well as the
 // table allows come after the others.
-internal fn Leaks.causes(self, outlet_node: Size, measure: Measure) -> List<Cause> {
-  nodes =
-    graph.reachable([outlet_node], node => @reaching(node, measure).filter_map(leak => leak.node))
+internal fn Leaks.causes(self, outlet_node: Size) -> List<Cause> {
+  nodes = graph.reachable([outlet_node], node => @reaching(node).filter_map(leak => leak.node))
   nodes.keys()
-    .flat_map(node => @reaching(node, measure).map(leak => leak.cause))
+    .flat_map(node => @reaching(node).map(leak => leak.cause))
     .sorted_by(cause => (cause.reason == :weak_treatment, -cause.amount, cause.name[..]))
 }
 
-fn Leaks.reaching(self, node: Size, measure: Measure) -> [Leak] {
-  leaks = @into.get((node, measure)) else return []
+fn Leaks.reaching(self, node: Size) -> [Leak] {
+  leaks = @into.get(node) else return []
   leaks
 }

@@ -263,7 +263,9 @@ fn review_network(network: Network, routing: Routing, required: Rates) -> Review
     })
   }
 
-  leaks = Leaks.find(network, routing.passages, required)
+  leaks = Measure.all.map(
+    measure => Leaks.find(network, routing.passages, measure, required.percent(measure))
+  )
   var outlets = List<OutletReview>()
   for index, discharge in routing.discharges {
     invariant every measure: Measure {
@@ -274,7 +276,7 @@ fn review_network(network: Network, routing: Routing, required: Rates) -> Review
 
     name = network.outlets[index]
     node = network.stages.size + index
-    outlets.push(judge(name, discharge, required, measure => leaks.causes(node, measure)))
+    outlets.push(judge(name, discharge, required, measure => leaks[Int(measure)].causes(node)))
   }
 
   Review { areas, features, outlets }
