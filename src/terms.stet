@@ -1,0 +1,85 @@
+// The terms in which `Review.of` states its claims.
+part of review
+
+// Less than a whole liter is missing from the one percentage, and less than a whole milligram from
+// the other. A percentage's units are hundredths.
+pub spec fn OutletReview.meets(self, required: Rates) -> Bool {
+  (@kept.liters + 1) * 10_000 > @runoff.liters * required.retention_percent.units
+    and (@kept.sediment_mg + 1) * 10_000
+      > @runoff.sediment_mg * required.sediment_removal_percent.units
+}
+
+pub spec fn OutletReview.adds_up(self) -> Bool {
+  @kept.liters + @discharged.liters == @runoff.liters
+    and @kept.sediment_mg + @discharged.sediment_mg == @runoff.sediment_mg
+}
+
+pub spec fn Review.adds_up(self) -> Bool {
+  (every outlet in @outlets { outlet.adds_up() }) and every measure: Measure {
+    runoff = @areas.sum(area => area.runoff.amount(measure))
+    kept = @features.sum(feature => feature.treatment.kept.amount(measure))
+    discharged = @outlets.sum(outlet => outlet.discharged.amount(measure))
+    kept + discharged == runoff and @outlets.sum(outlet => outlet.kept.amount(measure)) == kept
+  }
+}
+
+// What the areas and features send to a feature or an outlet, along the links in the plan.
+pub spec fn Review.brought_to(self, target: Name, plan: Plan, measure: Measure) -> Int {
+  opaque
+
+  @areas.sum(area => area.sent_to(target, plan, measure))
+    + @features.sum(feature => feature.sent_to(target, plan, measure))
+}
+
+pub spec fn AreaReview.sent_to(self, target: Name, plan: Plan, measure: Measure) -> Int {
+  if plan.drains(@name, target) { @runoff.amount(measure) } else { 0 }
+}
+
+pub spec fn FeatureReview.sent_to(self, target: Name, plan: Plan, measure: Measure) -> Int {
+  released = if plan.drains(@name, target) { @treatment.released.amount(measure) } else { 0 }
+  bypassed = if plan.overflows(@name, target) { @treatment.bypassed.amount(measure) } else { 0 }
+  released + bypassed
+}
+
+// The outlets with these names are credited with no more than the features with these names keep,
+// and their runoff is no more than that of the areas with these names.
+pub spec fn Review.is_supplied_by(self, names: [Name], measure: Measure) -> Bool {
+  opaque
+
+  kept_for(@outlets, names, measure) <= kept_by(@features, names, measure)
+    and runoff_for(@outlets, names, measure) <= runoff_from(@areas, names, measure)
+}
+
+pub spec fn runoff_from(areas: [AreaReview], names: [Name], measure: Measure) -> Int {
+  areas.sum(area => if names.has(area.name) { area.runoff.amount(measure) } else { 0 })
+}
+
+pub spec fn kept_by(features: [FeatureReview], names: [Name], measure: Measure) -> Int {
+  features.sum(each => if names.has(each.name) { each.treatment.kept.amount(measure) } else { 0 })
+}
+
+pub spec fn runoff_for(outlets: [OutletReview], names: [Name], measure: Measure) -> Int {
+  outlets.sum(outlet => if names.has(outlet.name) { outlet.runoff.amount(measure) } else { 0 })
+}
+
+pub spec fn kept_for(outlets: [OutletReview], names: [Name], measure: Measure) -> Int {
+  outlets.sum(outlet => if names.has(outlet.name) { outlet.kept.amount(measure) } else { 0 })
+}
+
+// An outlet has to keep each percentage of its runoff, rounded down. It has one shortfall for each
+// that it misses, of exactly what's missing.
+pub spec fn OutletReview.has_exact_shortfalls(self, rates: Rates) -> Bool {
+  missing_liters = @required.liters - @kept.liters
+  missing_mg = @required.sediment_mg - @kept.sediment_mg
+  @required.liters == @runoff.liters * rates.retention_percent.units / 10_000
+    and @required.sediment_mg == @runoff.sediment_mg * rates.sediment_removal_percent.units / 10_000
+    and @is_short_by(:water, missing_liters)
+    and @is_short_by(:sediment, missing_mg)
+}
+
+pub spec fn OutletReview.is_short_by(self, measure: Measure, missing: Int) -> Bool {
+  @shortfalls.count(shortfall => shortfall.measure == measure) == (if missing > 0 { 1 } else { 0 })
+    and every shortfall in @shortfalls {
+      shortfall.measure != measure or shortfall.amount == missing
+    }
+}
