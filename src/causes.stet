@@ -3,11 +3,13 @@
 // leaks upstream. That leaves out a fault that a later feature has made up for.
 pub module
 
+part proofs/causes
+
 import graph
 import ./amounts { Amount, Measure, Percent, left_after }
 import ./names { Name }
 import ./network { Network, Stage }
-import ./routing { Flow, Passage }
+import ./routing { Flow, Passage, Routing, Tally, delivered, runoff_to, sent }
 import ./standards { Rates }
 
 pub type Reason =
@@ -27,7 +29,11 @@ type Leak { node: Size?, cause: Cause }
 type Link { to: Size, flow: Flow, reason: Reason }
 
 // The leaks of water, or else of sediment, that reach each node.
-internal type Leaks { measure: Measure, required: Percent, into: Map<Size, List<Leak>> = Map() }
+internal type Leaks {
+  pub readonly measure: Measure,
+  pub readonly required: Percent,
+  into: Map<Size, List<Leak>> = Map(),
+}
 
 internal fn Leaks.find(
   network: Network,
@@ -35,8 +41,20 @@ internal fn Leaks.find(
   measure: Measure,
   required: Percent,
 ) -> Leaks {
+  proved require passages.size == network.stages.size
+  claim result.measure == measure and result.required == required
+  claim result.is_complete(network, passages)
+
   var leaks = Leaks { measure, required }
-  for source in network.sources {
+  for index, source in network.sources {
+    invariant every outlet: Size {
+      if outlet >= network.stages.size and leaks.reaching(outlet).is_empty() {
+        every done in network.sources[..index] {
+          done.drains_to != outlet or is_tight(Flow { load: done.runoff }, measure, required)
+        }
+      }
+    }
+
     flow = Flow { load: source.runoff }
     link = Link { to: source.drains_to, flow, reason: :untreated_area }
 
@@ -44,13 +62,42 @@ internal fn Leaks.find(
     if link.to >= network.stages.size { leaks.add_if_leaking(source.name, none, link) }
   }
 
+  spec from_areas = leaks
   for node, stage in network.stages {
-    for link in links_from(stage, passages[node], measure) {
-      leaks.add_if_leaking(stage.name, node, link)
+    invariant every target: Size {
+      if leaks.reaching(target).is_empty() {
+        from_areas.reaching(target).is_empty() and every done in 0..node {
+          sends_no_leak(network.stages[done], passages[done], target, measure, required)
+        }
+      }
     }
+
+    leaks.add_feature(node, stage, passages[node])
   }
 
   leaks
+}
+
+fn Leaks.add_feature(edit self, node: Size, stage: Stage, passage: Passage) {
+  claim every target: Size {
+    if @reaching(target).is_empty() {
+      (old self).reaching(target).is_empty()
+        and sends_no_leak(stage, passage, target, @measure, @required)
+    }
+  }
+
+  links = links_from(stage, passage, @measure)
+  for index, link in links {
+    invariant every target: Size {
+      if @reaching(target).is_empty() {
+        (old self).reaching(target).is_empty() and every done in 0..index {
+          links[done].to != target or is_tight(links[done].flow, @measure, @required)
+        }
+      }
+    }
+
+    @add_if_leaking(stage.name, node, link)
+  }
 }
 
 fn links_from(stage: Stage, passage: Passage, measure: Measure) -> List<Link> {
@@ -72,6 +119,13 @@ fn reduces(rates: Rates, measure: Measure) -> Bool {
 }
 
 fn Leaks.add_if_leaking(edit self, name: Name, node: Size?, link: Link) {
+  claim every target: Size {
+    if @reaching(target).is_empty() {
+      (old self).reaching(target).is_empty()
+        and (link.to != target or is_tight(link.flow, @measure, @required))
+    }
+  }
+
   amount = link.flow.load.amount(@measure)
   allowed = left_after(link.flow.runoff().amount(@measure), @required)
   if amount <= allowed { return }
@@ -83,6 +137,8 @@ fn Leaks.add_if_leaking(edit self, name: Name, node: Size?, link: Link) {
 // Returns the causes of a shortfall at a node, largest first. Features that work as well as the
 // table allows come after the others.
 internal fn Leaks.causes(self, outlet_node: Size) -> List<Cause> {
+  claim @explains(outlet_node, result)
+
   nodes = graph.reachable([outlet_node], node => @reaching(node).filter_map(leak => leak.node))
   nodes.keys()
     .flat_map(node => @reaching(node).map(leak => leak.cause))

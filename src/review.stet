@@ -5,7 +5,7 @@ part terms, proofs/review
 
 import ./amounts { Amount, Load, Measure, percent_of }
 import ./catchment { is_catchment }
-import ./causes { Cause, Leaks }
+import ./causes { Cause, Leaks, is_tight, shortfall_has_cause }
 import ./names { Name }
 import ./network { Network, PlanError, catchments_match }
 import ./plan { Plan }
@@ -130,6 +130,13 @@ pub fn Review.of(plan: Plan, standards: Standards) -> Review fails PlanError {
     result.passes() == every outlet in result.outlets { outlet.meets(standards.required) }
   }
 
+  // Every shortfall names a cause.
+  claim if succeeds {
+    every outlet in result.outlets {
+      every shortfall in outlet.shortfalls { not shortfall.causes.is_empty() }
+    }
+  }
+
   network = Network.of(plan, standards)
   routing = route(network)
   review = review_network(network, routing, standards.required)
@@ -155,11 +162,15 @@ pub fn Review.of(plan: Plan, standards: Standards) -> Review fails PlanError {
 }
 
 fn review_network(network: Network, routing: Routing, required: Rates) -> Review {
-  proved require routing.adds_up(network)
+  proved require routing.adds_up(network), routing.follows(network)
   claim result.reports(network, routing)
   claim result.adds_up()
   claim every outlet in result.outlets {
     outlet.passes() == outlet.meets(required) and outlet.has_exact_shortfalls(required)
+  }
+
+  claim every outlet in result.outlets {
+    every shortfall in outlet.shortfalls { not shortfall.causes.is_empty() }
   }
 
   areas = network.sources.map(source => AreaReview { name: source.name, runoff: source.runoff })
@@ -193,23 +204,30 @@ fn review_network(network: Network, routing: Routing, required: Rates) -> Review
 
     name = network.outlets[index]
     node = network.stages.size + index
-    outlets.push(judge(name, discharge, required, measure => leaks[Int(measure)].causes(node)))
+    outlet = judge(name, node, discharge, required, leaks)
+    prove every shortfall in outlet.shortfalls { not shortfall.causes.is_empty() } by {
+      shortfall_has_cause(leaks[Int(shortfall.measure)], network, routing, node, shortfall.causes)
+    }
+
+    outlets.push(outlet)
   }
 
   Review { areas, features, outlets }
 }
 
-fn judge(
-  name: Name,
-  discharge: Flow,
-  rates: Rates,
-  causes: fn(Measure) -> List<Cause>,
-) -> OutletReview {
+// `leaks` has an item for each measure.
+fn judge(name: Name, node: Size, discharge: Flow, rates: Rates, leaks: [Leaks]) -> OutletReview {
+  require leaks.size == Measure.all.size
   claim result.name == name
     and result.kept == discharge.credit
     and result.discharged == discharge.load
   claim result.adds_up() and result.passes() == result.meets(rates)
   claim result.has_exact_shortfalls(rates)
+  claim every shortfall in result.shortfalls {
+    measure = shortfall.measure
+    leaks[Int(measure)].explains(node, shortfall.causes)
+      and not is_tight(discharge, measure, rates.percent(measure))
+  }
 
   runoff = discharge.runoff()
   required = Load {
@@ -219,7 +237,8 @@ fn judge(
 
   shortfalls = Measure.all.filter_map(measure => {
     amount = required.amount(measure) - discharge.credit.amount(measure)
-    if amount > 0 { Shortfall { measure, amount, causes: causes(measure) } } else { none }
+    if amount <= 0 { return none }
+    Shortfall { measure, amount, causes: leaks[Int(measure)].causes(node) }
   })
 
   OutletReview {

@@ -3,7 +3,7 @@ part proofs/routing
 
 import ./amounts { Load, Measure, share }
 import ./names { Name }
-import ./network { Network, Source }
+import ./network { Network, Source, Stage }
 import ./rating { Rating }
 import ./treatment { Treatment, treat }
 
@@ -49,13 +49,18 @@ internal spec fn runoff_to(sources: [Source], node: Int, tally: Tally) -> Int {
   sources.sum(source => if source.drains_to == node { tally.of_source(source) } else { 0 })
 }
 
+// What one feature sends to a node, by either link.
+internal spec fn sent(stage: Stage, passage: Passage, node: Int, tally: Tally) -> Int {
+  released = if stage.drains_to == node { tally.of(passage.release) } else { 0 }
+  bypassed = if stage.overflows_to == node { tally.of(passage.overflow) } else { 0 }
+  released + bypassed
+}
+
 // What the areas, and the features that have been passed so far, send to a node.
 internal spec fn delivered(network: Network, passages: [Passage], node: Int, tally: Tally) -> Int {
   passage = passages.last() else return runoff_to(network.sources, node, tally)
   stage = network.stages.get(passages.size - 1) else return 0
-  released = if stage.drains_to == node { tally.of(passage.release) } else { 0 }
-  bypassed = if stage.overflows_to == node { tally.of(passage.overflow) } else { 0 }
-  delivered(network, passages[..passages.size - 1], node, tally) + released + bypassed
+  delivered(network, passages[..passages.size - 1], node, tally) + sent(stage, passage, node, tally)
 }
 
 internal spec fn total_runoff(sources: [Source], measure: Measure) -> Int {
