@@ -6,11 +6,13 @@ pub module
 part proofs/causes
 
 import graph
-import ./amounts { Amount, Measure, Percent, left_after }
+import ./amounts { Amount, Load, Measure, Percent, left_after }
 import ./names { Name }
 import ./network { Network, Stage }
+import ./rating { Rating }
 import ./routing { Flow, Passage, Routing, Tally, delivered, runoff_to, sent }
 import ./standards { Rates }
+import ./treatment { Treatment }
 
 pub type Reason =
   | untreated_area  // It drains straight to the outlet.
@@ -22,11 +24,42 @@ pub type Reason =
 // later feature may catch some of that.
 pub data Cause { name: Name, reason: Reason, amount: Amount }
 
+// An untreated area lets all of its runoff through.
+pub spec fn Cause.fits_area(self, runoff: Load, measure: Measure) -> Bool {
+  @reason == :untreated_area and @amount == runoff.amount(measure)
+}
+
+// The reason agrees with the feature's siting, and the amount is just what it lets through that
+// way. A kind that can't reduce the measure at all may answer for its overflow too.
+pub spec fn Cause.fits_feature(
+  self,
+  rating: Rating,
+  treatment: Treatment,
+  measure: Measure,
+) -> Bool {
+  opaque
+
+  released = treatment.released.amount(measure)
+  bypassed = treatment.bypassed.amount(measure)
+  is_useless = rating.rates.retention_percent == 0
+    and (measure == :water or rating.rates.sediment_removal_percent == 0)
+  match @reason {
+    :untreated_area => false
+    :failed_siting => not rating.violations.is_empty() and @amount == bypassed
+    :undersized => rating.violations.is_empty() and @amount == bypassed
+    :weak_treatment => @amount == released or (is_useless and @amount == released + bypassed)
+  }
+}
+
 // `node` is the feature that it comes from, or none for an area.
 type Leak { node: Size?, cause: Cause }
 
 // A flow on its way to a node, with what's at fault if it's a leak.
 type Link { to: Size, flow: Flow, reason: Reason }
+
+fn Link.cause(self, name: Name, measure: Measure) -> Cause {
+  Cause { name, reason: @reason, amount: @flow.load.amount(measure) }
+}
 
 // The leaks of water, or else of sediment, that reach each node.
 internal type Leaks {
@@ -42,11 +75,14 @@ internal fn Leaks.find(
   required: Percent,
 ) -> Leaks {
   proved require passages.size == network.stages.size
+  proved require every node, passage in passages { passage.is_right(network.stages[node].rating) }
   claim result.measure == measure and result.required == required
   claim result.is_complete(network, passages)
+  claim result.is_sound(network, passages)
 
   var leaks = Leaks { measure, required }
   for index, source in network.sources {
+    invariant leaks.is_sound(network, passages)
     invariant every outlet: Size {
       if outlet >= network.stages.size and leaks.reaching(outlet).is_empty() {
         every done in network.sources[..index] {
@@ -64,6 +100,7 @@ internal fn Leaks.find(
 
   spec from_areas = leaks
   for node, stage in network.stages {
+    invariant leaks.is_sound(network, passages)
     invariant every target: Size {
       if leaks.reaching(target).is_empty() {
         from_areas.reaching(target).is_empty() and every done in 0..node {
@@ -79,6 +116,14 @@ internal fn Leaks.find(
 }
 
 fn Leaks.add_feature(edit self, node: Size, stage: Stage, passage: Passage) {
+  proved require passage.is_right(stage.rating)
+  claim every target: Size {
+    every leak in @reaching(target) {
+      (old self).reaching(target).has(leak)
+        or (leak.node == node and leak.leaves(stage, passage, target, @measure))
+    }
+  }
+
   claim every target: Size {
     if @reaching(target).is_empty() {
       (old self).reaching(target).is_empty()
@@ -87,7 +132,19 @@ fn Leaks.add_feature(edit self, node: Size, stage: Stage, passage: Passage) {
   }
 
   links = links_from(stage, passage, @measure)
+  prove every link in links {
+    leak = Leak { node, cause: link.cause(stage.name, @measure) }
+    leak.cause.amount == 0 or leak.leaves(stage, passage, link.to, @measure)
+  }
+
   for index, link in links {
+    invariant every target: Size {
+      every leak in @reaching(target) {
+        (old self).reaching(target).has(leak)
+          or (leak.node == node and leak.leaves(stage, passage, target, @measure))
+      }
+    }
+
     invariant every target: Size {
       if @reaching(target).is_empty() {
         (old self).reaching(target).is_empty() and every done in 0..index {
@@ -126,11 +183,17 @@ fn Leaks.add_if_leaking(edit self, name: Name, node: Size?, link: Link) {
     }
   }
 
-  amount = link.flow.load.amount(@measure)
-  allowed = left_after(link.flow.runoff().amount(@measure), @required)
-  if amount <= allowed { return }
+  claim every target: Size {
+    every leak in @reaching(target) {
+      is_new = target == link.to and leak == Leak { node, cause: link.cause(name, @measure) }
+      (old self).reaching(target).has(leak) or (is_new and leak.cause.amount > 0)
+    }
+  }
 
-  cause = Cause { name, reason: link.reason, amount }
+  cause = link.cause(name, @measure)
+  allowed = left_after(link.flow.runoff().amount(@measure), @required)
+  if cause.amount <= allowed { return }
+
   @into.get_or_insert(link.to, []).push(Leak { node, cause })
 }
 
@@ -140,9 +203,11 @@ internal fn Leaks.causes(self, outlet_node: Size) -> List<Cause> {
   claim @explains(outlet_node, result)
 
   nodes = graph.reachable([outlet_node], node => @reaching(node).filter_map(leak => leak.node))
-  nodes.keys()
+  causes = nodes.keys()
     .flat_map(node => @reaching(node).map(leak => leak.cause))
     .sorted_by(cause => (cause.reason == :weak_treatment, -cause.amount, cause.name[..]))
+  prove @is_trail(outlet_node, nodes.keys(), causes)
+  causes
 }
 
 fn Leaks.reaching(self, node: Size) -> [Leak] {

@@ -5,7 +5,7 @@ part terms, proofs/review
 
 import ./amounts { Amount, Load, Measure, percent_of }
 import ./catchment { is_catchment }
-import ./causes { Cause, Leaks, is_tight, shortfall_has_cause }
+import ./causes { Cause, Leaks, are_fair, causes_are_fair, is_tight, shortfall_has_cause }
 import ./names { Name }
 import ./network { Network, PlanError, catchments_match }
 import ./plan { Plan }
@@ -137,6 +137,14 @@ pub fn Review.of(plan: Plan, standards: Standards) -> Review fails PlanError {
     }
   }
 
+  // Each cause agrees with the rest of the review, and drains to the outlet that blames it.
+  claim if succeeds { result.has_true_causes(plan) }
+  claim if succeeds {
+    every names: List<Name> {
+      if is_catchment(names, plan, standards) { result.blames_within(names) }
+    }
+  }
+
   network = Network.of(plan, standards)
   routing = route(network)
   review = review_network(network, routing, standards.required)
@@ -150,14 +158,21 @@ pub fn Review.of(plan: Plan, standards: Standards) -> Review fails PlanError {
   }
 
   prove every names: List<Name> {
-    every measure: Measure {
-      if is_catchment(names, plan, standards) { review.is_supplied_by(names, measure) }
-    }
+    if is_catchment(names, plan, standards) { network.is_catchment(names) }
   } by {
     catchments_match(network, plan, standards, names)
+  }
+
+  prove every names: List<Name> {
+    every measure: Measure {
+      if network.is_catchment(names) { review.is_supplied_by(names, measure) }
+    }
+  } by {
     catchment_supplies_itself(review, network, routing, names, measure)
   }
 
+  proof catchment_has_causes(review, network, routing)
+  proof causes_agree(review, plan, network, routing)
   review
 }
 
@@ -165,6 +180,7 @@ fn review_network(network: Network, routing: Routing, required: Rates) -> Review
   proved require routing.adds_up(network), routing.follows(network)
   claim result.reports(network, routing)
   claim result.adds_up()
+  claim result.has_fair_causes(network, routing)
   claim every outlet in result.outlets {
     outlet.passes() == outlet.meets(required) and outlet.has_exact_shortfalls(required)
   }
@@ -207,6 +223,12 @@ fn review_network(network: Network, routing: Routing, required: Rates) -> Review
     outlet = judge(name, node, discharge, required, leaks)
     prove every shortfall in outlet.shortfalls { not shortfall.causes.is_empty() } by {
       shortfall_has_cause(leaks[Int(shortfall.measure)], network, routing, node, shortfall.causes)
+    }
+
+    prove every shortfall in outlet.shortfalls {
+      are_fair(shortfall.causes, network, routing.passages, node, shortfall.measure)
+    } by {
+      causes_are_fair(leaks[Int(shortfall.measure)], network, routing, node, shortfall.causes)
     }
 
     outlets.push(outlet)

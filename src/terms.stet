@@ -83,3 +83,48 @@ pub spec fn OutletReview.is_short_by(self, measure: Measure, missing: Int) -> Bo
       shortfall.measure != measure or shortfall.amount == missing
     }
 }
+
+// The cause lets something through, and agrees with what the review says of its area or feature.
+// An area is a cause only of the outlet that it drains straight to.
+pub spec fn Review.bears_out(
+  self,
+  cause: Cause,
+  outlet: Name,
+  plan: Plan,
+  measure: Measure,
+) -> Bool {
+  opaque
+
+  is_area = plan.drains(cause.name, outlet) and any area in @areas {
+    area.name == cause.name and cause.fits_area(area.runoff, measure)
+  }
+
+  is_feature = any found in @features {
+    found.name == cause.name and cause.fits_feature(found.rating, found.treatment, measure)
+  }
+
+  cause.amount > 0 and (is_area or is_feature)
+}
+
+pub spec fn Review.has_true_causes(self, plan: Plan) -> Bool {
+  opaque
+
+  every outlet in @outlets {
+    every shortfall in outlet.shortfalls {
+      every cause in shortfall.causes { @bears_out(cause, outlet.name, plan, shortfall.measure) }
+    }
+  }
+}
+
+// The outlets with these names blame only areas and features with these names.
+pub spec fn Review.blames_within(self, names: [Name]) -> Bool {
+  opaque
+
+  every outlet in @outlets {
+    every shortfall in outlet.shortfalls {
+      every cause in shortfall.causes {
+        if names.has(outlet.name) { names.has(cause.name) }
+      }
+    }
+  }
+}

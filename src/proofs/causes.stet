@@ -1,4 +1,5 @@
-// Shows that an outlet can't fall short unless a leak reaches it.
+// Shows that an outlet can't fall short unless a leak reaches it, and that every cause is a real
+// flow on its way to that outlet.
 part of causes
 
 // With no rounding, what's kept is at least the required percentage of what there was.
@@ -49,7 +50,22 @@ internal spec fn Leaks.is_complete(self, network: Network, passages: [Passage]) 
 internal spec fn Leaks.explains(self, node: Size, causes: [Cause]) -> Bool {
   opaque
 
-  @reaching(node).is_empty() or not causes.is_empty()
+  (@reaching(node).is_empty() or not causes.is_empty())
+    and any nodes: List<Size> { @is_trail(node, nodes, causes) }
+}
+
+// The nodes were found by following leaks up from the outlet, and each cause reaches one of them.
+spec fn Leaks.is_trail(self, outlet: Size, nodes: [Size], causes: [Cause]) -> Bool {
+  (every at, node in nodes {
+    node == outlet or any earlier in 0..at {
+      any leak in @reaching(nodes[earlier]) { leak.node == node }
+    }
+  })
+    and every cause in causes {
+      any node in nodes {
+        any leak in @reaching(node) { leak.cause == cause }
+      }
+    }
 }
 
 internal proof fn shortfall_has_cause(
@@ -80,6 +96,123 @@ internal proof fn shortfall_has_cause(
         delivered(network, passages, node, kept),
         leaks.required,
       )
+    }
+  }
+}
+
+// The feature really lets this much through to the target, for this reason.
+spec fn Leak.leaves(self, stage: Stage, passage: Passage, target: Int, measure: Measure) -> Bool {
+  opaque
+
+  is_released = stage.drains_to == target and stage.rating.violations.is_empty()
+  (is_released or stage.overflows_to == target)
+    and @cause.name == stage.name
+    and @cause.amount > 0
+    and @cause.fits_feature(stage.rating, passage.treatment, measure)
+}
+
+spec fn Cause.is_area_at(self, target: Int, network: Network, measure: Measure) -> Bool {
+  any source in network.sources {
+    source.drains_to == target and source.name == @name and @fits_area(source.runoff, measure)
+  }
+}
+
+spec fn Leak.is_real(
+  self,
+  network: Network,
+  passages: [Passage],
+  target: Int,
+  measure: Measure,
+) -> Bool {
+  if @node is some(node) {
+    node < network.stages.size
+      and node < passages.size
+      and @leaves(network.stages[node], passages[node], target, measure)
+  } else {
+    target >= network.stages.size
+      and @cause.amount > 0
+      and @cause.is_area_at(target, network, measure)
+  }
+}
+
+internal spec fn Leaks.is_sound(self, network: Network, passages: [Passage]) -> Bool {
+  every target: Size {
+    every leak in @reaching(target) { leak.is_real(network, passages, target, @measure) }
+  }
+}
+
+// The cause is an area that drains straight to the outlet, or a feature, and fits it.
+internal spec fn Cause.is_real(
+  self,
+  network: Network,
+  passages: [Passage],
+  outlet: Int,
+  measure: Measure,
+) -> Bool {
+  opaque
+
+  @amount > 0
+    and (@is_area_at(outlet, network, measure) or any node, stage in network.stages {
+      node < passages.size
+        and stage.name == @name
+        and @fits_feature(stage.rating, passages[node].treatment, measure)
+    })
+}
+
+// The causes are real, and are in every catchment that the outlet is in.
+internal spec fn are_fair(
+  causes: [Cause],
+  network: Network,
+  passages: [Passage],
+  outlet: Int,
+  measure: Measure,
+) -> Bool {
+  opaque
+
+  (every cause in causes { cause.is_real(network, passages, outlet, measure) })
+    and every names: List<Name> {
+      if network.is_catchment(names) and network.is_among(outlet, names) {
+        every cause in causes { names.has(cause.name) }
+      }
+    }
+}
+
+internal proof fn causes_are_fair(
+  leaks: Leaks,
+  network: Network,
+  routing: Routing,
+  outlet: Size,
+  causes: [Cause],
+) {
+  require leaks.is_sound(network, routing.passages), leaks.explains(outlet, causes)
+  claim are_fair(causes, network, routing.passages, outlet, leaks.measure)
+
+  prove every nodes: List<Size> {
+    if leaks.is_trail(outlet, nodes, causes) {
+      are_fair(causes, network, routing.passages, outlet, leaks.measure)
+    }
+  } by {
+    prove every node in nodes { node == outlet or node < network.stages.size }
+    prove every cause in causes {
+      cause.is_real(network, routing.passages, outlet, leaks.measure)
+    }
+
+    prove every names: List<Name> {
+      if network.is_catchment(names) and network.is_among(outlet, names) {
+        every cause in causes { names.has(cause.name) }
+      }
+    } by {
+      prove every node in nodes {
+        every leak in leaks.reaching(node) {
+          if network.is_among(node, names) {
+            names.has(leak.cause.name) and network.is_among(leak.node else node, names)
+          }
+        }
+      }
+
+      prove every count in 0..nodes.size + 1 {
+        every at in 0..count { network.is_among(nodes[at], names) }
+      }
     }
   }
 }

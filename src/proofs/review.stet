@@ -90,3 +90,48 @@ proof fn catchment_supplies_itself(
     == shed(network.sources, names, load)
   prove shed(network.sources, names, credit) == 0
 }
+
+spec fn Review.has_fair_causes(self, network: Network, routing: Routing) -> Bool {
+  every index, outlet in @outlets {
+    outlet.has_fair_causes(network, routing, network.stages.size + index)
+  }
+}
+
+spec fn OutletReview.has_fair_causes(self, network: Network, routing: Routing, node: Int) -> Bool {
+  opaque
+
+  every shortfall in @shortfalls {
+    are_fair(shortfall.causes, network, routing.passages, node, shortfall.measure)
+  }
+}
+
+proof fn catchment_has_causes(review: Review, network: Network, routing: Routing) {
+  require review.reports(network, routing), review.has_fair_causes(network, routing)
+  claim every names: List<Name> {
+    if network.is_catchment(names) { review.blames_within(names) }
+  }
+
+  prove every names: List<Name> {
+    every index, outlet in review.outlets {
+      network.is_among(network.stages.size + index, names) == names.has(outlet.name)
+    }
+  }
+}
+
+proof fn causes_agree(review: Review, plan: Plan, network: Network, routing: Routing) {
+  require network.has_links_of(plan), review.reports(network, routing)
+  require review.has_fair_causes(network, routing)
+  claim review.has_true_causes(plan)
+
+  prove every index, outlet in review.outlets {
+    every shortfall in outlet.shortfalls {
+      every cause in shortfall.causes {
+        review.bears_out(cause, outlet.name, plan, shortfall.measure)
+      }
+    }
+  } by {
+    node = network.stages.size + index
+    prove network.names()[node] == outlet.name
+    prove cause.is_real(network, routing.passages, node, shortfall.measure)
+  }
+}
