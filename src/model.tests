@@ -221,6 +221,45 @@ test "every pair of features in a series matches the model" {
   }
 }
 
+fn links_of(name: Str, plan: Plan) -> List<Name> {
+  feature = plan.features.first_where(each => each.name == name) else return []
+  [feature.drains_to, feature.overflows_to else feature.drains_to]
+}
+
+// Water that's still moving after more links than there are features has gone round in a circle.
+fn has_circle(plan: Plan) -> Bool {
+  var reached = plan.features.map(feature => feature.name)
+  for _ in 0..=plan.features.size { reached = reached.flat_map(name => links_of(name, plan)) }
+  not reached.is_empty()
+}
+
+fn linkings(name: Name) -> List<Feature> {
+  targets: List<Name> = ["a", "b", "c", "creek"]
+  targets.flat_map(main => targets.map(overflow => sited(name, "swale", 300, main, overflow)))
+}
+
+test "however three features are linked, the plan is reviewed unless it has a circle" {
+  city = samples.city()
+  areas: List<Area> = [paved("lot", 100, "a"), paved("walk", 10, "c")]
+  for a in linkings("a") {
+    for b in linkings("b") {
+      for c in linkings("c") {
+        plan = Plan { areas, features: [a, b, c], outlets: ["creek"] }
+        compare_with_model(plan, city) catch :circular_drainage(circle) {
+          expect has_circle(plan) and not circle.is_empty()
+          for at, name in circle {
+            expect links_of(name, plan).has(circle[(at + 1) % circle.size])
+          }
+
+          continue
+        }
+
+        expect not has_circle(plan)
+      }
+    }
+  }
+}
+
 test "causes drain to their outlet, and let through enough to explain its shortfall" (
   sketch: Sketch,
 ) {

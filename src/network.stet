@@ -37,6 +37,22 @@ pub PlanError is Shown {
   }
 }
 
+// The plan really has this fault. Circles and amounts that are too large are left to tests.
+pub spec fn PlanError.is_true_of(self, plan: Plan, standards: Standards) -> Bool {
+  match self {
+    :no_areas => plan.areas.is_empty()
+    :repeated_name(name) => plan.repeats(name)
+    :unknown_surface(name, surface) => not standards.surfaces.has(surface)
+      and any area in plan.areas { area.name == name and area.surface == surface }
+    :unknown_kind(name, kind) => not standards.feature_kinds.has(kind)
+      and any feature in plan.features { feature.name == name and feature.kind == kind }
+    :unknown_target(name, target) => (plan.drains(name, target) or plan.overflows(name, target))
+      and not plan.outlets.has(target)
+      and every feature in plan.features { feature.name != target }
+    :circular_drainage(_) | :too_large(_) => true
+  }
+}
+
 // An area, with its runoff and the node that it drains to.
 internal data Source { name: Name, runoff: Load, drains_to: Size }
 
@@ -124,6 +140,8 @@ internal fn Network.of(plan: Plan, standards: Standards) -> Network fails PlanEr
     plan.names().all_distinct(name => name) and result.has_links_of(plan)
   }
 
+  claim if fails problem { problem.is_true_of(plan, standards) }
+
   // With no areas there's no runoff, so a plan that left them out would pass.
   if plan.areas.is_empty() { fail :no_areas }
   check_names(plan)
@@ -131,6 +149,7 @@ internal fn Network.of(plan: Plan, standards: Standards) -> Network fails PlanEr
 
   features = upstream_first(plan)
   nodes = number_nodes(features, plan.outlets)
+  prove has_nodes_of(nodes, plan)
   sources = plan.areas.map(area => source_for(area, standards, nodes))
   stages = features.map(feature => stage_for(feature, standards, nodes))
   check_total(sources)
@@ -142,11 +161,16 @@ internal fn Network.of(plan: Plan, standards: Standards) -> Network fails PlanEr
 
 fn check_names(plan: Plan) {
   claim if succeeds { plan.names().all_distinct(name => name) }
+  claim if fails problem { problem is :repeated_name(name) and plan.repeats(name) }
 
   names = plan.areas.map(area => area.name) + node_names(plan.features, plan.outlets)
   var seen = Set<Text>()
   for index, name in names {
     invariant every done in 0..index { seen.has(names[done]) }
+    invariant every other in seen {
+      any done in 0..index { names[done] == other }
+    }
+
     invariant every done in 0..index {
       every other in 0..done { names[done] != names[other] }
     }
@@ -162,6 +186,8 @@ fn node_names(features: [Feature], outlets: [Name]) -> List<Name> {
 
 fn number_nodes(features: [Feature], outlets: [Name]) -> Map<Text, Size> {
   claim numbers(result, features.map(feature => feature.name) + outlets)
+  claim every feature in features { result.has(feature.name) }
+  claim every name in outlets { result.has(name) }
 
   var nodes = Map<Text, Size>()
   for node, name in node_names(features, outlets) { nodes[name] = node }
@@ -195,6 +221,10 @@ fn upstream_first(plan: Plan) -> List<Feature> {
     every placed in result {
       any feature in plan.features { identical(placed, feature) }
     }
+  }
+
+  claim if fails problem {
+    every standards: Standards { problem.is_true_of(plan, standards) }
   }
 
   nodes = number_nodes(plan.features, plan.outlets)
@@ -232,6 +262,13 @@ fn source_for(area: Area, standards: Standards, nodes: Map<Text, Size>) -> Sourc
 fn stage_for(feature: Feature, standards: Standards, nodes: Map<Text, Size>) -> Stage {
   claim if succeeds {
     result.is_for(feature, standards) and result.is_linked_as(feature, nodes)
+  }
+
+  claim if fails problem {
+    every plan: Plan {
+      is_in_plan = any other in plan.features { identical(other, feature) }
+      if is_in_plan and has_nodes_of(nodes, plan) { problem.is_true_of(plan, standards) }
+    }
   }
 
   kind = standards.feature_kinds.get(feature.kind)

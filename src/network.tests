@@ -56,6 +56,13 @@ test "water can't drain in a circle" {
   ) fails :circular_drainage(["b", "c", "a"])
 }
 
+test "the largest total that can be counted is accepted" {
+  // Each of these square meters sheds 1,000 mg.
+  large = paved("a", 9_223_372_036_854_775, "creek")
+  expect network_of([large, paved("b", 0.8, "creek")]) succeeds
+  expect network_of([large, paved("b", 0.9, "creek")]) fails :too_large("b")
+}
+
 test "runoff that's too much to count is refused, for one area or in total" {
   huge = paved("a", 5_000_000_000_000_000, "creek")
   expect network_of([huge, Area { ..huge, name: "b" }]) fails :too_large("b")

@@ -40,6 +40,10 @@ pub spec fn Plan.names(self) -> [Name] {
   @areas.map(area => area.name) + (@features.map(feature => feature.name) + @outlets)
 }
 
+pub spec fn Plan.repeats(self, name: Name) -> Bool {
+  any index, later in @names() { later == name and @names()[..index].has(name) }
+}
+
 // The plan sends this area's runoff, or this feature's treated water, straight to the target.
 pub spec fn Plan.drains(self, name: Name, target: Name) -> Bool {
   opaque

@@ -145,6 +145,9 @@ pub fn Review.of(plan: Plan, standards: Standards) -> Review fails PlanError {
     }
   }
 
+  // A plan isn't refused for a mistake in its names or links that it doesn't have.
+  claim if fails problem { problem.is_true_of(plan, standards) }
+
   network = Network.of(plan, standards)
   routing = route(network)
   review = review_network(network, routing, standards.required)

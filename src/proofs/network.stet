@@ -26,6 +26,11 @@ spec fn numbers(nodes: Map<Text, Size>, names: [Name]) -> Bool {
   }
 }
 
+spec fn has_nodes_of(nodes: Map<Text, Size>, plan: Plan) -> Bool {
+  (every feature in plan.features { nodes.has(feature.name) })
+    and every name in plan.outlets { nodes.has(name) }
+}
+
 spec fn Stage.is_linked_as(self, feature: Feature, nodes: Map<Text, Size>) -> Bool {
   @name == feature.name
     and nodes.get(feature.drains_to) == @drains_to
