@@ -28,6 +28,13 @@ fn complain(exit_code: u8, message: Str) -> u8 {
 fn refuse(file: cli.File, problem: Str) -> u8 { complain(bad_input, "{file.text()}: {problem}") }
 
 fn main() -> u8 {
+  // Scripts take the exit code as the verdict.
+  claim every Review.of(_, _) returned review {
+    result == 3 or result == (if review.passes() { 0 } else { 1 })
+  }
+
+  claim if Review.of failed _ { result == 2 }
+
   options = cli.read<Options>("stormwater") catch e { return cli.report(e) }
   city_json = io.read(options.city.path()) catch e { return complain(bad_input, "{e.unquoted()}") }
   plan_json = io.read(options.plan.path()) catch e { return complain(bad_input, "{e.unquoted()}") }

@@ -45,6 +45,7 @@ test "a mistake in the plan is refused, with no report" with scenarios {
       `"features[2]": line 31: overflow_to isn't allowed here. Did you mean overflows_to?`,
     ),
     (`"driveway"`, `"a\nPASS"`, `"areas[2].name": must be one line of visible text`),
+    ("800,", "9000000000000000,", `"parking lot": the water or sediment is too much to count`),
     (`"driveway"`, `"creek"`, `the name "creek" is used more than once`),
     (`"roof"`, `"thatch"`, `"office roof": the city has no surface "thatch"`),
     (`"pond"`, `"moat"`, `"low pond": the city has no feature kind "moat"`),
@@ -58,6 +59,13 @@ test "a mistake in the plan is refused, with no report" with scenarios {
   with_examples(() => {
     write_file("plan", example_plan.replace(right, wrong))
     expect run_command("city plan") == refusal("plan: {message}")
+  })
+}
+
+test "a plan with no areas is refused, and doesn't pass" with scenarios {
+  with_examples(() => {
+    write_file("plan", `{"areas": [], "outlets": ["creek"]}`)
+    expect run_command("city plan") == refusal("plan: the plan has no areas")
   })
 }
 

@@ -9,5 +9,12 @@ code=0
 [ "$code" = 1 ] || { echo "the example should exit with 1, but exited with $code"; exit 1; }
 diff "$examples/report.txt" report
 
+if [ -w /dev/full ]; then
+  code=0
+  "$PROGRAM" "$examples/city.json" "$examples/plan.json" > /dev/full 2> errors || code=$?
+  [ "$code" = 3 ] || { echo "a lost report should exit with 3, but exited with $code"; exit 1; }
+  grep -q 'the report is incomplete' errors
+fi
+
 "$PROGRAM" --help > help
 grep -q 'CITY PLAN' help
