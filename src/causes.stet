@@ -82,7 +82,6 @@ internal fn Leaks.find(
 
   var leaks = Leaks { measure, required }
   for index, source in network.sources {
-    invariant leaks.is_sound(network, passages)
     invariant every outlet: Size {
       if outlet >= network.stages.size and leaks.reaching(outlet).is_empty() {
         every done in network.sources[..index] {
@@ -100,6 +99,7 @@ internal fn Leaks.find(
 
   spec from_areas = leaks
   for node, stage in network.stages {
+    // Only real leaks are recorded, and a node has none only if none was sent to it.
     invariant leaks.is_sound(network, passages)
     invariant every target: Size {
       if leaks.reaching(target).is_empty() {
@@ -132,19 +132,7 @@ fn Leaks.add_feature(edit self, node: Size, stage: Stage, passage: Passage) {
   }
 
   links = links_from(stage, passage, @measure)
-  prove every link in links {
-    leak = Leak { node, cause: link.cause(stage.name, @measure) }
-    leak.cause.amount == 0 or leak.leaves(stage, passage, link.to, @measure)
-  }
-
   for index, link in links {
-    invariant every target: Size {
-      every leak in @reaching(target) {
-        (old self).reaching(target).has(leak)
-          or (leak.node == node and leak.leaves(stage, passage, target, @measure))
-      }
-    }
-
     invariant every target: Size {
       if @reaching(target).is_empty() {
         (old self).reaching(target).is_empty() and every done in 0..index {

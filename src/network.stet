@@ -145,7 +145,6 @@ internal fn Network.of(plan: Plan, standards: Standards) -> Network fails PlanEr
   // With no areas there's no runoff, so a plan that left them out would pass.
   if plan.areas.is_empty() { fail :no_areas }
   check_names(plan)
-  proof names_differ(plan)
 
   features = upstream_first(plan)
   nodes = number_nodes(features, plan.outlets)
@@ -241,6 +240,7 @@ fn upstream_first(plan: Plan) -> List<Feature> {
     fail PlanError.circular_drainage(names)
   }
 
+  // The order has every feature and is no longer than the list, so it has none twice.
   proof pigeonhole(range_list(0, order.size), index => index, order.map(index => Int(index)))
   order.map(index => plan.features[index])
 }

@@ -62,7 +62,7 @@ pub spec fn Rating.is_for(self, feature: Feature, kind: FeatureKind) -> Bool {
     }
 }
 
-// The same, for the kind that the plan gives the feature.
+// The rating is for this feature, and for the kind that the plan gives it.
 pub spec fn Rating.is_fair_to(self, feature: Feature, standards: Standards) -> Bool {
   opaque
 

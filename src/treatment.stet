@@ -105,7 +105,4 @@ proof fn ratios_chain(a: Int, b: Int, c: Int, d: Int, e: Int, f: Int) {
   require b >= 0, d > 0, f >= 0
   require a * d >= c * b, c * f >= e * d
   claim a * f >= e * b
-
-  prove a * d * f >= c * b * f
-  prove c * f * b >= e * d * b
 }

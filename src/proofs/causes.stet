@@ -7,6 +7,7 @@ internal spec fn is_enough(left: Int, kept: Int, required: Percent) -> Bool {
   kept * 10_000 >= (left + kept) * required.units
 }
 
+// The flow isn't a leak.
 internal spec fn is_tight(flow: Flow, measure: Measure, required: Percent) -> Bool {
   opaque
 
@@ -193,9 +194,6 @@ internal proof fn causes_are_fair(
     }
   } by {
     prove every node in nodes { node == outlet or node < network.stages.size }
-    prove every cause in causes {
-      cause.is_real(network, routing.passages, outlet, leaks.measure)
-    }
 
     prove every names: List<Name> {
       if network.is_catchment(names) and network.is_among(outlet, names) {

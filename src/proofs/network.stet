@@ -10,13 +10,6 @@ proof fn names_differ(plan: Plan) {
     (every area in plan.areas { area.name != feature.name })
       and every name in plan.outlets { name != feature.name }
   }
-
-  names = plan.names()
-  prove every index, area in plan.areas { names[index] == area.name }
-  prove every index, feature in plan.features { names[plan.areas.size + index] == feature.name }
-  prove every index, name in plan.outlets {
-    names[plan.areas.size + plan.features.size + index] == name
-  }
 }
 
 // Each name in the map leads to a node of that name.
@@ -59,29 +52,6 @@ proof fn links_match(network: Network, plan: Plan, features: [Feature], nodes: M
   names = network.names()
   prove names == features.map(feature => feature.name) + plan.outlets
   prove names.all_distinct(name => name)
-  prove every node, target in names {
-    every index, source in network.sources {
-      plan.drains(source.name, target) == (source.drains_to == node)
-    }
-  } by {
-    area_has_one_link(plan, index, target)
-  }
-
-  prove every node, target in names {
-    every index, stage in network.stages {
-      plan.drains(stage.name, target) == (stage.drains_to == node)
-        and plan.overflows(stage.name, target) == (stage.overflows_to == node)
-    }
-  } by {
-    feature_has_two_links(plan, features[index], target)
-  }
-}
-
-proof fn area_has_one_link(plan: Plan, index: Int, target: Name) {
-  require plan.names().all_distinct(name => name), 0 <= index < plan.areas.size
-  claim plan.drains(plan.areas[index].name, target) == (plan.areas[index].drains_to == target)
-
-  names_differ(plan)
 }
 
 proof fn feature_has_two_links(plan: Plan, feature: Feature, target: Name) {
@@ -90,10 +60,9 @@ proof fn feature_has_two_links(plan: Plan, feature: Feature, target: Name) {
   claim plan.drains(feature.name, target) == (feature.drains_to == target)
   claim plan.overflows(feature.name, target)
     == ((feature.overflows_to else feature.drains_to) == target)
-
-  names_differ(plan)
 }
 
+// A catchment of the plan is also one of its network.
 internal proof fn catchments_match(
   network: Network,
   plan: Plan,
@@ -111,11 +80,6 @@ internal proof fn catchments_match(
   claim network.is_catchment(names)
 
   targets = network.names()
-  prove every index, source in network.sources {
-    if network.is_among(source.drains_to, names) { names.has(source.name) }
-  } by {
-    area_has_one_link(plan, index, targets[source.drains_to])
-  }
 
   prove every stage in network.stages {
     every feature in plan.features {

@@ -26,6 +26,7 @@ spec fn Review.reports(self, network: Network, routing: Routing) -> Bool {
     }
 }
 
+// Adding up along the plan's links gives the same as adding up along the network's.
 proof fn links_agree(
   review: Review,
   plan: Plan,
@@ -40,10 +41,6 @@ proof fn links_agree(
     == delivered(network, routing.passages, node, :load(measure))
 
   target = network.names()[node]
-  prove every count in 0..review.areas.size + 1 {
-    review.areas[..count].sum(area => area.sent_to(target, plan, measure))
-      == runoff_to(network.sources[..count], node, :load(measure))
-  }
 
   prove every count in 0..review.features.size + 1 {
     runoff_to(network.sources, node, :load(measure))
@@ -52,6 +49,7 @@ proof fn links_agree(
   }
 }
 
+// This is `discharge_is_limited` for the credit, and for the load and the credit together.
 proof fn catchment_supplies_itself(
   review: Review,
   network: Network,
@@ -67,11 +65,6 @@ proof fn catchment_supplies_itself(
   credit = Tally.credit(measure)
   discharge_is_limited(routing, network, names, load)
   discharge_is_limited(routing, network, names, credit)
-  prove every count in 0..review.areas.size + 1 {
-    runoff_from(review.areas[..count], names, measure)
-        == shed(network.sources[..count], names, load)
-      and shed(network.sources[..count], names, credit) == 0
-  }
 
   prove every count in 0..review.features.size + 1 {
     kept = kept_by(review.features[..count], names, measure)
@@ -88,7 +81,6 @@ proof fn catchment_supplies_itself(
 
   prove runoff_from(review.areas[..review.areas.size], names, measure)
     == shed(network.sources, names, load)
-  prove shed(network.sources, names, credit) == 0
 }
 
 spec fn Review.has_fair_causes(self, network: Network, routing: Routing) -> Bool {
@@ -110,12 +102,6 @@ proof fn catchment_has_causes(review: Review, network: Network, routing: Routing
   claim every names: List<Name> {
     if network.is_catchment(names) { review.blames_within(names) }
   }
-
-  prove every names: List<Name> {
-    every index, outlet in review.outlets {
-      network.is_among(network.stages.size + index, names) == names.has(outlet.name)
-    }
-  }
 }
 
 proof fn causes_agree(review: Review, plan: Plan, network: Network, routing: Routing) {
@@ -132,6 +118,5 @@ proof fn causes_agree(review: Review, plan: Plan, network: Network, routing: Rou
   } by {
     node = network.stages.size + index
     prove network.names()[node] == outlet.name
-    prove cause.is_real(network, routing.passages, node, shortfall.measure)
   }
 }

@@ -40,12 +40,6 @@ proof fn received_from_areas(network: Network, names: [Name], count: Int, tally:
   if count > 0 {
     node = count - 1
     received_from_areas(network, names, node, tally)
-    prove every done in 0..network.sources.size + 1 {
-      sources = network.sources[..done]
-      own = if network.is_among(node, names) { runoff_to(sources, node, tally) } else { 0 }
-      drained(network, sources, names, count, tally)
-        == drained(network, sources, names, node, tally) + own
-    }
   }
 }
 
