@@ -24,6 +24,18 @@ test "only the limit that's too low is named" {
     .contains("back garden (rain garden) receives 18,000 L, but its soil takes 7,200 L\n")
 }
 
+test "each condition that a feature fails is explained" {
+  report = report_on(plan_json.replace(`0.9, "building_setback_m": 12`, `0.5`))
+  finding = "back garden (rain garden) earns no credit:"
+  expect report.contains("{finding} water_table_clearance_m is 0.5, and must be at least 0.6\n")
+  expect report.contains("{finding} building_setback_m wasn't measured\n")
+}
+
+test "soil that takes just enough isn't named" {
+  expect report_on(plan_json.replace(`"footprint_m2": 20`, `"footprint_m2": 50`))
+    .contains("back garden (rain garden) receives 18,000 L, but it stores 10,000 L\n")
+}
+
 test "a feature that's just large enough has no finding, but may be too weak" {
   plan = Plan {
     areas: [paved("lot", 10, "a")],
