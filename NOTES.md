@@ -15,6 +15,7 @@ SPEC.md gives no formulas. These are the answers that the program uses, for the 
 4. A feature is credited only for the water that it can really treat. The rest bypasses it, and keeps its sediment.
 5. An outlet passes exactly when it meets both requirements, and a plan passes only when every outlet does.
 6. Every shortfall names at least one cause, and never blames anything that doesn't drain to that outlet.
+7. An outlet's credit and runoff come only from the features and areas that drain to it.
 
 ## Other rules
 - Runoff and its sediment round to the nearest unit, with halves going up. What a feature lets through, what its soil can take and what an outlet must keep all round down.

@@ -24,7 +24,7 @@ The exit code is 0 if every outlet passes, 1 if any fails, 2 if the plan can't b
 
 [The city's file](examples/city.json) has the storm's depth, the percentages that every outlet must reach, and two tables. The example's numbers are made up.
 - `surfaces` gives each surface's runoff coefficient and sediment concentration.
-- `feature_kinds` gives each kind's `credit` and its `siting` conditions. A condition is a `min`, a `max` or both, on any measurement that the city names. A kind that empties into the soil also has `drawdown_hours`.
+- `feature_kinds` gives each kind's `credit` and its `siting` conditions. A condition is a `min`, a `max` or both, on any measurement that the city names, and one with neither is refused. A kind that empties into the soil also has `drawdown_hours`.
 
 [The plan](examples/plan.json) lists areas, features and outlets. Each area or feature `drains_to` a feature or an outlet. Overflow goes the same way, unless the feature has `overflows_to`. A feature's `site` holds its soil results and other measurements, and needs `infiltration_mm_per_hour` if its kind has a drawdown time.
 
@@ -63,18 +63,27 @@ fn print_causes(city_json: [u8], plan_json: [u8]) {
 
 ## What's proved, and what's tested
 
-A plan is first turned into a network of areas, rated features and outlets. These are proved for every such network:
-- Water retained and water discharged add up exactly to the runoff, for the site and at each outlet. So does sediment. Together, the outlets are credited with just what the features keep.
-- A feature or an outlet receives exactly what its links bring. A feature keeps, releases or bypasses all of that, so it can't remove sediment that doesn't reach it.
-- A feature with a siting violation keeps nothing.
-- A feature treats no more than its storage and its soil allow, and overflow keeps its share of the sediment, to within a milligram.
-- An outlet passes exactly when it's less than a liter short of the one requirement, and less than a milligram short of the other.
+These are proved of every review that `Review.of` returns, in terms of the plan and the standards that it was given. The claims are in [src/review.stet](src/review.stet).
+- Each area, feature and outlet appears once. An area's runoff and sediment follow step 1, for its own size and surface.
+- Water retained and water discharged add up exactly to the site's runoff. So does sediment.
+- A feature or an outlet receives exactly what the plan's links bring it. A feature keeps, releases or bypasses all of that, so it can't remove sediment that doesn't reach it.
+- A feature is rated by its own readings, size and kind. If it fails a siting condition, or lacks a reading that it needs, it keeps nothing.
+- What a feature treats, bypasses, retains and removes is exactly what steps 2 to 4 give, rounded as NOTES.md says. The water that flows on is no cleaner than the city's removal rate would make it, to within two milligrams.
+- Together, the outlets are credited with just what the features keep. No outlet, or group of outlets, gets more credit than the features that drain to it keep, or more runoff than the areas that drain to it shed. A badly sited feature counts as draining only where its overflow goes.
+- An outlet passes exactly when it's less than a liter short of the one requirement, and less than a milligram short of the other. Each shortfall is exactly what's missing, and a plan passes exactly when every outlet does.
+- Every shortfall names at least one cause, and every cause drains to that outlet. A cause's amount is what that area sheds, or what that feature releases or bypasses. An "untreated" area drains straight to the outlet, a "badly sited" feature fails its siting, and an "undersized" one doesn't.
 
-These are proved for every area or feature:
-- Runoff follows its formula, to the nearest liter and milligram.
-- A feature has a violation exactly when it fails a condition or lacks a reading that it needs.
-- Its soil is credited with no more than its formula gives, and it retains the table's percentage of what it treats, rounded up.
+It's also proved that:
+- A plan that's refused for having no areas, a repeated name, or an unknown surface, kind or link target really has that fault.
+- Once a plan has been reviewed, the command exits with 0 if it passes and 1 if it fails, or else with 3. If `Review.of` refuses it, the command exits with 2.
 
-That every link in the network leads downstream is checked on every run.
+The proofs cover calls that return, so they don't rule out a crash. That no sum overflows, and that the features were put in order from upstream down, are checked on every run.
 
-The rest is only tested, by examples and by generated plans that are compared with a slow model: reading the files, matching names to build the network, which plans are refused, how much of the treated sediment is removed, which outlet gets the credit, the causes, the whole plan's verdict, the report, and that no number overflows. A script reviews plans of 50,000 features.
+These are only tested:
+- Reading the two files, the report's text, and when the command exits with 3.
+- Which plans are refused for draining in a circle, or for amounts that are too large to count.
+- Each outlet's exact share of the credit, where water divides between outlets. The division at one feature is proved, but for a whole plan only the limits above are.
+- That no cause is left out or repeated, the order of the causes, that a fault which a later feature makes up for isn't blamed, and that a kind which is said to earn too little credit does.
+- Which conditions are listed for a badly sited feature.
+
+Besides examples, the tests compare every flow, verdict, shortfall and cause with a slow model. They do that for generated plans under generated storms and tables, for pairs of features of many kinds and sizes in a series, and for every way to link three features. A script reviews plans of 50,000 features.
