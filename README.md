@@ -71,16 +71,16 @@ These are proved of every review that `Review.of` returns, in terms of the plan 
 - What a feature treats, bypasses, retains and removes is exactly what steps 2 to 4 give, rounded as NOTES.md says. The water that flows on is no cleaner than the city's removal rate would make it, to within two milligrams.
 - Together, the outlets are credited with just what the features keep. No outlet, or group of outlets, gets more credit than the features that drain to it keep, or more runoff than the areas that drain to it shed. A badly sited feature counts as draining only where its overflow goes.
 - An outlet passes exactly when it's less than a liter short of the one requirement, and less than a milligram short of the other. Each shortfall is exactly what's missing, and a plan passes exactly when every outlet does.
-- Every shortfall names at least one cause, and every cause drains to that outlet. A cause's amount is what that area sheds, or what that feature releases or bypasses. An "untreated" area drains straight to the outlet, a "badly sited" feature fails its siting, and an "undersized" one doesn't.
+- Every shortfall names at least one cause, and every cause drains to that outlet. A cause's amount is what that area sheds, or what that feature releases or bypasses, or both if its kind can't reduce that measure at all. An "untreated" area drains straight to the outlet, a "badly sited" feature fails its siting, and an "undersized" one doesn't.
 
 It's also proved that:
 - A plan that's refused for having no areas, a repeated name, or an unknown surface, kind or link target really has that fault.
 - Once a plan has been reviewed, the command exits with 0 if it passes and 1 if it fails, or else with 3. If `Review.of` refuses it, the command exits with 2.
 
-The proofs cover calls that return, so they don't rule out a crash. That no sum overflows, and that the features were put in order from upstream down, are checked on every run.
+The proofs cover calls that return, so they don't rule out a crash, and they rely on the claims of Stet's own libraries. That no sum overflows, and that the features were put in order from upstream down, are checked on every run.
 
 These are only tested:
-- Reading the two files, the report's text, and when the command exits with 3.
+- Reading the two files and refusing a bad one, the report's text, and when the command exits with 3.
 - Which plans are refused for draining in a circle, or for amounts that are too large to count.
 - Each outlet's exact share of the credit, where water divides between outlets. The division at one feature is proved, but for a whole plan only the limits above are.
 - That no cause is left out or repeated, the order of the causes, that a fault which a later feature makes up for isn't blamed, and that a kind which is said to earn too little credit does.
