@@ -49,6 +49,15 @@ test "a fault that a later feature makes up for isn't blamed" {
   expect blamed(:sediment, areas, features) == [("road", :untreated_area, 500_000)]
 }
 
+test "nor is it blamed if that feature spills a liter" {
+  areas: List<Area> = [paved("lot", 100, "a"), paved("road", 90, "creek")]
+  features: List<Feature> = [
+    badly_sited(sited("a", "garden", 1000, "b")),
+    sited("b", "garden", 999, "creek"),
+  ]
+  expect blamed(:water, areas, features) == [("road", :untreated_area, 900), ("b", :undersized, 1)]
+}
+
 test "an overflow from elsewhere is blamed on the feature that spills it" {
   garden = sited("a", "garden", 900, "sewer", overflows_to: "creek")
   expect blamed(:water, [paved("lot", 100, "a")], [garden]) == [("a", :undersized, 100)]
