@@ -1,6 +1,8 @@
 import ./plan { Area, Feature, Plan }
 import ./review { Review }
-import ./samples { badly_sited, city, paved, sited }
+import ./samples { badly_sited, city, paved, rates, sited }
+import ./sketches { Sketch }
+import ./standards { FeatureKind }
 
 // Returns the causes of the creek's shortfall.
 fn blamed(
@@ -80,4 +82,39 @@ test "a pond's size is blamed when its overflow misses a garden" {
     sited("b", "garden", 1000, "creek"),
   ]
   expect blamed(:water, [paved("lot", 100, "a")], features) == [("a", :undersized, 600)]
+}
+
+// Returns the plan with a cistern below all of it, and a creek and a sewer for outlets.
+fn ending_in(plan: Plan, cistern: Feature, below: List<Feature> = []) -> Plan {
+  pipes = plan.outlets.map(name => sited(name, "cistern", 0, cistern.name))
+  Plan { ..plan, features: plan.features + pipes + [cistern] + below, outlets: ["creek", "sewer"] }
+}
+
+// This asks the review itself whether the cistern is enough, so it shares no rule with the model.
+test "nothing is blamed above a feature that's enough, however its water joins up again" (
+  sketch: Sketch,
+  filled: Percent,
+) {
+  var standards = sketch.standards()
+  standards.feature_kinds["cistern"] = FeatureKind { credit: rates(100, 0), siting: [] }
+  site = sketch.plan()
+  runoff = Review.of(site, standards).areas.sum(area => area.runoff.liters)
+  cistern = sited("last", "cistern", runoff * filled.units / 10_000, "creek")
+  alone = Review.of(ending_in(site, cistern), standards).outlets[0]
+
+  (drains_to, overflows_to, below): (Name, Name?, List<Feature>) = each(
+    ("creek", none, []),
+    ("creek", some("next"), [sited("next", "pond", 5, "creek")]),
+    ("next", some("creek"), [sited("next", "cistern", 1, "creek", overflows_to: "sewer")]),
+    ("next", none, [sited("next", "cistern", 1, "sewer", overflows_to: "creek")]),
+  )
+  var plan = ending_in(site, Feature { ..cistern, drains_to, overflows_to }, below)
+  plan.areas.push(paved("road", 1_000_000_000, "creek"))
+
+  for shortfall in Review.of(plan, standards).outlets[0].shortfalls {
+    measure = shortfall.measure
+    if alone.kept.amount(measure) > alone.required.amount(measure) {
+      expect shortfall.causes.all(cause => ["road", "last", "next"].has(cause.name[..]))
+    }
+  }
 }
