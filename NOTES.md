@@ -24,7 +24,7 @@ SPEC.md gives no formulas. These are the answers that the program uses, for the 
 - All the water that reaches a badly sited feature leaves by its overflow link.
 - Credit that reaches a feature with no water, since all of it was retained upstream, goes where the first liter would: down the main link, or by the overflow link if the feature can treat nothing.
 - An outlet that nothing reaches passes.
-- Causes are traced upstream only along flows that would miss the requirement by themselves, so a fault that a later feature makes up for isn't blamed. The report still notes every badly sited or overflowing feature.
+- Causes are traced upstream only along flows that would miss the requirement by themselves, and not past a feature that makes up for the faults above it. That's one whose treated water and overflow together meet the requirement, and all join up again. It's still named for its own overflow. The report still notes every badly sited or overflowing feature.
 - An area is called untreated only if it drains straight to an outlet. Otherwise the features on its way are named.
 - A feature's size or site isn't blamed for what its kind can't reduce, such as water for a pond, unless its overflow goes another way.
 - Causes are listed largest first, and those whose kind earns too little credit come last.

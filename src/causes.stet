@@ -1,6 +1,6 @@
 // Explains a shortfall. A leak is a flow that would miss the requirement if it were judged by
 // itself. An outlet can only fall short if a leak reaches it, so its causes are found by following
-// leaks upstream. That leaves out a fault that a later feature has made up for.
+// leaks upstream, as far as a feature that makes up for the faults above it.
 pub module
 
 part proofs/causes
@@ -66,6 +66,8 @@ internal type Leaks {
   pub readonly measure: Measure,
   pub readonly required: Percent,
   into: Map<Size, List<Leak>> = Map(),
+  // Leaks aren't followed upstream past these features.
+  adequate: Set<Size>,
 }
 
 internal fn Leaks.find(
@@ -80,7 +82,8 @@ internal fn Leaks.find(
   claim result.is_complete(network, passages)
   claim result.is_sound(network, passages)
 
-  var leaks = Leaks { measure, required }
+  adequate = adequate_features(network, passages, measure, required)
+  var leaks = Leaks { measure, required, adequate }
   for index, source in network.sources {
     invariant every outlet: Size {
       if outlet >= network.stages.size and leaks.reaching(outlet).is_empty() {
@@ -113,6 +116,35 @@ internal fn Leaks.find(
   }
 
   leaks
+}
+
+fn is_leak(flow: Flow, measure: Measure, required: Percent) -> Bool {
+  flow.load.amount(measure) > left_after(flow.runoff().amount(measure), required)
+}
+
+// Returns the features that make up for any fault above them, though their overflow may be a leak.
+// What leaves such a feature meets the requirement as a whole, and all comes together again.
+fn adequate_features(
+  network: Network,
+  passages: [Passage],
+  measure: Measure,
+  required: Percent,
+) -> Set<Size> {
+  // For each node, the last one that all of its water passes through.
+  var ends = List.filled_by(network.node_count(), node => node)
+  var adequate = Set<Size>()
+  for node, stage in reverse network.stages {
+    Passage { release, overflow, .. } = passages[node]
+    release_end = ends[stage.drains_to]
+    overflow_end = ends[stage.overflows_to]
+    is_divided = release != Flow {} and overflow != Flow {} and release_end != overflow_end
+    if is_divided { continue }
+
+    ends[node] = if overflow == Flow {} { release_end } else { overflow_end }
+    if not is_leak(release.plus(overflow), measure, required) { adequate.add(node) }
+  }
+
+  adequate
 }
 
 fn Leaks.add_feature(edit self, node: Size, stage: Stage, passage: Passage) {
@@ -178,10 +210,9 @@ fn Leaks.add_if_leaking(edit self, name: Name, node: Size?, link: Link) {
     }
   }
 
-  cause = link.cause(name, @measure)
-  allowed = left_after(link.flow.runoff().amount(@measure), @required)
-  if cause.amount <= allowed { return }
+  if not is_leak(link.flow, @measure, @required) { return }
 
+  cause = link.cause(name, @measure)
   @into.get_or_insert(link.to, []).push(Leak { node, cause })
 }
 
@@ -190,7 +221,10 @@ fn Leaks.add_if_leaking(edit self, name: Name, node: Size?, link: Link) {
 internal fn Leaks.causes(self, outlet_node: Size) -> List<Cause> {
   claim @explains(outlet_node, result)
 
-  nodes = graph.reachable([outlet_node], node => @reaching(node).filter_map(leak => leak.node))
+  nodes = graph.reachable([outlet_node], node => {
+    @reaching(node).filter_map(leak => leak.node).filter(feeder => not @adequate.has(feeder))
+  })
+
   causes = nodes.keys()
     .flat_map(node => @reaching(node).map(leak => leak.cause))
     .sorted_by(cause => (cause.reason == :weak_treatment, -cause.amount, cause.name[..]))

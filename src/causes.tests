@@ -60,6 +60,15 @@ test "nor is it blamed if that feature spills a liter" {
   expect blamed(:water, areas, features) == [("road", :untreated_area, 900), ("b", :undersized, 1)]
 }
 
+test "but it's blamed at an outlet that gets only the spill" {
+  features: List<Feature> = [
+    badly_sited(sited("a", "garden", 1000, "b")),
+    sited("b", "garden", 900, "sewer", overflows_to: "creek"),
+  ]
+  expect blamed(:water, [paved("lot", 100, "a")], features)
+    == [("a", :failed_siting, 1000), ("b", :undersized, 100)]
+}
+
 test "an overflow from elsewhere is blamed on the feature that spills it" {
   garden = sited("a", "garden", 900, "sewer", overflows_to: "creek")
   expect blamed(:water, [paved("lot", 100, "a")], [garden]) == [("a", :undersized, 100)]

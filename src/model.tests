@@ -115,6 +115,25 @@ fn outflows(
   [(feature.drains_to, release, :weak_treatment), (overflows_to, overflow, fault)]
 }
 
+// Whether all that leaves the one node reaches the other.
+fn all_reaches(name: Str, goal: Str, plan: Plan, city: Standards) -> Bool {
+  if name == goal { return true }
+  feature = plan.features.first_where(each => each.name == name) else return false
+  (release, overflow) = leaving(feature, reaching(name, plan, city), city)
+  (release == Stream {} or all_reaches(feature.drains_to, goal, plan, city))
+    and (overflow == Stream {}
+      or all_reaches(feature.overflows_to else feature.drains_to, goal, plan, city))
+}
+
+fn is_adequate(feature: Feature, measure: Measure, plan: Plan, city: Standards) -> Bool {
+  (release, overflow) = leaving(feature, reaching(feature.name, plan, city), city)
+  var whole = copy release
+  whole.add(overflow)
+  goals = plan.features.map(each => each.name) + plan.outlets
+  not falls_short(whole, measure, city)
+    and goals.any(goal => goal != feature.name and all_reaches(feature.name, goal, plan, city))
+}
+
 fn faults_above(name: Str, measure: Measure, plan: Plan, city: Standards) -> List<Cause> {
   var causes = List<Cause>()
   for feature in plan.features.filter(each => each.drains_to == name or each.overflows_to == name) {
@@ -123,10 +142,9 @@ fn faults_above(name: Str, measure: Measure, plan: Plan, city: Standards) -> Lis
       Cause { name: feature.name, reason, amount: stream.split(measure).0 }
     })
 
-    if faults.is_empty() { continue }
-    for cause in faults + faults_above(feature.name, measure, plan, city) {
-      causes.push_unique(cause)
-    }
+    for cause in faults { causes.push_unique(cause) }
+    if faults.is_empty() or is_adequate(feature, measure, plan, city) { continue }
+    for cause in faults_above(feature.name, measure, plan, city) { causes.push_unique(cause) }
   }
 
   causes
