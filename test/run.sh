@@ -16,5 +16,15 @@ if [ -w /dev/full ]; then
   grep -q 'the report is incomplete' errors
 fi
 
+# The reader has gone before the program starts.
+mkfifo pipe
+: < pipe &
+exec 3> pipe
+wait
+code=0
+"$PROGRAM" "$examples/city.json" "$examples/plan.json" >&3 2> errors || code=$?
+[ "$code" = 3 ] || { echo "a closed pipe should exit with 3, but exited with $code"; exit 1; }
+grep -q 'the report is incomplete' errors
+
 "$PROGRAM" --help > help
 grep -q 'CITY PLAN' help
