@@ -43,7 +43,8 @@ fn main() -> u8 {
   plan = Plan.from_json(plan_json) catch e { return refuse(options.plan, "{e}") }
   review = Review.of(plan, standards) catch e { return refuse(options.plan, "{e}") }
 
-  io.with_stdout(print => print(report.text(review))) catch e {
+  // The other ways to print would end the program with 141 if the reader had gone.
+  io.write_stdout(report.text(review)) catch e {
     return complain(lost_output, "the report is incomplete: {e}")
   }
 
