@@ -10,3 +10,4 @@ pub fn is_name(text: Str) -> Bool {
 
 expect is_name("Étang 2")
 expect not is_name(each("", "  ", "a\nPASS", "a\tb", "\u{1b}[2J"))
+expect not is_name(each("\u{3164}", "\u{ad}", " \u{2800} "))
