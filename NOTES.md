@@ -29,4 +29,4 @@ SPEC.md gives no formulas. These are the answers that the program uses, for the 
 - A feature's size or site isn't blamed for what its kind can't reduce, such as water for a pond, unless its overflow goes another way.
 - Causes are listed largest first, and those whose kind earns too little credit come last.
 - A plan is refused if it has no areas, repeats a name, names a surface or a kind that the city lacks, links to anything but a feature or an outlet, drains in a circle, or has amounts that don't fit in 64 bits.
-- A name is one line of text that isn't blank and has no control characters. Names are compared exactly.
+- A name is one line of text with at least one visible character and no control characters. Names are compared exactly.
