@@ -9,3 +9,40 @@ test "a plan can be built in code" {
     == Shortfall { measure: :water, amount: 475, causes: [cause] }
   expect report_text(found).contains("Outlet ditch: FAIL\n")
 }
+
+// Each kind of decimal is a type of its own, and a caller can name only those that are exported.
+test "every number in a plan or a city has a type that a caller can name" (
+  storm_depth_mm: Positive,
+  runoff_coefficient: Coefficient,
+  sediment_mg_per_liter: Quantity,
+  percent: Percent,
+  hours: Amount,
+  reading: Reading,
+  area_m2: Quantity,
+  footprint_m2: Positive,
+  storage_liters: Amount,
+) {
+  rates = Rates { retention_percent: percent, sediment_removal_percent: percent }
+  slope = Condition { measurement: "slope", min: reading, max: reading }
+  swale = FeatureKind { credit: rates, drawdown_hours: hours, siting: [slope] }
+  city = Standards {
+    storm_depth_mm,
+    required: rates,
+    surfaces: Map.of_pairs([("roof", Surface { runoff_coefficient, sediment_mg_per_liter })]),
+    feature_kinds: Map.of_pairs([("swale", swale)]),
+  }
+
+  ditch = Feature {
+    name: "ditch",
+    kind: "swale",
+    storage_liters,
+    footprint_m2,
+    site: Map.of_pairs([("slope", reading), ("infiltration_mm_per_hour", 1)]),
+    drains_to: "creek",
+  }
+
+  shed = Area { name: "shed", surface: "roof", area_m2, drains_to: "ditch" }
+  found = Review.of(Plan { areas: [shed], features: [ditch], outlets: ["creek"] }, city)
+    catch :too_large(_) { return }
+  expect found.features[0].rating.violations == []
+}
