@@ -16,6 +16,8 @@ import ./src/treatment
 pub type Name = names.Name
 pub type Amount = amounts.Amount
 pub type Quantity = amounts.Quantity
+pub type Positive = standards.Positive
+pub type Coefficient = standards.Coefficient
 pub type Percent = amounts.Percent
 pub type Reading = standards.Reading
 pub type Load = amounts.Load

@@ -42,7 +42,12 @@ test "every number in a plan or a city has a type that a caller can name" (
   }
 
   shed = Area { name: "shed", surface: "roof", area_m2, drains_to: "ditch" }
-  found = Review.of(Plan { areas: [shed], features: [ditch], outlets: ["creek"] }, city)
-    catch :too_large(_) { return }
+  found = Review.of(
+    Plan { areas: [shed], features: [ditch], outlets: ["creek"] },
+    city,
+  ) catch :too_large(_) {
+    return
+  }
+
   expect found.features[0].rating.violations == []
 }
