@@ -18,7 +18,7 @@ That prints [examples/report.txt](examples/report.txt), which includes:
         back garden is undersized, and lets 10,800 L through
         driveway is untreated, and lets 2,700 L through
 
-The exit code is 0 if every outlet passes, 1 if any fails, 2 if the plan can't be reviewed, and 3 if the report couldn't be written.
+The exit code is 0 if every outlet passes, 1 if any fails, 2 if the plan can't be reviewed, and 3 if the report couldn't be written. `--help` also exits with 0.
 
 ## The two files
 
@@ -75,12 +75,13 @@ These are proved of every review that `Review.of` returns, in terms of the plan 
 
 It's also proved that:
 - A plan that's refused for having no areas, a repeated name, or an unknown surface, kind or link target really has that fault.
-- Once a plan has been reviewed, the command exits with 0 if it passes and 1 if it fails, or else with 3. If `Review.of` refuses it, the command exits with 2.
+- The command reviews just what it read from the two files that it was given. Given a valid command line, it exits with 0 or 1 only after printing that review's whole report, and then with 0 exactly if the plan passes.
+- It exits with 3 exactly when writing the report fails, and with 2 if `Review.of` refuses the plan. It gives no verdict only in those cases, or if the command line or a file couldn't be read.
 
 The proofs cover calls that return, so they don't rule out a crash, and they rely on the claims of Stet's own libraries. That no sum overflows, and that the features were put in order from upstream down, are checked on every run.
 
 These are only tested:
-- Reading the two files and refusing a bad one, the report's text, and when the command exits with 3.
+- Reading the two files and refusing a bad one, and the report's text.
 - Which plans are refused for draining in a circle, or for amounts that are too large to count.
 - Each outlet's exact share of the credit, where water divides between outlets. The division at one feature is proved, but for a whole plan only the limits above are.
 - That no cause is left out or repeated, the order of the causes, that a fault which a later feature makes up for isn't blamed, and that a kind which is said to earn too little credit does.

@@ -35,6 +35,42 @@ fn main() -> u8 {
 
   claim if Review.of failed _ { result == 2 }
 
+  // It withholds a verdict only for a reason.
+  claim (result == 3) == (io.write_stdout failed _)
+  claim result <= 1
+    or result == 3
+    or cli.read failed _
+    or io.read failed _
+    or Standards.from_json failed _
+    or Plan.from_json failed _
+    or Review.of failed _
+
+  // Given a valid command line, it gives a verdict only once it has printed that review's report.
+  claim result >= 2
+    or cli.read failed _
+    or any Review.of(_, _) returned review {
+      any report.text(reported) returned text {
+        identical(reported, review) and io.printed() == text.bytes
+      }
+    }
+
+  // What's reviewed is just what was read from the two files that the command line names.
+  claim before Review.of(reviewed, _) {
+    any Plan.from_json(source) returned parsed {
+      identical(parsed, reviewed) and any cli.read<Options>(_) returned named {
+        any io.read(path, _) returned contents { path == named.plan.path() and contents == source }
+      }
+    }
+  }
+
+  claim before Review.of(_, applied) {
+    any Standards.from_json(source) returned parsed {
+      identical(parsed, applied) and any cli.read<Options>(_) returned named {
+        any io.read(path, _) returned contents { path == named.city.path() and contents == source }
+      }
+    }
+  }
+
   options = cli.read<Options>("stormwater") catch e { return cli.report(e) }
   city_json = io.read(options.city.path()) catch e { return complain(bad_input, "{e.unquoted()}") }
   plan_json = io.read(options.plan.path()) catch e { return complain(bad_input, "{e.unquoted()}") }
