@@ -115,6 +115,7 @@ test "nothing is blamed above a feature that's enough, however its water joins u
     ("creek", none, []),
     ("creek", some("next"), [sited("next", "pond", 5, "creek")]),
     ("next", some("creek"), [sited("next", "cistern", 1, "creek", overflows_to: "sewer")]),
+    ("creek", some("next"), [sited("next", "cistern", 0, "sewer", overflows_to: "creek")]),
     ("next", none, [sited("next", "cistern", 1, "sewer", overflows_to: "creek")]),
   )
   var plan = ending_in(site, Feature { ..cistern, drains_to, overflows_to }, below)

@@ -44,6 +44,12 @@ test "a mistake in the plan is refused, with no report" with scenarios {
       "overflow_to",
       `"features[2]": line 31: overflow_to isn't allowed here. Did you mean overflows_to?`,
     ),
+    (`"storage_liters": 9000,`, "", `"features[0].storage_liters": is needed`),
+    (
+      `"slope_percent": 6`,
+      `"slope_percent": 6, "slope_percent": 3`,
+      `"features[1].site.*, line 21": appears twice`,
+    ),
     (`"driveway"`, `"a\nPASS"`, `"areas[2].name": must be one line of visible text`),
     ("800,", "9000000000000000,", `"parking lot": the water or sediment is too much to count`),
     (`"driveway"`, `"creek"`, `the name "creek" is used more than once`),

@@ -1,3 +1,4 @@
+import ./rating { infiltration }
 import ./samples { city, load, paved, sited }
 
 fn network_of(areas: List<Area>, features: List<Feature> = []) -> Network {
@@ -69,4 +70,22 @@ test "runoff that's too much to count is refused, for one area or in total" {
 
   plan = Plan { areas: [huge], outlets: ["creek"] }
   expect Network.of(plan, Standards { ..city(), storm_depth_mm: 20 }) fails :too_large("a")
+}
+
+test "so is too much water in total, even if it's clean" {
+  var standards = Standards { ..city(), storm_depth_mm: 1000 }
+  standards.surfaces["pavement"].sediment_mg_per_liter = 0
+  huge = paved("a", 5_000_000_000_000_000, "creek")
+  expect Network.of(Plan { areas: [huge], outlets: ["creek"] }, standards) succeeds
+
+  plan = Plan { areas: [huge, Area { ..huge, name: "b" }], outlets: ["creek"] }
+  expect Network.of(plan, standards) fails :too_large("b")
+}
+
+test "soil that could take too much to count is refused, under its feature's name" {
+  var standards = city(), garden = sited("a", "garden", 1, "creek")
+  standards.feature_kinds["garden"].drawdown_hours = Int.max_value()
+  garden.site[infiltration] = 1
+  plan = Plan { areas: [paved("lot", 1, "a")], features: [garden], outlets: ["creek"] }
+  expect Network.of(plan, standards) fails :too_large("a")
 }

@@ -35,6 +35,13 @@ test "a mistake in the tables is refused, with its place" {
     (`"retention_percent": 50`, `"retention_percent": 101`, "required.retention_percent"),
     (`"max": 4`, `"max": 0.4`, "feature_kinds.swale.siting[0]"),
     (`"max": 4`, `"most": 4`, "feature_kinds.swale.siting[0].most"),
+    (`"max": 4`, `"max": 4, "max": 9`, "feature_kinds.swale.siting[0].max"),
+    (`"lawn"`, `"roof"`, "surfaces.roof"),
+    (
+      ",\n      \"siting\": [\{ \"measurement\": \"building_setback_m\", \"min\": 6 }]",
+      "",
+      "feature_kinds.pond.siting",
+    ),
   )
   _ = Standards.from_json(city.replace(right, wrong)) catch e {
     expect e.path == place
