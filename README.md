@@ -81,10 +81,10 @@ It's also proved that:
 The proofs cover calls that return, so they don't rule out a crash, and they rely on the claims of Stet's own libraries. That no sum overflows, and that the features were put in order from upstream down, are checked on every run.
 
 These are only tested:
-- Reading the two files and refusing a bad one, and the report's text.
+- Reading the two files and refusing a bad one, which names are accepted, and the report's text.
 - Which plans are refused for draining in a circle, or for amounts that are too large to count.
-- Each outlet's exact share of the credit, where water divides between outlets. The division at one feature is proved, but for a whole plan only the limits above are.
-- That no cause is left out or repeated, the order of the causes, that a fault which a later feature makes up for isn't blamed, and that a kind which is said to earn too little credit does.
+- Each outlet's exact share of the credit, where water divides between outlets. The division at one feature that any water reaches is proved, but for a whole plan only the limits above are.
+- That no cause is left out or repeated, the order of the causes, that nothing is blamed above a feature that makes up for it, and that a kind which is said to earn too little credit does.
 - Which conditions are listed for a badly sited feature.
 
 Besides examples, the tests compare every flow, verdict, shortfall and cause with a slow model. They do that for generated plans under generated storms and tables, for pairs of features of many kinds and sizes in a series, and for every way to link three features. A script reviews plans of 50,000 features.
