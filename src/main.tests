@@ -35,6 +35,50 @@ test "mending what the report blames makes the plan pass" with scenarios {
   })
 }
 
+test "a cistern is credited where its overflow goes, and not where it drains" with scenarios {
+  city = `{"storm_depth_mm": 25,`
+    + `"required": {"retention_percent": 50, "sediment_removal_percent": 80},`
+    + `"surfaces": {"pavement": {"runoff_coefficient": 0.9, "sediment_mg_per_liter": 150}},`
+    + `"feature_kinds": {"cistern": {"siting": [],`
+    + `"credit": {"retention_percent": 100, "sediment_removal_percent": 0}}}}`
+  plan = `{"outlets": ["creek", "sewer"], "areas": [`
+    + `{"name": "lot", "surface": "pavement", "area_m2": 800, "drains_to": "tank"},`
+    + `{"name": "road", "surface": "pavement", "area_m2": 200, "drains_to": "creek"}],`
+    + `"features": [{"name": "tank", "kind": "cistern", "storage_liters": 18000,`
+    + `"footprint_m2": 20, "site": {}, "drains_to": "creek", "overflows_to": "sewer"}]}`
+  expected = """
+    Plan: FAIL (outlets passing: 1 of 2)
+    Runoff 22,500 L = retained 18,000 L + discharged 4,500 L
+
+    Area  Runoff L  Sediment mg
+    lot     18,000    2,700,000
+    road     4,500      675,000
+
+    Feature  Inflow L  Retained L  Released L  Bypassed L  Inflow mg  Removed mg
+    tank       18,000      18,000           0           0  2,700,000   2,700,000
+
+    Outlet creek: FAIL
+                    Runoff  Kept  Discharged  Must keep
+      water L        4,500     0       4,500      2,250
+      sediment mg  675,000     0     675,000    540,000
+      Water retention is 2,250 L short:
+        road is untreated, and lets 4,500 L through
+      Sediment removal is 540,000 mg short:
+        road is untreated, and lets 675,000 mg through
+
+    Outlet sewer: PASS
+                      Runoff       Kept  Discharged  Must keep
+      water L         18,000     18,000           0      9,000
+      sediment mg  2,700,000  2,700,000           0  2,160,000
+
+    """
+  with_examples(() => {
+    write_file("city", city)
+    write_file("plan", plan)
+    expect run_command("city plan") == CommandResult { exit_code: 1, stdout: expected }
+  })
+}
+
 test "a mistake in the plan is refused, with no report" with scenarios {
   (right, wrong, message) = each(
     ("400", "-400", `"areas[0].area_m2": must be at least 0`),

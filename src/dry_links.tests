@@ -1,0 +1,143 @@
+// A feature whose kind retains 100% has a dry main link, so its credit follows its overflow.
+import ./amounts { Amount, Load }
+import ./causes { Cause }
+import ./names { Name }
+import ./plan { Area, Feature, Plan }
+import ./rating { infiltration }
+import ./review { OutletReview, Review, Shortfall }
+import ./samples { load, paved, rates, sited }
+import ./standards { FeatureKind, Standards, Surface }
+
+fn city() -> Standards {
+  Standards {
+    storm_depth_mm: 25,
+    required: rates(50, 80),
+    surfaces: Map.of_pairs([
+      ("pavement", Surface { runoff_coefficient: 0.9, sediment_mg_per_liter: 150 }),
+    ]),
+    feature_kinds: Map.of_pairs([
+      ("cistern", FeatureKind { credit: rates(100, 0), siting: [] }),
+      ("leaky cistern", FeatureKind { credit: rates(99.99, 0), siting: [] }),
+      ("basin", FeatureKind { credit: rates(100, 100), drawdown_hours: 24, siting: [] }),
+      ("swale", FeatureKind { credit: rates(40, 50), siting: [] }),
+      ("pond", FeatureKind { credit: rates(0, 80), siting: [] }),
+    ]),
+  }
+}
+
+// A lot sheds 18,000 L into the first feature.
+fn reviewed(features: List<Feature>, roads: List<Area> = []) -> Review {
+  areas = [paved("lot", 800, features[0].name)] + roads
+  Review.of(Plan { areas, features, outlets: ["creek", "sewer"] }, city())
+}
+
+// It sheds 4,500 L.
+fn road_to_creek() -> Area { paved("road", 200, "creek") }
+
+fn tank(storage_liters: Amount, drains_to: Name, overflows_to: Name?) -> Feature {
+  sited("tank", "cistern", storage_liters, drains_to, overflows_to)
+}
+
+// Its soil takes 7,200 L.
+fn low_basin() -> Feature {
+  basin = sited("low basin", "basin", 9000, "creek", overflows_to: "sewer")
+  Feature { ..basin, footprint_m2: 20, site: Map.of_pairs([(infiltration, 15)]) }
+}
+
+// Returns what's kept from each outlet, and what it discharges.
+fn Review.balances(self) -> List<(Load, Load)> {
+  @outlets.map(outlet => (outlet.kept, outlet.discharged))
+}
+
+fn untreated_road(amount: Amount) -> Cause {
+  Cause { name: "road", reason: :untreated_area, amount }
+}
+
+fn small_tank(amount: Amount) -> Cause { Cause { name: "tank", reason: :undersized, amount } }
+
+fn expect_only_the_road_fails(review: Review) {
+  expect review.balances() == [(Load {}, load(4500, 675_000)), (load(18_000, 2_700_000), Load {})]
+  expect review.outlets[0].shortfalls == [
+    Shortfall { measure: :water, amount: 2250, causes: [untreated_road(4500)] },
+    Shortfall { measure: :sediment, amount: 540_000, causes: [untreated_road(675_000)] },
+  ]
+  expect review.outlets[1].passes() and not review.passes()
+}
+
+test "a cistern's surplus doesn't pass an outlet that gets only untreated runoff" {
+  expect_only_the_road_fails(reviewed([tank(18_000, "creek", "sewer")], [road_to_creek()]))
+}
+
+test "a cistern is credited at the outlet that its water was headed for" {
+  review = reviewed([tank(17_000, "creek", "sewer")])
+  expect review.balances() == [(Load {}, Load {}), (load(17_000, 2_550_000), load(1000, 150_000))]
+  expect review.passes()
+}
+
+test "credit from upstream follows a basin's overflow too" {
+  review = reviewed([sited("lot swale", "swale", 18_000, "low basin"), low_basin()])
+  expect review.balances() == [(Load {}, Load {}), (load(14_400, 2_430_000), load(3600, 270_000))]
+  expect review.passes()
+}
+
+test "so does credit that reaches a basin with no water" {
+  features: List<Feature> = [tank(18_000, "low basin", none), low_basin()]
+  expect_only_the_road_fails(reviewed(features, [road_to_creek()]))
+}
+
+test "a cistern's credit follows its overflow through another feature" {
+  review = reviewed(
+    [tank(15_000, "creek", "low pond"), sited("low pond", "pond", 1000, "sewer")],
+    [paved("road", 400, "sewer")],
+  )
+  expect review.balances()
+    == [(Load {}, Load {}), (load(15_000, 2_370_000), load(12_000, 1_680_000))]
+  expect review.outlets.map(outlet => outlet.shortfalls) == [
+    [],
+    [Shortfall { measure: :sediment, amount: 870_000, causes: [untreated_road(1_350_000)] }],
+  ]
+}
+
+test "a cistern with no overflow link is credited where it drains" {
+  review = reviewed([tank(17_000, "creek", none)], [road_to_creek()])
+  expect review.balances() == [(load(17_000, 2_550_000), load(5500, 825_000)), (Load {}, Load {})]
+
+  causes: List<Cause> = [untreated_road(675_000), small_tank(150_000)]
+  expect review.outlets.map(outlet => outlet.shortfalls)
+    == [[Shortfall { measure: :sediment, amount: 150_000, causes }], []]
+}
+
+test "a kind that retains 99.99% is credited down its main link" {
+  review = reviewed([sited("tank", "leaky cistern", 17_000, "creek", "sewer")])
+  expect review.balances()
+    == [(load(16_999, 2_549_850), load(1, 150)), (Load {}, load(1000, 150_000))]
+  expect review.outlets[0].passes()
+  expect review.outlets[1].shortfalls == [
+    Shortfall { measure: :water, amount: 500, causes: [small_tank(1000)] },
+    Shortfall { measure: :sediment, amount: 120_000, causes: [small_tank(150_000)] },
+  ]
+}
+
+test "even in a storm in which it releases nothing" {
+  review = reviewed([sited("tank", "leaky cistern", 9000, "creek", "sewer")])
+  expect review.balances() == [(load(9000, 1_350_000), Load {}), (Load {}, load(9000, 1_350_000))]
+}
+
+test "a dry link has to lead to a feature or an outlet" {
+  expect reviewed([tank(18_000, "nowhere", "sewer")]) fails :unknown_target("tank", "nowhere")
+  expect reviewed([tank(18_000, "lot", "sewer")]) fails :unknown_target("tank", "lot")
+}
+
+test "a dry link can't close a circle" {
+  expect reviewed([tank(18_000, "tank", "sewer")]) fails :circular_drainage(["tank"])
+  expect reviewed([
+    sited("a", "pond", 1, "tank"),
+    tank(18_000, "a", "sewer"),
+  ]) fails :circular_drainage(["tank", "a"])
+}
+
+test "a feature is listed before the one that its dry link names" {
+  (cistern, pond) = (tank(18_000, "a", "sewer"), sited("a", "pond", 1, "creek"))
+  features: List<Feature> = if each(true, false) { [cistern, pond] } else { [pond, cistern] }
+  expect reviewed(features).features.map(feature => feature.name) == ["tank", "a"]
+}
