@@ -8,7 +8,8 @@ import ./standards { Standards }
 
 // A catchment is a set of a plan's areas, features and outlets that nothing else drains into. The
 // smallest that has some outlet is just that outlet and what drains to it, so a claim about every
-// catchment is also about that one. A badly sited feature's main link is dry, and doesn't count.
+// catchment is also about that one. A feature's main link doesn't count if the feature is badly
+// sited or its kind retains 100%, since no water can take it.
 pub spec fn is_catchment(names: [Name], plan: Plan, standards: Standards) -> Bool {
   opaque
 
@@ -16,9 +17,10 @@ pub spec fn is_catchment(names: [Name], plan: Plan, standards: Standards) -> Boo
     if names.has(area.drains_to) { names.has(area.name) }
   })
     and every feature in plan.features {
-      may_treat =
-        standards.feature_kinds.get(feature.kind) is some(kind) and is_well_sited(feature, kind)
-      releases_into = may_treat and names.has(feature.drains_to)
+      may_release = standards.feature_kinds.get(feature.kind) is some(kind)
+        and is_well_sited(feature, kind)
+        and kind.credit.retention_percent < 100
+      releases_into = may_release and names.has(feature.drains_to)
       overflows_into = names.has(feature.overflows_to else feature.drains_to)
       if releases_into or overflows_into { names.has(feature.name) }
     }

@@ -6,6 +6,7 @@ import ./plan { Area, Feature, Plan }
 import ./rating { infiltration }
 import ./review { OutletReview, Review, Shortfall }
 import ./samples { load, paved, rates, sited }
+import ./sketches { Sketch }
 import ./standards { FeatureKind, Standards, Surface }
 
 fn city() -> Standards {
@@ -140,4 +141,28 @@ test "a feature is listed before the one that its dry link names" {
   (cistern, pond) = (tank(18_000, "a", "sewer"), sited("a", "pond", 1, "creek"))
   features: List<Feature> = if each(true, false) { [cistern, pond] } else { [pond, cistern] }
   expect reviewed(features).features.map(feature => feature.name) == ["tank", "a"]
+}
+
+// The features' rows may come in another order when a link moves.
+fn Review.with_sorted_features(take self) -> Review {
+  Review { ..self, features: @features.sorted_by(feature => feature.name[..]) }
+}
+
+// This compares the library only with itself, so it shares no rule with the model.
+test "wherever a dry link points, every amount, verdict and cause is the same" (sketch: Sketch) {
+  var standards = sketch.standards()
+  dry_kind: Name = each("rain garden", "swale", "pond")
+  standards.feature_kinds[dry_kind].credit.retention_percent = 100
+  plan = sketch.plan()
+  expected = Review.of(plan, standards).with_sorted_features()
+
+  for index, feature in plan.features {
+    if feature.kind != dry_kind or feature.overflows_to is none { continue }
+    for target in plan.features.map(other => other.name) + plan.outlets {
+      var moved = copy plan
+      moved.features[index].drains_to = target
+      review = Review.of(moved, standards) catch :circular_drainage(_) { continue }
+      expect review.with_sorted_features() == expected
+    }
+  }
 }

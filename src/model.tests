@@ -30,6 +30,16 @@ fn hundredths(percents: Rates, measure: Measure) -> Int {
   }
 }
 
+// A feature that retains 100% is judged as if its `drains_to` named the place that it overflows to.
+fn as_judged(take plan: Plan, city: Standards) -> Plan {
+  for edit feature in plan.features {
+    retains_all = hundredths(city.feature_kinds[feature.kind].credit, :water) == 10_000
+    if retains_all and feature.overflows_to is some(target) { feature.drains_to = target }
+  }
+
+  plan
+}
+
 fn shed_by(area: Area, city: Standards) -> Stream {
   surface = city.surfaces[area.surface]
   nanoliters = area.area_m2.units * city.storm_depth_mm.units * surface.runoff_coefficient.units
@@ -180,8 +190,9 @@ fn leads_to(name: Str, outlet: Str, plan: Plan) -> Bool {
     or (feature.overflows_to is some(target) and leads_to(target, outlet, plan))
 }
 
-fn compare_with_model(plan: Plan, city: Standards) {
-  review = Review.of(plan, city)
+fn compare_with_model(submitted: Plan, city: Standards) {
+  review = Review.of(submitted, city)
+  plan = as_judged(submitted, city)
   expect review.features.map(feature => feature.name).sorted()
     == plan.features.map(feature => feature.name)
   for feature in review.features {
@@ -251,17 +262,18 @@ fn has_circle(plan: Plan) -> Bool {
   not reached.is_empty()
 }
 
-fn linkings(name: Name) -> List<Feature> {
+fn linkings(name: Name, kind: Name) -> List<Feature> {
   targets: List<Name> = ["a", "b", "c", "creek"]
-  targets.flat_map(main => targets.map(overflow => sited(name, "swale", 300, main, overflow)))
+  targets.flat_map(main => targets.map(overflow => sited(name, kind, 300, main, overflow)))
 }
 
 test "however three features are linked, the plan is reviewed unless it has a circle" {
   city = samples.city()
   areas: List<Area> = [paved("lot", 100, "a"), paved("walk", 10, "c")]
-  for a in linkings("a") {
-    for b in linkings("b") {
-      for c in linkings("c") {
+  kind: Name = each("swale", "cistern")
+  for a in linkings("a", kind) {
+    for b in linkings("b", "swale") {
+      for c in linkings("c", kind) {
         plan = Plan { areas, features: [a, b, c], outlets: ["creek"] }
         compare_with_model(plan, city) catch :circular_drainage(circle) {
           expect has_circle(plan) and not circle.is_empty()
@@ -281,8 +293,9 @@ test "however three features are linked, the plan is reviewed unless it has a ci
 test "causes drain to their outlet, and let through enough to explain its shortfall" (
   sketch: Sketch,
 ) {
-  plan = sketch.plan()
-  for outlet in Review.of(plan, sketch.standards()).outlets {
+  city = sketch.standards()
+  plan = as_judged(sketch.plan(), city)
+  for outlet in Review.of(sketch.plan(), city).outlets {
     for shortfall in outlet.shortfalls {
       expect shortfall.causes.sum(cause => cause.amount) >= shortfall.amount > 0
       expect shortfall.causes.all(

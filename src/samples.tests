@@ -25,6 +25,7 @@ pub fn city(required: Rates = rates(50, 80)) -> Standards {
       ("swale", kind_with(rates(40, 50))),
       ("pond", kind_with(rates(0, 80))),
       ("cistern", kind_with(rates(100, 0))),
+      ("leaky cistern", kind_with(rates(99.99, 0))),
       ("vault", kind_with(rates(0, 0))),
     ]),
   }
