@@ -6,7 +6,6 @@ SPEC.md gives no formulas. These are the answers that the program uses, for the 
 - **Is the storm a volume or a flow over time?** One volume. Peak flows aren't judged, and a feature fills only once.
 - **Does a removal rate include the sediment in retained water?** No. Retained water leaves all of its sediment behind, and the rate applies to the treated water that flows on. A table of overall rates has to be converted first, or it gives too much credit.
 - **Who gets the credit when a feature overflows to a second outlet?** Credit from upstream divides as the water does, and the feature's own goes with the treated water. So an outlet that gets only overflow fails, unless credit from upstream comes with it.
-- **Should credit count at an outlet that none of that water reaches?** It does. A cistern that retains all of a lot's 1,000 L credits the outlet that it `drains_to`, though nothing flows there and its overflow goes elsewhere. That outlet then passes with 200 L from an untreated road, so a plan can choose where such a surplus counts. The alternative is to credit the overflow's outlet, where the water would have gone without the cistern.
 - **Which way do fractions go?** To the plan, in what a feature lets through and what an outlet must keep. Otherwise ponds rated at 80% would miss an 80% requirement by a milligram. The alternative is to carry fractions, and round only in the report. That would end both of these:
   - Roundings add up in a plan that's cut into very small parts. Areas that each shed under half a liter count as nothing, so any number of them pass untreated. A 1 L swale rated at 40% retains its whole liter, so 500 of them retain 500 L where one 500 L swale retains 200.
   - Where water divides, the main link's share of the credit rounds down. Three 40% swales that each take 1,000 L, and then send 151 L to one outlet through a pond, leave it 1 L short of a 40% requirement that it meets exactly.
@@ -14,13 +13,14 @@ SPEC.md gives no formulas. These are the answers that the program uses, for the 
 - **Should a report's size be limited?** It isn't. Every outlet lists all of its causes, so 2,000 undersized ponds in a series, each with its own outlet, make a 100 MB report. So does one name of 50,000 letters among 2,000 areas, since it widens every row. The alternative is to list only the largest causes, and to limit a name's length.
 
 ## Rules that must always hold
-1. Water retained and water discharged add up exactly to the runoff, in whole liters. Sediment adds up too, in whole milligrams.
+1. Water retained and water discharged add up exactly to the runoff, in whole liters. Sediment adds up too, in whole milligrams. The outlets are credited just once with what the features keep.
 2. A feature that fails its siting conditions earns no credit.
 3. Features in a series can remove only the sediment that actually reaches them.
 4. A feature is credited only for the water that it can really treat. The rest bypasses it, and keeps its sediment.
 5. An outlet passes exactly when it meets both requirements, and a plan passes only when every outlet does.
 6. Every shortfall names at least one cause, and never blames anything that doesn't drain to that outlet.
-7. An outlet's credit and runoff come only from the features and areas that drain to it.
+7. An outlet's credit, runoff and causes come only from the features and areas that drain to it. The main link of a feature that retains 100% counts as draining there only if its overflow goes there too.
+8. If such a feature has `overflows_to`, pointing its `drains_to` at any other valid place changes no amount, verdict or cause.
 
 ## Other rules
 - An area may have no size, and a plan that sheds no water passes.
@@ -28,7 +28,8 @@ SPEC.md gives no formulas. These are the answers that the program uses, for the 
 - A reading that's exactly on a condition's `min` or `max` meets it. A negative infiltration rate fails any kind that has a drawdown time.
 - Siting uses only the readings in the plan. If a city limits something such as the area that drains to a feature, the plan has to give that as a reading.
 - All the water that reaches a badly sited feature leaves by its overflow link.
-- Credit that reaches a feature with no water, since all of it was retained upstream, goes where the first liter would: down the main link, or by the overflow link if the feature can treat nothing.
+- Credit that reaches a feature with no water, since all of it was retained upstream, goes where the first liter would: down the main link, or by the overflow link if the feature can treat nothing or its kind retains 100%.
+- A dry main link still decides the order of the report's rows, where a feature comes before any that either of its links names.
 - An outlet that nothing reaches passes.
 - Causes are traced upstream only along flows that would miss the requirement by themselves, and not past a feature that makes up for the faults above it. That's one whose treated water and overflow together meet the requirement, and all join up again. It's still named for its own overflow. The report still notes every badly sited or overflowing feature.
 - A feature that's limited by its soil is called undersized, even if the soil takes nothing and no size would help. The report says what the soil takes.

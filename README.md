@@ -38,6 +38,8 @@ Liters and hours are whole numbers. Percentages may have two decimal places, and
 4. Of the treated water, the table's percentage is retained, with all of its sediment. The removal rate applies to the sediment in the remainder. So 40% retention and 50% removal take out 70% of the treated water's sediment.
 5. An outlet passes if enough water and enough sediment were kept from the runoff that was headed for it.
 
+A feature whose kind retains exactly 100%, such as a cistern, has a dry main link. If it has `overflows_to`, it's judged as if its `drains_to` named that same place. So its own credit, and all that reaches it from upstream, follows the overflow link, whether or not it overflows in this storm. The dry link is still required, has to name a feature or an outlet, and can't close a circle. Only the kind's percentage decides this, so one that retains 99.99% is credited down its main link even when it releases nothing.
+
 A cause is an untreated area, or a feature that's badly sited, undersized, or of a kind that earns too little credit. Causes in a series let the same water through, so their amounts don't add up to the shortfall.
 
 ## Using the library
@@ -69,7 +71,7 @@ These are proved of every review that `Review.of` returns, in terms of the plan 
 - A feature or an outlet receives exactly what the plan's links bring it. A feature keeps, releases or bypasses all of that, so it can't remove sediment that doesn't reach it.
 - A feature is rated by its own readings, size and kind. If it fails a siting condition, or lacks a reading that it needs, it keeps nothing.
 - What a feature treats, bypasses, retains and removes is exactly what steps 2 to 4 give, rounded as NOTES.md says. The water that flows on is no cleaner than the city's removal rate would make it, to within two milligrams.
-- Together, the outlets are credited with just what the features keep. No outlet, or group of outlets, gets more credit than the features that drain to it keep, or more runoff than the areas that drain to it shed. A badly sited feature counts as draining only where its overflow goes.
+- Together, the outlets are credited with just what the features keep. No outlet, or group of outlets, gets more credit than the features that drain to it keep, or more runoff than the areas that drain to it shed. A feature that's badly sited, or whose kind retains 100%, counts as draining only where its overflow goes.
 - An outlet passes exactly when it's less than a liter short of the one requirement, and less than a milligram short of the other. Each shortfall is exactly what's missing, and a plan passes exactly when every outlet does.
 - Every shortfall names at least one cause, and every cause drains to that outlet. A cause's amount is what that area sheds, or what that feature releases or bypasses, or both if its kind can't reduce that measure at all. An "untreated" area drains straight to the outlet, a "badly sited" feature fails its siting, and an "undersized" one doesn't.
 
@@ -84,6 +86,7 @@ These are only tested:
 - Reading the two files and refusing a bad one, which names are accepted, and the report's text.
 - Which plans are refused for draining in a circle, or for amounts that are too large to count.
 - Each outlet's exact share of the credit, where water divides between outlets. The division at one feature that any water reaches is proved, but for a whole plan only the limits above are.
+- That pointing a dry link somewhere else changes no amount, verdict or cause.
 - That no cause is left out or repeated, the order of the causes, that nothing is blamed above a feature that makes up for it, and that a kind which is said to earn too little credit does.
 - Which conditions are listed for a badly sited feature.
 

@@ -73,10 +73,13 @@ internal spec fn Stage.is_for(self, feature: Feature, standards: Standards) -> B
   @name == feature.name and @kind == feature.kind and @rating.is_fair_to(feature, standards)
 }
 
+internal spec fn Stage.retains_all(self) -> Bool { @rating.rates.retention_percent == 100 }
+
 // Each node's name.
 internal spec fn Network.names(self) -> [Name] { @stages.map(stage => stage.name) + @outlets }
 
-// The network has every link that the plan has, and no others.
+// The network has every link that the plan has, and no others, except that a feature that retains
+// 100% drains to where it overflows.
 internal spec fn Network.has_links_of(self, plan: Plan) -> Bool {
   opaque
 
@@ -85,8 +88,9 @@ internal spec fn Network.has_links_of(self, plan: Plan) -> Bool {
       plan.drains(source.name, target) == (source.drains_to == node)
     })
       and every stage in @stages {
-        plan.drains(stage.name, target) == (stage.drains_to == node)
-          and plan.overflows(stage.name, target) == (stage.overflows_to == node)
+        overflows = plan.overflows(stage.name, target)
+        drains = if stage.retains_all() { overflows } else { plan.drains(stage.name, target) }
+        drains == (stage.drains_to == node) and overflows == (stage.overflows_to == node)
       }
   }
 }
@@ -274,7 +278,11 @@ fn stage_for(feature: Feature, standards: Standards, nodes: Map<Text, Size>) -> 
   kind = standards.feature_kinds.get(feature.kind)
     else fail PlanError.unknown_kind(feature.name, feature.kind)
   rating = rate(feature, kind) else fail PlanError.too_large(feature.name)
-  (drains_to, overflows_to) = targets(feature, nodes)
+  (main_target, overflows_to) = targets(feature, nodes)
+
+  // No water can take the main link of a kind that retains it all, so no credit may either. That
+  // link still counts in `upstream_first`, which refuses circles and puts the features in order.
+  drains_to = if kind.credit.retention_percent == 100 { overflows_to } else { main_target }
   Stage { name: feature.name, kind: feature.kind, rating, drains_to, overflows_to }
 }
 

@@ -26,8 +26,12 @@ spec fn has_nodes_of(nodes: Map<Text, Size>, plan: Plan) -> Bool {
 
 spec fn Stage.is_linked_as(self, feature: Feature, nodes: Map<Text, Size>) -> Bool {
   @name == feature.name
-    and nodes.get(feature.drains_to) == @drains_to
     and nodes.get(feature.overflows_to else feature.drains_to) == @overflows_to
+    and if @retains_all() {
+      @drains_to == @overflows_to
+    } else {
+      nodes.get(feature.drains_to) == @drains_to
+    }
 }
 
 // `features` are the plan's, in the network's order.
@@ -84,8 +88,9 @@ internal proof fn catchments_match(
   prove every stage in network.stages {
     every feature in plan.features {
       if stage.name == feature.name {
-        targets[stage.drains_to] == feature.drains_to
-          and targets[stage.overflows_to] == (feature.overflows_to else feature.drains_to)
+        overflow_target = feature.overflows_to else feature.drains_to
+        main_target = if stage.retains_all() { overflow_target } else { feature.drains_to }
+        targets[stage.drains_to] == main_target and targets[stage.overflows_to] == overflow_target
       }
     }
   } by {
