@@ -105,7 +105,10 @@ test "nothing is blamed above a feature that's enough, however its water joins u
   filled: Percent,
 ) {
   var standards = sketch.standards()
-  standards.feature_kinds["cistern"] = FeatureKind { credit: rates(100, 0), siting: [] }
+
+  // At 100% nothing takes the main link, so there's nothing to join up.
+  credit = each(rates(100, 0), rates(99.99, 0))
+  standards.feature_kinds["cistern"] = FeatureKind { credit, siting: [] }
   site = sketch.plan()
   runoff = Review.of(site, standards).areas.sum(area => area.runoff.liters)
   cistern = sited("last", "cistern", runoff * filled.units / 10_000, "creek")
@@ -114,7 +117,7 @@ test "nothing is blamed above a feature that's enough, however its water joins u
   (drains_to, overflows_to, below): (Name, Name?, List<Feature>) = each(
     ("creek", none, []),
     ("creek", some("next"), [sited("next", "pond", 5, "creek")]),
-    ("next", some("creek"), [sited("next", "cistern", 1, "creek", overflows_to: "sewer")]),
+    ("next", some("creek"), [sited("next", "cistern", runoff + 1, "creek", overflows_to: "sewer")]),
     ("creek", some("next"), [sited("next", "cistern", 0, "sewer", overflows_to: "creek")]),
     ("next", none, [sited("next", "cistern", 1, "sewer", overflows_to: "creek")]),
   )
