@@ -42,6 +42,13 @@ A feature whose kind retains exactly 100%, such as a cistern, has a dry main lin
 
 A cause is an untreated area, or a feature that's badly sited, undersized, or of a kind that earns too little credit. Causes in a series let the same water through, so their amounts don't add up to the shortfall.
 
+## Limits
+
+- Amounts are whole, so roundings add up in a plan that's cut into very small parts. Areas that each shed under half a liter count as nothing, and 500 one-liter swales rated at 40% retain 500 L where one 500 L swale retains 200.
+- Where water divides, its credit is rounded too, so an outlet that meets its requirement exactly can come out slightly short.
+- Names are printed as the applicant wrote them, and an outlet can be named `creek: PASS`. A script should trust the exit code, and not search the report.
+- Every outlet lists all of its causes, so a very long series with many outlets makes a very large report. 2,000 undersized ponds in a series, each with its own outlet, make 100 MB.
+
 ## Using the library
 
 In your project, run `stet add FOLDER city/stormwater`, where FOLDER is this one. [stormwater.stet](stormwater.stet) lists the types. Plans and standards are plain records, so you can also build them in code.
