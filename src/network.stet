@@ -152,7 +152,6 @@ internal fn Network.of(plan: Plan, standards: Standards) -> Network fails PlanEr
 
   features = upstream_first(plan)
   nodes = number_nodes(features, plan.outlets)
-  prove has_nodes_of(nodes, plan)
   sources = plan.areas.map(area => source_for(area, standards, nodes))
   stages = features.map(feature => stage_for(feature, standards, nodes))
   check_total(sources)
