@@ -12,6 +12,10 @@ None.
 6. Every shortfall names at least one cause, and never blames anything that doesn't drain to that outlet.
 7. An outlet's credit, runoff and causes come only from the features and areas that drain to it. The main link of a feature that retains 100% counts as draining there only if its overflow goes there too.
 8. If such a feature has `overflows_to`, pointing its `drains_to` at any other valid place changes no amount, verdict or cause.
+9. Typed into the plan, the proposed sizes get exactly the verdicts that sizing reports, and no outlet that passed as drawn fails.
+10. Sizing only enlarges well-sited features, never beyond their room, and changes nothing else in the plan.
+11. Nothing is oversized: taking any one enlarged feature down to its next smaller size, or to its drawn size if none lies between, fails an outlet that the proposal passes.
+12. The exit code is the verdict on the plan as drawn, whatever sizing proposes.
 
 ## Other rules
 SPEC.md gives no formulas. The owner has settled these:
@@ -23,6 +27,13 @@ SPEC.md gives no formulas. The owner has settled these:
 - Credit that reaches one of those other features with no water, since all of it was retained upstream, goes where the first liter would: down the main link, or by the overflow link if the feature can treat nothing.
 - Amounts are whole. Runoff and its sediment round to the nearest unit, with halves going up. What a feature lets through, what its soil can take, what an outlet must keep and the main link's share of the credit from upstream all round down.
 - Names have no limits but those below, and a report's size has none.
+- A feature grows at its drawn depth. Its new footprint is a multiple of 0.1 m2, above the drawn one, and its storage grows in proportion, rounded down. Its readings stay.
+- `max_footprint_m2` is a feature's room. A plan is refused, naming the feature, if that's less than its footprint, and it changes nothing else in a review. A size too large to count is also beyond its room.
+- Sizing first finds full size. From upstream down, each feature that overflows takes the smallest size that treats all that now reaches it, or else the largest in its room. One that treats nothing at any size stays as drawn.
+- If full size fails an outlet that passed as drawn, every feature that drains to it is held as drawn, and full size is worked out again. If no failing outlet then passes, nothing is proposed.
+- Otherwise each enlarged feature is cut back as far as it can go while every outlet that passed at full size still passes. The one that gained the most footprint goes first, ties go in the plan's order, and that repeats until nothing changes. Where passing comes and goes with size, any size will do if the next smaller one fails.
+- An outlet that fails with the proposed sizes is reported as it is at full size.
+- Sizing 200 features should take seconds at most.
 
 These are the program's own choices:
 - An area may have no size, and a plan that sheds no water passes.
@@ -38,3 +49,7 @@ These are the program's own choices:
 - Causes are listed largest first, and those whose kind earns too little credit come last.
 - A plan is refused if it has no areas, repeats a name, names a surface or a kind that the city lacks, links to anything but a feature or an outlet, drains in a circle, or has amounts that don't fit in 64 bits.
 - A name is one line of text with at least one visible character and no control characters. Names are compared exactly.
+- A room of zero or less is refused under the feature's name, like any other that's too small.
+- A size is too large to count if its footprint in thousandths, its storage or what its soil takes doesn't fit in 64 bits.
+- In holding features as drawn, one that's badly sited or retains 100% drains only where its overflow goes. Any other drains down both links, even one that carries nothing in this storm. All the outlets that one full size harms are dealt with together.
+- An outlet that fails at full size, but passes once features are cut back, counts as passing and has no section at full size.
