@@ -20,6 +20,7 @@ pub type Positive = standards.Positive
 pub type Coefficient = standards.Coefficient
 pub type Percent = amounts.Percent
 pub type Reading = standards.Reading
+pub type Room = plan.Room
 pub type Load = amounts.Load
 pub type Measure = amounts.Measure
 

@@ -20,6 +20,7 @@ test "every number in a plan or a city has a type that a caller can name" (
   reading: Reading,
   area_m2: Quantity,
   footprint_m2: Positive,
+  room: Room,
   storage_liters: Amount,
 ) {
   rates = Rates { retention_percent: percent, sediment_removal_percent: percent }
@@ -40,6 +41,9 @@ test "every number in a plan or a city has a type that a caller can name" (
     site: Map.of_pairs([("slope", reading), ("infiltration_mm_per_hour", 1)]),
     drains_to: "creek",
   }
+
+  expect Feature { ..ditch, max_footprint_m2: room }.fits_room()
+    == (footprint_m2.units <= room.units)
 
   shed = Area { name: "shed", surface: "roof", area_m2, drains_to: "ditch" }
   found = Review.of(

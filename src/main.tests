@@ -112,6 +112,28 @@ test "a mistake in the plan is refused, with no report" with scenarios {
   })
 }
 
+fn plan_with_room(room: Str) -> List<u8> {
+  example_plan.replace(`"footprint_m2": 30`, `"footprint_m2": 30, "max_footprint_m2": ` + room)
+}
+
+test "a room that's less than the footprint is refused, under the feature's name" with scenarios {
+  room = each("29.999", "0", "-1")
+  with_examples(() => {
+    write_file("plan", plan_with_room(room))
+    expect run_command("city plan")
+      == refusal(`plan: "front garden": max_footprint_m2 is less than footprint_m2`)
+  })
+}
+
+test "a room that's large enough changes nothing in a review" with scenarios {
+  room = each("30", "30.001", "1000")
+  with_examples(() => {
+    write_file("plan", plan_with_room(room))
+    expect run_command("city plan")
+      == CommandResult { exit_code: 1, stdout: example_report.utf8_lossy() }
+  })
+}
+
 test "a plan with no areas is refused, and doesn't pass" with scenarios {
   with_examples(() => {
     write_file("plan", `{"areas": [], "outlets": ["creek"]}`)

@@ -22,6 +22,7 @@ pub type PlanError =
   | unknown_target(source: Name, target: Name)
   | circular_drainage(features: List<Name>)
   | too_large(Name)
+  | beyond_room(feature: Name)
 
 pub PlanError is Shown {
   fn text(self) -> Text {
@@ -33,6 +34,7 @@ pub PlanError is Shown {
       :unknown_target(source, target) => "\"{source}\": \"{target}\" isn't a feature or an outlet"
       :circular_drainage(features) => "water drains in a circle through {features.join(", ")}"
       :too_large(name) => "\"{name}\": the water or sediment is too much to count"
+      :beyond_room(feature) => "\"{feature}\": max_footprint_m2 is less than footprint_m2"
     }
   }
 }
@@ -49,6 +51,11 @@ pub spec fn PlanError.is_true_of(self, plan: Plan, standards: Standards) -> Bool
     :unknown_target(name, target) => (plan.drains(name, target) or plan.overflows(name, target))
       and not plan.outlets.has(target)
       and every feature in plan.features { feature.name != target }
+    :beyond_room(name) => any feature in plan.features {
+      feature.name == name
+        and feature.max_footprint_m2 is some(room)
+        and room.units < feature.footprint_m2.units
+    }
     :circular_drainage(_) | :too_large(_) => true
   }
 }
@@ -276,6 +283,7 @@ fn stage_for(feature: Feature, standards: Standards, nodes: Map<Text, Size>) -> 
 
   kind = standards.feature_kinds.get(feature.kind)
     else fail PlanError.unknown_kind(feature.name, feature.kind)
+  if not feature.fits_room() { fail PlanError.beyond_room(feature.name) }
   rating = rate(feature, kind) else fail PlanError.too_large(feature.name)
   (main_target, overflows_to) = targets(feature, nodes)
 

@@ -1,5 +1,5 @@
 import ./rating { infiltration }
-import ./samples { city, load, paved, sited }
+import ./samples { badly_sited, city, load, paved, sited }
 
 fn network_of(areas: List<Area>, features: List<Feature> = []) -> Network {
   Network.of(Plan { areas, features, outlets: ["creek"] }, city())
@@ -42,6 +42,13 @@ test "every link has to lead to a feature or an outlet" {
     "a",
     "sea",
   )
+}
+
+test "a footprint has to fit in its room, even if the feature is badly sited" {
+  areas: List<Area> = [paved("lot", 1, "a")]
+  pond = each(sited("a", "pond", 1, "creek"), badly_sited(sited("a", "pond", 1, "creek")))
+  expect network_of(areas, [Feature { ..pond, max_footprint_m2: 9.999 }]) fails :beyond_room("a")
+  expect network_of(areas, [Feature { ..pond, max_footprint_m2: 10 }]) == network_of(areas, [pond])
 }
 
 test "water can't drain in a circle" {

@@ -18,11 +18,21 @@ pub data Feature {
   kind: Name,
   storage_liters: Amount,
   footprint_m2: Positive,
+  // How far sizing may enlarge the footprint. If this is none, there's no limit.
+  max_footprint_m2: Room? = none,
   // Soil results and other measurements, under the names that the city's conditions use.
   site: Map<Text, Reading> = Map(),
   drains_to: Name,
   // If this is none, the overflow rejoins the treated water.
   overflows_to: Name? = none,
+}
+
+// This has no range, so that a room of zero or less is refused under its feature's name, like any
+// other that's too small.
+pub type Room = Decimal(3)
+
+pub fn Feature.fits_room(self) -> Bool {
+  not (@max_footprint_m2 is some(room) and room.units < @footprint_m2.units)
 }
 
 pub fn Plan.from_json(source: [u8]) -> Plan fails json.Error { json.decode_strict<Plan>(source) }
