@@ -1,0 +1,54 @@
+// The sizes that one feature may take. They're numbered by steps: step 0 is the drawn size, step 1
+// has the next footprint that's a multiple of 0.1 m2, and so on.
+import ./amounts { Amount }
+import ./plan { Feature }
+import ./rating { Rating, rate }
+import ./standards { FeatureKind, Positive }
+
+// 0.1 m2, in a footprint's units.
+const step_units = 100
+
+internal type Sizes {
+  pub readonly drawn: Feature,
+  pub readonly kind: FeatureKind,
+  // The last step that fits in the feature's room, or 0 if it treats nothing at any size.
+  pub readonly largest: Amount,
+}
+
+internal fn Sizes.of(drawn: Feature, kind: FeatureKind) -> Sizes {
+  largest = Int.max_value().partition_point(step => has_room(drawn, kind, step + 1))
+  sizes = Sizes { drawn, kind, largest }
+
+  // Slow soil may take under a liter as drawn, and still take some at a larger size.
+  if sizes.rating_at(largest).capacity_liters() > 0 { sizes } else { Sizes { ..sizes, largest: 0 } }
+}
+
+internal fn Sizes.feature_at(self, step: Amount) -> Feature {
+  require step <= @largest
+
+  grown(@drawn, step) else panic("a size can be counted if a larger one can")
+}
+
+internal fn Sizes.rating_at(self, step: Amount) -> Rating {
+  rate(@feature_at(step), @kind) else panic("a size can be rated if a larger one can")
+}
+
+// Returns the smallest step that treats all of this water, or else the largest.
+internal fn Sizes.step_to_treat(self, liters: Amount) -> Amount {
+  @largest.partition_point(step => @rating_at(step).capacity_liters() < liters)
+}
+
+// A size that's too large to count is also beyond the feature's room.
+fn has_room(drawn: Feature, kind: FeatureKind, step: Amount) -> Bool {
+  grown(drawn, step) is some(feature) and feature.fits_room() and rate(feature, kind) is not none
+}
+
+// Returns the feature at its drawn depth, or none if its footprint or storage can't be counted.
+fn grown(drawn: Feature, step: Amount) -> Feature? {
+  if step == 0 { return drawn }
+
+  tenths = try (drawn.footprint_m2.units / step_units).checked_add(step)
+  units = try tenths.checked_mul(step_units)
+  storage_liters = try drawn.storage_liters.mul_div(units, drawn.footprint_m2.units, :floor)
+  Feature { ..drawn, footprint_m2: Positive.units(units), storage_liters }
+}

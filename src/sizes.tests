@@ -1,0 +1,71 @@
+import ./plan { Room }
+import ./rating { infiltration }
+import ./samples { badly_sited, city, sited }
+import ./standards { Reading }
+
+fn pond(footprint_m2: Positive, storage_liters: Amount, room: Room? = none) -> Sizes {
+  drawn = sited("a", "pond", storage_liters, "creek")
+  Sizes.of(Feature { ..drawn, footprint_m2, max_footprint_m2: room }, city().feature_kinds["pond"])
+}
+
+// The garden has 10 m2, and stores 1,000 L.
+fn garden(mm_per_hour: Reading, hours: Amount) -> Sizes {
+  var drawn = sited("a", "garden", 1000, "creek")
+  drawn.site[infiltration] = mm_per_hour
+  Sizes.of(drawn, FeatureKind { ..city().feature_kinds["garden"], drawdown_hours: hours })
+}
+
+fn Sizes.size_at(self, step: Amount) -> (Positive, Amount) {
+  feature = @feature_at(step)
+  (feature.footprint_m2, feature.storage_liters)
+}
+
+fn Sizes.size_to_treat(self, liters: Amount) -> (Positive, Amount) {
+  @size_at(@step_to_treat(liters))
+}
+
+test "a feature grows to the next tenth of a square meter, at its drawn depth" {
+  expect pond(1.25, 2000).size_at(0) == (1.25, 2000)
+  expect pond(1.25, 2000).size_at(1) == (1.3, 2080)
+  expect pond(1.2, 2400).size_at(1) == (1.3, 2600)
+  expect pond(0.001, 1).size_at(1) == (0.1, 100)
+}
+
+test "storage is rounded down, once" {
+  expect pond(3, 20).size_at(1) == (3.1, 20)
+  expect pond(3, 20).size_at(30) == (6, 40)
+}
+
+test "the smallest size that treats the water is found, by its storage and by its soil" {
+  expect pond(1.25, 2000).size_to_treat(each(0, 2000)) == (1.25, 2000)
+  expect pond(1.25, 2000).size_to_treat(7200) == (4.5, 7200)
+  expect pond(1.25, 2000).size_to_treat(7201) == (4.6, 7360)
+  expect garden(5, 10).size_to_treat(1000) == (20, 2000)
+}
+
+test "a feature stops at the last tenth that's in its room" {
+  expect pond(10, 1000, 30.05).size_to_treat(9000) == (30, 3000)
+  expect pond(10, 1000, 30).size_to_treat(9000) == (30, 3000)
+  expect pond(1.25, 2000, 1.299).size_to_treat(9000) == (1.25, 2000)
+}
+
+test "a feature that treats nothing at any size stays as drawn" {
+  drawn = sited("a", "pond", 100, "creek")
+  expect Sizes.of(badly_sited(drawn), city().feature_kinds["pond"]).largest == 0
+  expect pond(10, 0).largest == 0
+  expect garden(0, 24).largest == 0
+  expect garden(25, 0).largest == 0
+}
+
+test "soil that takes under a liter as drawn takes more at a larger size" {
+  expect garden(0.05, 1).rating_at(0).capacity_liters() == 0
+  expect garden(0.05, 1).size_to_treat(2) == (40, 4000)
+}
+
+test "a footprint, a storage or a soil's intake that's too large to count is beyond the room" {
+  expect pond(10, 1).size_to_treat(Int.max_value())
+    == (9_223_372_036_854_775.8, 922_337_203_685_477)
+  expect pond(1, 4_000_000_000_000_000_000).size_to_treat(Int.max_value())
+    == (2.3, 9_200_000_000_000_000_000)
+  expect garden(1_000_000_000, 100_000).size_to_treat(Int.max_value()) == (92_233.7, 9_223_370)
+}
