@@ -255,10 +255,7 @@ fn judge(name: Name, node: Size, discharge: Flow, rates: Rates, leaks: [Leaks]) 
   }
 
   runoff = discharge.runoff()
-  required = Load {
-    liters: percent_of(runoff.liters, rates.retention_percent),
-    sediment_mg: percent_of(runoff.sediment_mg, rates.sediment_removal_percent),
-  }
+  required = must_keep(runoff, rates)
 
   shortfalls = Measure.all.filter_map(measure => {
     amount = required.amount(measure) - discharge.credit.amount(measure)
@@ -274,4 +271,18 @@ fn judge(name: Name, node: Size, discharge: Flow, rates: Rates, leaks: [Leaks]) 
     required,
     shortfalls,
   }
+}
+
+fn must_keep(runoff: Load, rates: Rates) -> Load {
+  Load {
+    liters: percent_of(runoff.liters, rates.retention_percent),
+    sediment_mg: percent_of(runoff.sediment_mg, rates.sediment_removal_percent),
+  }
+}
+
+// The verdict that `judge` gives, without the work of finding causes.
+internal fn is_passing(discharge: Flow, rates: Rates) -> Bool {
+  required = must_keep(discharge.runoff(), rates)
+  discharge.credit.liters >= required.liters
+    and discharge.credit.sediment_mg >= required.sediment_mg
 }
