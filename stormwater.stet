@@ -9,6 +9,7 @@ import ./src/plan
 import ./src/rating
 import ./src/report
 import ./src/review
+import ./src/sizing
 import ./src/standards
 import ./src/treatment
 
@@ -48,6 +49,10 @@ pub type OutletReview = review.OutletReview
 pub type Shortfall = review.Shortfall
 pub type Cause = causes.Cause
 pub type Reason = causes.Reason
+
+// What `Sizing.of(plan, standards)` proposes.
+pub type Sizing = sizing.Sizing
+pub type Enlargement = sizing.Enlargement
 
 // Returns the report that the command prints.
 pub fn report_text(finished: Review) -> Text { report.text(finished) }

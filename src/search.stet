@@ -80,3 +80,40 @@ fn hold_upstream(edit is_held: [Bool], network: Network) {
     is_held[node] = releases_into or is_held[stage.overflows_to]
   }
 }
+
+// Cuts the enlarged features back, for as long as every outlet that passes now still does.
+internal fn Draft.cut_back(edit self) {
+  goals = @verdicts()
+
+  // The sort is stable, so ties stay in the plan's order.
+  order = List.filled_by(@steps.size, index => index).sorted_by(index => -@gained_units(index))
+  loop {
+    before = @steps
+    for index in order { @cut_back_one(index, goals) }
+    if @steps == before { return }
+  }
+}
+
+fn Draft.gained_units(self, index: Size) -> Int {
+  sizes = @sizes[index]
+  sizes.feature_at(@steps[index]).footprint_m2.units - sizes.drawn.footprint_m2.units
+}
+
+fn Draft.cut_back_one(edit self, index: Size, goals: [Bool]) {
+  current = @steps[index]
+  if current == 0 or @try_size(index, 0, goals) { return }
+
+  // Passing can come and go with size. The search still ends at a step that passes, just above one
+  // that fails.
+  @resize(index, current.partition_point(step => not @try_size(index, step, goals)))
+}
+
+// Resizes a feature, and returns whether every outlet that's a goal passes.
+fn Draft.try_size(edit self, index: Size, step: Amount, goals: [Bool]) -> Bool {
+  @resize(index, step)
+  for outlet, passes in @verdicts() {
+    if goals[outlet] and not passes { return false }
+  }
+
+  true
+}

@@ -1,0 +1,100 @@
+// Every feature here is drawn with 10 m2.
+import ./plan { Area }
+import ./samples { city, paved, rates, sited }
+import ./standards { Positive }
+
+fn sizing_of(areas: List<Area>, features: List<Feature>, standards: Standards = city()) -> Sizing {
+  Sizing.of(Plan { areas, features, outlets: ["creek", "sewer"] }, standards)
+}
+
+fn Sizing.footprints(self) -> List<Positive> { @plan.features.map(feature => feature.footprint_m2) }
+
+test "a feature is cut back to the smallest size that passes" {
+  tank = sited("tank", "cistern", 100, "creek")
+  sizing = sizing_of([paved("lot", 100, "tank")], [tank])
+  proposed = Feature { ..tank, footprint_m2: 80, storage_liters: 800 }
+  expect sizing.plan.features == [proposed]
+  expect sizing.enlargements == [Enlargement { drawn: tank, proposed }]
+  expect sizing.review.passes() and sizing.unsolved == []
+}
+
+test "the feature that gained the most is cut back first, and a tie goes in the plan's order" {
+  features: List<Feature> = [
+    sited("b", "cistern", 100, "creek"),
+    sited("a", "cistern", 100, "creek"),
+  ]
+  expect sizing_of([paved("x", 50, "a"), paved("y", 50, "b")], features).footprints() == [30, 50]
+  expect sizing_of([paved("x", 51, "a"), paved("y", 49, "b")], features).footprints() == [49, 31]
+}
+
+test "it's the gain that counts, and not the footprint or the number of steps" {
+  b = sited("b", "cistern", 100, "creek")
+  wide = Feature { ..sited("a", "cistern", 1000, "creek"), footprint_m2: 100 }
+  expect sizing_of([paved("x", 130, "a"), paved("y", 50, "b")], [wide, b]).footprints() == [130, 14]
+
+  // Each of these grows by 398 steps, which is 39.75 m2 for the one and 39.8 m2 for the other.
+  odd = Feature { ..sited("a", "cistern", 101, "creek"), footprint_m2: 10.05 }
+  expect sizing_of([paved("x", 50, "a"), paved("y", 49.8, "b")], [odd, b]).footprints()
+    == [49.8, 29.9]
+}
+
+test "a feature goes back to its drawn size if that will do" {
+  features: List<Feature> = [sited("a", "cistern", 10, "b"), sited("b", "cistern", 100, "creek")]
+  sizing = sizing_of([paved("x", 10, "a"), paved("y", 100, "b")], features)
+  expect sizing.footprints() == [10, 87]
+  expect sizing.enlargements.map(each => each.drawn.name) == ["b"]
+}
+
+test "nothing is proposed unless a failing outlet passes, but full size is still reported" {
+  pond = sited("pond", "pond", 100, "creek")
+  sizing = sizing_of([paved("lot", 100, "pond")], [pond])
+  expect sizing.plan.features == [pond] and sizing.enlargements == []
+  expect sizing.review.outlets[0].kept.sediment_mg == 8000
+  expect sizing.unsolved.map(outlet => (outlet.name, outlet.kept.sediment_mg))
+    == [("creek", 80_000)]
+}
+
+test "an outlet that fails at full size, and passes once that's cut back, isn't unsolved" {
+  // The sewer needs the fork to grow. So does the creek, which also needs the pond to overflow.
+  areas: List<Area> = [
+    paved("lot", 100, "pond"),
+    paved("road", 60, "creek"),
+    paved("yard", 100, "fork"),
+  ]
+  features: List<Feature> = [
+    sited("pond", "pond", 100, "creek", "garden"),
+    sited("garden", "garden", 900, "creek"),
+    sited("fork", "garden", 10, "creek", "sewer"),
+  ]
+
+  sizing = sizing_of(areas, features, city(rates(50, 0)))
+  expect sizing.footprints() == [10, 10, 999]
+  expect sizing.review.passes() and sizing.unsolved == []
+}
+
+test "cutting back is repeated until nothing changes" {
+  // Each vault sends its own outlet more, and the other one less, as it grows. Both outlets
+  // pass while the vaults are within 21 L of each other, so they can only shrink by turns.
+  areas: List<Area> = [
+    paved("x", 100, "a"),
+    paved("y", 100, "b"),
+    paved("v", 102, "creek tank"),
+    paved("w", 102, "sewer tank"),
+  ]
+
+  features: List<Feature> = [
+    sited("a", "vault", 100, "creek", "sewer"),
+    sited("b", "vault", 500, "sewer", "creek"),
+    sited("creek tank", "cistern", 1020, "creek"),
+    sited("sewer tank", "cistern", 1020, "sewer"),
+  ]
+
+  sizing = sizing_of(areas, features, city(rates(50, 0)))
+  expect sizing.footprints() == [47.9, 10, 10, 10] and sizing.review.passes()
+}
+
+test "a plan that can't be reviewed can't be sized" {
+  expect sizing_of([], []) fails :no_areas
+  tank = Feature { ..sited("tank", "cistern", 100, "creek"), max_footprint_m2: 9 }
+  expect sizing_of([paved("lot", 1, "tank")], [tank]) fails :beyond_room("tank")
+}
