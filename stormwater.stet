@@ -56,3 +56,6 @@ pub type Enlargement = sizing.Enlargement
 
 // Returns the report that the command prints.
 pub fn report_text(finished: Review) -> Text { report.text(finished) }
+
+// Returns what `--size` adds to that report, after a blank line.
+pub fn sizing_text(proposal: Sizing) -> Text { report.sizing_text(proposal) }

@@ -1,4 +1,5 @@
 const city_json: [u8] = embed "examples/city.json"
+const plan_json: [u8] = embed "examples/plan.json"
 
 test "a plan can be built in code" {
   roof = Area { name: "shed", surface: "roof", area_m2: 40, drains_to: "ditch" }
@@ -8,6 +9,15 @@ test "a plan can be built in code" {
   expect found.outlets[0].shortfalls[0]
     == Shortfall { measure: :water, amount: 475, causes: [cause] }
   expect report_text(found).contains("Outlet ditch: FAIL\n")
+}
+
+test "a caller gets the command's proposal, and a plan that it can review" {
+  city = Standards.from_json(city_json)
+  found = Sizing.of(Plan.from_json(plan_json), city)
+  expect found.enlargements.map(each => (each.drawn.name, each.proposed.footprint_m2))
+    == [("back garden", 40)]
+  expect Review.of(found.plan, city) == found.review and found.review.passes()
+  expect sizing_text(found).starts_with("Sizing: PASS (outlets passing: 2 of 2)\n")
 }
 
 // Each kind of decimal is a type of its own, and a caller can name only those that are exported.

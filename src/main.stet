@@ -1,10 +1,11 @@
-// stormwater CITY PLAN
+// stormwater [--size] CITY PLAN
 import cli
 import io
 import system
 import ./plan { Plan }
 import ./report
 import ./review { Review }
+import ./sizing { Sizing }
 import ./standards { Standards }
 
 const plan_passes: u8 = 0
@@ -15,6 +16,7 @@ const lost_output: u8 = 3
 // Reviews a drainage plan against a city's stormwater standards. Exits with 0 if every outlet
 // passes, 1 if any fails, and 2 if the plan can't be reviewed.
 data Options {
+  size: Bool,      // also propose sizes that would pass, which doesn't change the exit code
   city: cli.File,  // the city's design storm and tables, as JSON
   plan: cli.File,  // the areas, features and outlets, as JSON
 }
@@ -79,8 +81,14 @@ fn main() -> u8 {
   plan = Plan.from_json(plan_json) catch e { return refuse(options.plan, "{e}") }
   review = Review.of(plan, standards) catch e { return refuse(options.plan, "{e}") }
 
+  var output = report.text(review)
+  if options.size {
+    sizing = Sizing.of(plan, standards) catch e { return refuse(options.plan, "{e}") }
+    output += "\n" + report.sizing_text(sizing)
+  }
+
   // The other ways to print would end the program with 141 if the reader had gone.
-  io.write_stdout(report.text(review)) catch e {
+  io.write_stdout(output) catch e {
     return complain(lost_output, "the report is incomplete: {e}")
   }
 

@@ -109,6 +109,7 @@ test "a mistake in the plan is refused, with no report" with scenarios {
   with_examples(() => {
     write_file("plan", example_plan.replace(right, wrong))
     expect run_command("city plan") == refusal("plan: {message}")
+    expect run_command("--size city plan") == refusal("plan: {message}")
   })
 }
 
@@ -120,7 +121,7 @@ test "a room that's less than the footprint is refused, under the feature's name
   room = each("29.999", "0", "-1")
   with_examples(() => {
     write_file("plan", plan_with_room(room))
-    expect run_command("city plan")
+    expect run_command(each("city plan", "--size city plan"))
       == refusal(`plan: "front garden": max_footprint_m2 is less than footprint_m2`)
   })
 }
@@ -158,4 +159,147 @@ test "a file that's missing or isn't the city's is refused" with scenarios {
     expect run_command("city plan") == refusal(`city: "storm_depth_mm": is needed`)
     expect run_command("city").exit_code == 2
   })
+}
+
+const sizing_city = `{"storm_depth_mm": 25, "required": {"retention_percent": 50,`
+  + `"sediment_removal_percent": 80}, "surfaces": {"pavement": {"runoff_coefficient": 0.9,`
+  + `"sediment_mg_per_liter": 150}},`
+  + `"feature_kinds": {"rain garden": {"credit": {"retention_percent": 80,`
+  + `"sediment_removal_percent": 75}, "drawdown_hours": 24, "siting": []},`
+  + `"swale": {"credit": {"retention_percent": 40, "sediment_removal_percent": 50},`
+  + `"drawdown_hours": 24, "siting": [{"measurement": "slope_percent", "max": 4}]},`
+  + `"pond": {"credit": {"retention_percent": 0, "sediment_removal_percent": 80},`
+  + `"siting": []}, "cistern": {"credit": {"retention_percent": 100,`
+  + `"sediment_removal_percent": 0}, "siting": []}}}`
+
+// With `--size`, the command prints the usual report, a blank line and the proposal.
+fn expect_proposal(plan: Str, exit_code: u8, proposal: Str) {
+  with_examples(() => {
+    write_file("city", sizing_city)
+    write_file("plan", plan)
+    stdout = "{run_command("city plan").stdout}\n{proposal}\n"
+    expect run_command("--size city plan") == CommandResult { exit_code, stdout }
+  })
+}
+
+test "a plan that would pass with the proposed sizes still exits with 1" with scenarios {
+  with_examples(() => {
+    stdout = example_report.utf8_lossy()
+      + "\nSizing: PASS (outlets passing: 2 of 2)\n"
+      + "  Enlarge back garden from 20 m2 and 10,000 L to 40 m2 and 20,000 L\n"
+    expect run_command("--size city plan") == CommandResult { exit_code: 1, stdout }
+  })
+}
+
+test "a plan that passes gets no proposal, and exits with 0" with scenarios {
+  plan = `{"areas": [{"name": "lot", "surface": "pavement", "area_m2": 800,`
+    + `"drains_to": "garden"}],`
+    + `"features": [{"name": "garden", "kind": "rain garden", "storage_liters": 16000,`
+    + `"footprint_m2": 40, "drains_to": "creek", "site": {"infiltration_mm_per_hour": 25},`
+    + `"max_footprint_m2": 40}],`
+    + `"outlets": ["creek"]}`
+  proposal = """
+    Sizing: PASS (outlets passing: 1 of 1)
+    """
+  expect_proposal(plan, 0, proposal)
+}
+
+test "features are enlarged within their room, and listed in the plan's order" with scenarios {
+  plan = `{"areas": [{"name": "lot", "surface": "pavement", "area_m2": 800, "drains_to": "swale"}],`
+    + `"features": [{"name": "garden", "kind": "rain garden", "storage_liters": 3000,`
+    + `"footprint_m2": 10, "drains_to": "creek", "site": {"infiltration_mm_per_hour": 25},`
+    + `"max_footprint_m2": 30.05},`
+    + `{"name": "swale", "kind": "swale", "storage_liters": 3000, "footprint_m2": 20,`
+    + `"drains_to": "garden", "site": {"infiltration_mm_per_hour": 25, "slope_percent": 2}}],`
+    + `"outlets": ["creek"]}`
+  proposal = """
+    Sizing: PASS (outlets passing: 1 of 1)
+      Enlarge garden from 10 m2 and 3,000 L to 30 m2 and 9,000 L
+      Enlarge swale from 20 m2 and 3,000 L to 76.7 m2 and 11,505 L
+    """
+  expect_proposal(plan, 1, proposal)
+}
+
+test "of two that gain the same, the plan's first is cut back first" with scenarios {
+  plan = `{"areas": [{"name": "east lot", "surface": "pavement", "area_m2": 400,`
+    + `"drains_to": "east garden"},`
+    + `{"name": "west lot", "surface": "pavement", "area_m2": 400, "drains_to": "west garden"}],`
+    + `"features": [{"name": "west garden", "kind": "rain garden", "storage_liters": 3000,`
+    + `"footprint_m2": 10, "drains_to": "creek", "site": {"infiltration_mm_per_hour": 25}},`
+    + `{"name": "east garden", "kind": "rain garden", "storage_liters": 3000,`
+    + `"footprint_m2": 10, "drains_to": "creek", "site": {"infiltration_mm_per_hour": 25}}],`
+    + `"outlets": ["creek"]}`
+  proposal = """
+    Sizing: PASS (outlets passing: 1 of 1)
+      Enlarge west garden from 10 m2 and 3,000 L to 20.6 m2 and 6,180 L
+      Enlarge east garden from 10 m2 and 3,000 L to 30 m2 and 9,000 L
+    """
+  expect_proposal(plan, 1, proposal)
+}
+
+test "an outlet that still fails is shown at full size" with scenarios {
+  plan = `{"areas": [{"name": "lot", "surface": "pavement", "area_m2": 800, "drains_to": "garden"},`
+    + `{"name": "road", "surface": "pavement", "area_m2": 100, "drains_to": "creek"},`
+    + `{"name": "yard", "surface": "pavement", "area_m2": 400, "drains_to": "tank"}],`
+    + `"features": [{"name": "garden", "kind": "rain garden", "storage_liters": 6000,`
+    + `"footprint_m2": 20, "drains_to": "creek", "site": {"infiltration_mm_per_hour": 25},`
+    + `"max_footprint_m2": 45},`
+    + `{"name": "tank", "kind": "cistern", "storage_liters": 2000, "footprint_m2": 1.25,`
+    + `"drains_to": "garden", "overflows_to": "sewer"}],`
+    + `"outlets": ["creek", "sewer"]}`
+  proposal = """
+    Sizing: FAIL (outlets passing: 1 of 2)
+      Enlarge tank from 1.25 m2 and 2,000 L to 4.5 m2 and 7,200 L
+
+    Outlet creek at full size: FAIL
+                      Runoff       Kept  Discharged  Must keep
+      water L         20,250     10,800       9,450     10,125
+      sediment mg  3,037,500  1,923,750   1,113,750  2,430,000
+      Sediment removal is 506,250 mg short:
+        garden is undersized, and lets 675,000 mg through
+        road is untreated, and lets 337,500 mg through
+    """
+  expect_proposal(plan, 1, proposal)
+}
+
+test "features that treat nothing aren't enlarged" with scenarios {
+  plan = `{"areas": [{"name": "lot", "surface": "pavement", "area_m2": 800, "drains_to": "swale"}],`
+    + `"features": [{"name": "swale", "kind": "swale", "storage_liters": 3000,`
+    + `"footprint_m2": 20, "drains_to": "clay garden", "site": {"infiltration_mm_per_hour": 25,`
+    + `"slope_percent": 6}},`
+    + `{"name": "clay garden", "kind": "rain garden", "storage_liters": 6000,`
+    + `"footprint_m2": 20, "drains_to": "pond", "site": {"infiltration_mm_per_hour": 0}},`
+    + `{"name": "pond", "kind": "pond", "storage_liters": 8000, "footprint_m2": 10,`
+    + `"drains_to": "creek"}],`
+    + `"outlets": ["creek"]}`
+  proposal = """
+    Sizing: FAIL (outlets passing: 0 of 1)
+
+    Outlet creek at full size: FAIL
+                      Runoff       Kept  Discharged  Must keep
+      water L         18,000          0      18,000      9,000
+      sediment mg  2,700,000  2,160,000     540,000  2,160,000
+      Water retention is 9,000 L short:
+        clay garden is undersized, and lets 18,000 L through
+        swale fails its siting conditions, and lets 18,000 L through
+        pond is of a kind that earns too little credit, and lets 18,000 L through
+    """
+  expect_proposal(plan, 1, proposal)
+}
+
+test "an outlet that passes isn't harmed for the sake of full size" with scenarios {
+  plan = `{"areas": [{"name": "lot", "surface": "pavement", "area_m2": 800, "drains_to": "pond"},`
+    + `{"name": "yard", "surface": "pavement", "area_m2": 200, "drains_to": "yard garden"}],`
+    + `"features": [{"name": "pond", "kind": "pond", "storage_liters": 2000, "footprint_m2": 2,`
+    + `"drains_to": "creek", "overflows_to": "garden"},`
+    + `{"name": "garden", "kind": "rain garden", "storage_liters": 18000, "footprint_m2": 60,`
+    + `"drains_to": "creek", "site": {"infiltration_mm_per_hour": 25}},`
+    + `{"name": "yard garden", "kind": "rain garden", "storage_liters": 1500, "footprint_m2": 5,`
+    + `"drains_to": "sewer", "site": {"infiltration_mm_per_hour": 25}}],`
+    + `"outlets": ["creek", "sewer"]}`
+  proposal = """
+    Sizing: PASS (outlets passing: 2 of 2)
+      Enlarge yard garden from 5 m2 and 1,500 L to 12.7 m2 and 3,810 L
+    """
+  expect_proposal(plan, 1, proposal)
 }

@@ -1,11 +1,13 @@
-// Writes a review for a person to read.
+// Writes a review, or a proposal of sizes, for a person to read.
 pub module
 
 import unicode
 import ./amounts { Amount, Load, Measure }
 import ./causes { Reason }
+import ./plan { Feature }
 import ./rating { Violation }
 import ./review { AreaReview, FeatureReview, OutletReview, Review, Shortfall }
+import ./sizing { Sizing }
 import ./standards { Reading }
 import ./treatment { Treatment }
 
@@ -16,7 +18,20 @@ pub fn text(review: Review) -> Text {
   findings = review.features.flat_map(feature => findings_on(feature))
   if not findings.is_empty() { sections.push(findings.join("")) }
 
-  for outlet in review.outlets { sections.push(outlet_section(outlet)) }
+  for outlet in review.outlets { sections.push(outlet_section(outlet.name, outlet)) }
+  sections.join("\n")
+}
+
+pub fn sizing_text(sizing: Sizing) -> Text {
+  changes = sizing.enlargements.map(
+    each => "  Enlarge {each.drawn.name} from {size_of(each.drawn)} to {size_of(each.proposed)}\n"
+  )
+
+  var sections: List<Text> = ["Sizing: {outcome(sizing.review)}\n{changes.join("")}"]
+  for outlet in sizing.unsolved {
+    sections.push(outlet_section("{outlet.name} at full size", outlet))
+  }
+
   sections.join("\n")
 }
 
@@ -57,12 +72,20 @@ fn table_of(headings: List<Text>, rows: [(Text, List<Int>)]) -> Text {
   unicode.format_table(cells, alignments)
 }
 
-fn summary(review: Review) -> Text {
+fn size_of(feature: Feature) -> Text {
+  "{number(Reading.units(feature.footprint_m2.units))} m2 and {liters(feature.storage_liters)}"
+}
+
+fn outcome(review: Review) -> Text {
   passing = review.outlets.count(outlet => outlet.passes())
+  "{verdict(review.passes())} (outlets passing: {passing} of {review.outlets.size})"
+}
+
+fn summary(review: Review) -> Text {
   runoff = review.areas.sum(area => area.runoff.liters)
   retained = review.features.sum(feature => feature.treatment.kept.liters)
   discharged = review.outlets.sum(outlet => outlet.discharged.liters)
-  "Plan: {verdict(review.passes())} (outlets passing: {passing} of {review.outlets.size})\n"
+  "Plan: {outcome(review)}\n"
     + "Runoff {liters(runoff)} = retained {liters(retained)} + discharged {liters(discharged)}\n"
 }
 
@@ -120,7 +143,7 @@ fn describe(violation: Violation) -> Text {
   "{condition.measurement} is {number(measured)}, and must be {bounds.join(" and ")}"
 }
 
-fn outlet_section(outlet: OutletReview) -> Text {
+fn outlet_section(title: Str, outlet: OutletReview) -> Text {
   loads: List<Load> = [outlet.runoff, outlet.kept, outlet.discharged, outlet.required]
   balance = table_of(
     ["", "Runoff", "Kept", "Discharged", "Must keep"],
@@ -129,7 +152,7 @@ fn outlet_section(outlet: OutletReview) -> Text {
     ),
   )
   shortfalls = outlet.shortfalls.map(shortfall => explain(shortfall)).join("")
-  "Outlet {outlet.name}: {verdict(outlet.passes())}\n{balance}{shortfalls}"
+  "Outlet {title}: {verdict(outlet.passes())}\n{balance}{shortfalls}"
 }
 
 fn explain(shortfall: Shortfall) -> Text {

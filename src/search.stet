@@ -88,7 +88,7 @@ internal fn Draft.cut_back(edit self) {
   // The sort is stable, so ties stay in the plan's order.
   order = List.filled_by(@steps.size, index => index).sorted_by(index => -@gained_units(index))
   loop {
-    before = @steps
+    before = copy @steps
     for index in order { @cut_back_one(index, goals) }
     if @steps == before { return }
   }

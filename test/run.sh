@@ -26,5 +26,11 @@ code=0
 [ "$code" = 3 ] || { echo "a closed pipe should exit with 3, but exited with $code"; exit 1; }
 grep -q 'the report is incomplete' errors
 
+code=0
+"$PROGRAM" --size "$examples/city.json" "$examples/plan.json" >&3 2> errors || code=$?
+[ "$code" = 3 ] || { echo "a lost proposal should exit with 3, but exited with $code"; exit 1; }
+grep -q 'the report is incomplete' errors
+
 "$PROGRAM" --help > help
 grep -q 'CITY PLAN' help
+grep -q -e --size help
