@@ -1,0 +1,246 @@
+// Tries sizing against the rules that must hold, and against a slow model. The model follows the
+// rules word for word. It tries each size in turn, and asks `Review.of` about every one.
+import random
+import ./amounts { Amount, Quantity }
+import ./names { Name }
+import ./plan { Area, Feature, Plan, Room }
+import ./rating { infiltration }
+import ./review { FeatureReview, Review }
+import ./samples { badly_sited, paved, rates, sited }
+import ./sizing { Sizing }
+import ./sketches { Sketch }
+import ./standards { FeatureKind, Positive, Reading, Standards }
+
+fn verdicts(plan: Plan, city: Standards) -> List<Bool> {
+  Review.of(plan, city).outlets.map(outlet => outlet.passes())
+}
+
+fn passes_all(goals: [Bool], plan: Plan, city: Standards) -> Bool {
+  for index, passes in verdicts(plan, city) {
+    if goals[index] and not passes { return false }
+  }
+
+  true
+}
+
+fn finding(name: Str, plan: Plan, city: Standards) -> FeatureReview {
+  Review.of(plan, city).features.first_where(each => each.name == name) else panic("it's listed")
+}
+
+fn with_feature(take plan: Plan, index: Size, feature: Feature) -> Plan {
+  plan.features[index] = feature
+  plan
+}
+
+// Returns the feature with this footprint, in thousandths, or as drawn if that's no larger.
+fn scaled(drawn: Feature, units: Int) -> Feature {
+  if units <= drawn.footprint_m2.units { return drawn }
+  storage_liters = Int(i128(drawn.storage_liters) * units / drawn.footprint_m2.units)
+  Feature { ..drawn, footprint_m2: Positive.units(units), storage_liters }
+}
+
+fn check_rules(plan: Plan, city: Standards) {
+  sizing = Sizing.of(plan, city)
+  expect sizing.review == Review.of(sizing.plan, city)
+  expect passes_all(verdicts(plan, city), sizing.plan, city)
+  expect Plan { ..sizing.plan, features: plan.features } == plan
+  expect sizing.plan.features.size == plan.features.size
+  expect sizing.unsolved.map(outlet => (outlet.name, outlet.passes()))
+    == sizing.review.outlets.filter(each => not each.passes()).map(each => (each.name, false))
+
+  goals = verdicts(sizing.plan, city)
+  var changes = List<(Feature, Feature)>()
+  for index, proposed in sizing.plan.features {
+    drawn = plan.features[index]
+    if proposed == drawn { continue }
+
+    changes.push((drawn, proposed))
+    units = proposed.footprint_m2.units
+    expect proposed == scaled(drawn, units) and units % 100 == 0
+    expect not (drawn.max_footprint_m2 is some(room) and room.units < units)
+    expect finding(drawn.name, plan, city).rating.violations == []
+    expect not passes_all(goals, with_feature(sizing.plan, index, scaled(drawn, units - 100)), city)
+  }
+
+  expect sizing.enlargements.map(each => (each.drawn, each.proposed)) == changes
+  expect changes.is_empty() == (goals == verdicts(plan, city))
+}
+
+// The small plans below have no soil so slow that it takes nothing from 1,000 m2.
+fn treats_nothing(index: Size, plan: Plan, city: Standards) -> Bool {
+  vast = Feature { ..scaled(plan.features[index], 1_000_000), max_footprint_m2: none }
+  finding(vast.name, with_feature(plan, index, vast), city).rating.capacity_liters() == 0
+}
+
+fn full_size(plan: Plan, city: Standards, held: [Name]) -> Plan {
+  var full = plan
+  for name in Review.of(plan, city).features.map(each => each.name) {
+    index = plan.features.find_where(each => each.name == name) else panic("it's in the plan")
+    if held.has(name) or treats_nothing(index, plan, city) { continue }
+
+    drawn = plan.features[index]
+    while finding(name, full, city).treatment.bypassed.liters > 0 {
+      units = full.features[index].footprint_m2.units / 100 * 100 + 100
+      if drawn.max_footprint_m2 is some(room) and room.units < units { break }
+      full.features[index] = scaled(drawn, units)
+    }
+  }
+
+  full
+}
+
+fn drains_to(name: Str, outlet: Str, plan: Plan, city: Standards) -> Bool {
+  feature = plan.features.first_where(each => each.name == name) else return name == outlet
+  is_dry = city.feature_kinds[feature.kind].credit.retention_percent == 100
+    or not finding(name, plan, city).rating.violations.is_empty()
+  drains_to(feature.overflows_to else feature.drains_to, outlet, plan, city)
+    or (not is_dry and drains_to(feature.drains_to, outlet, plan, city))
+}
+
+fn harmless_full_size(plan: Plan, city: Standards, held: [Name] = []) -> Plan {
+  full = full_size(plan, city, held)
+  (before, after) = (verdicts(plan, city), verdicts(full, city))
+  var more = List<Name>()
+  for index, outlet in plan.outlets {
+    if not before[index] or after[index] { continue }
+    more.extend(
+      plan.features.map(each => each.name).filter(name => drains_to(name, outlet, plan, city))
+    )
+  }
+
+  if more.is_empty() { full } else { harmless_full_size(plan, city, held + more) }
+}
+
+// Returns none if passing comes and goes with some feature's size, so that more than one will do.
+fn cut_back(plan: Plan, full: Plan, city: Standards) -> Plan? {
+  goals = verdicts(full, city)
+  order = List.filled_by(plan.features.size, index => index).sorted_by(index => {
+    (plan.features[index].footprint_m2.units - full.features[index].footprint_m2.units, index)
+  })
+
+  var proposal = full
+  loop {
+    before = copy proposal
+    for index in order {
+      tenths = proposal.features[index].footprint_m2.units / 100
+      trials = List.filled_by(tenths + 1, count => {
+        with_feature(proposal, index, scaled(plan.features[index], count * 100))
+      })
+
+      passes = trials.map(trial => passes_all(goals, trial, city))
+      if not passes[0] and not passes.is_sorted() { return none }
+      proposal = trials[passes.find(true) else panic("the size that it has passes")]
+    }
+
+    if proposal == before { return proposal }
+  }
+}
+
+fn compare_with_model(plan: Plan, city: Standards) {
+  full = harmless_full_size(plan, city)
+  is_gain = not passes_all(verdicts(full, city), plan, city)
+  var proposal = plan
+  if is_gain { proposal = cut_back(plan, full, city) else return }
+
+  sizing = Sizing.of(plan, city)
+  expect sizing.plan == proposal
+
+  failing =
+    Review.of(proposal, city).outlets.filter(each => not each.passes()).map(each => each.name)
+  expect sizing.unsolved == Review.of(full, city).outlets.filter(each => failing.has(each.name))
+}
+
+fn pick<T: Copy + Owned>(edit rng: random.Rng, choices: [T]) -> T {
+  choices[rng.below(choices.size)]
+}
+
+fn small_city(edit rng: random.Rng) -> Standards {
+  var city =
+    samples.city(pick(edit rng, [rates(50, 80), rates(30, 50), rates(50, 0), rates(0, 60)]))
+  city.feature_kinds["garden"].drawdown_hours = 10
+  city
+}
+
+// The plan has up to seven features, each of which needs few enough sizes for the model to try
+// them.
+fn small_plan(edit rng: random.Rng) -> Plan {
+  count = 1 + rng.below(5)
+  nodes: List<Name> = List.filled_by(count + 3, index => Name("node {index}"))
+  kinds: List<Name> = ["garden", "garden", "pond", "pond", "swale", "cistern", "vault"]
+  var plan = Plan { areas: [], outlets: nodes[count..] }
+  for index in 0..count {
+    later = nodes[index + 1..]
+    storage = pick(edit rng, [0, 20, 20, 33, 50, 400])
+    var feature = sited(nodes[index], pick(edit rng, kinds), storage, pick(edit rng, later))
+    if rng.below(3) > 0 { feature.overflows_to = pick(edit rng, later) }
+    if rng.below(10) == 0 { feature = badly_sited(feature) }
+
+    units = pick(edit rng, [100, 100, 125, 200, 333])
+    feature.footprint_m2 = Positive.units(units)
+    if rng.below(4) == 0 {
+      feature.max_footprint_m2 = Room.units(units + rng.below(1000))
+    }
+
+    feature.site[infiltration] = Reading.units(pick(edit rng, [0, 7000, 50_000, 500_000, 500_000]))
+    plan.features.insert(rng.below(index + 1), feature)
+  }
+
+  // Chance alone seldom gives an outlet that full size harms. This pond starves its garden.
+  if rng.below(3) == 0 {
+    pond = sited("pond", "pond", 20, pick(edit rng, nodes), "garden")
+    var garden = sited("garden", "garden", 400, pond.drains_to)
+    garden.site[infiltration] = 500
+    plan.features += [pond, garden].map(each => Feature { ..each, footprint_m2: 0.1 })
+    plan.areas.push(paved("lot", 30, "pond"))
+  }
+
+  for index in 0..=rng.below(4) {
+    area_m2 = Quantity.units(pick(edit rng, [3000, 10_000, 10_000, 17_700]))
+    plan.areas.push(paved("area {index}", area_m2, pick(edit rng, nodes[..=count])))
+  }
+
+  plan
+}
+
+test "small plans are sized as the model sizes them" (seed: u32) {
+  var rng = random.new(seed)
+  for _ in 0..4 {
+    (plan, city) = (small_plan(edit rng), small_city(edit rng))
+    check_rules(plan, city)
+    compare_with_model(plan, city)
+  }
+}
+
+test "the rules hold under generated storms and tables" (sketch: Sketch) {
+  check_rules(sketch.plan(), sketch.standards())
+}
+
+// These values come from the whole range of each type.
+test "a plan with extreme numbers is sized, unless its review is refused too" (
+  area_m2: Quantity,
+  storage_liters: Amount,
+  footprint_m2: Positive,
+  max_footprint_m2: Room?,
+  speed: Reading,
+  drawdown_hours: Amount?,
+) {
+  var city = samples.city(), basin = sited("basin", "garden", storage_liters, "creek")
+  city.feature_kinds["garden"].drawdown_hours = drawdown_hours
+  basin.site[infiltration] = speed
+  plan = Plan {
+    areas: [paved("lot", area_m2, "basin")],
+    features: [Feature { ..basin, footprint_m2, max_footprint_m2 }],
+    outlets: ["creek"],
+  }
+
+  _ = Review.of(plan, city) catch problem {
+    _ = Sizing.of(plan, city) catch same {
+      expect same == problem
+      return
+    }
+
+    panic("a plan that's refused was sized")
+  }
+
+  check_rules(plan, city)
+}
