@@ -152,7 +152,7 @@ internal fn route(network: Network) -> Routing {
 }
 
 // Returns what each node gets straight from the areas.
-fn collect_runoff(network: Network) -> List<Flow> {
+internal fn collect_runoff(network: Network) -> List<Flow> {
   claim result.size == network.node_count()
   claim every measure: Measure {
     total_load(result, measure) == total_runoff(network.sources, measure)
@@ -171,12 +171,12 @@ fn collect_runoff(network: Network) -> List<Flow> {
   arrivals
 }
 
-fn send(edit arrivals: List<Flow>, node: Size, flow: Flow) {
+internal fn send(edit arrivals: List<Flow>, node: Size, flow: Flow) {
   arrivals[node] = arrivals[node].plus(flow)
 }
 
 // Credit from upstream divides as the water does. The feature's own goes with the water it treated.
-fn pass_through(arrival: Flow, rating: Rating) -> Passage {
+internal fn pass_through(arrival: Flow, rating: Rating) -> Passage {
   claim result.treatment.inflow == arrival.load
   claim result.treatment.adds_up() and result.is_right(rating)
   claim every tally: Tally { result.arrived(tally) == tally.of(arrival) }

@@ -1,16 +1,15 @@
 // Chooses a size for each of a plan's features. A feature's index is its place in the plan, and its
 // node is its place in the network.
 import ./amounts { Amount }
-import ./network { Network }
+import ./network { Network, Stage }
+import ./rerouting { Flows, Reach }
 import ./review { is_passing }
-import ./routing { Routing, route }
 import ./sizes { Sizes }
 import ./standards { Rates }
 
 // A plan's network with the sizes that are being tried, and the flows that they give.
 internal type Draft {
-  network: Network,
-  routing: Routing,
+  flows: Flows,
   required: Rates,
   // These three have an item for each feature, by its index.
   sizes: List<Sizes>,
@@ -23,8 +22,7 @@ internal fn Draft.as_drawn(network: Network, sizes: [Sizes], required: Rates) ->
   for node, stage in network.stages { by_name[stage.name] = node }
 
   Draft {
-    network,
-    routing: route(network),
+    flows: Flows.of(network),
     required,
     sizes,
     nodes: sizes.map(each => by_name[each.drawn.name]),
@@ -34,48 +32,47 @@ internal fn Draft.as_drawn(network: Network, sizes: [Sizes], required: Rates) ->
 
 // Whether each outlet passes, in the plan's order.
 internal fn Draft.verdicts(self) -> List<Bool> {
-  @routing.discharges.map(discharge => is_passing(discharge, @required))
+  @flows.arrivals[@flows.stages.size..].map(discharge => is_passing(discharge, @required))
 }
 
-fn Draft.resize(edit self, index: Size, step: Amount) {
-  if step == @steps[index] { return }
-
+// `reach` has to be this feature's.
+fn Draft.resize(edit self, index: Size, reach: Reach, step: Amount) {
   @steps[index] = step
-  @network.stages[@nodes[index]].rating = @sizes[index].rating_at(step)
-  @routing = route(@network)
+  @flows.rerate(reach, @sizes[index].rating_at(step))
 }
 
 // Takes the features to full size, apart from those that drain to an outlet that this would harm.
 internal fn Draft.enlarge(edit self) {
   passed = @verdicts()
   upstream_first = List.filled_by(@steps.size, index => index).sorted_by(index => @nodes[index])
-  var is_held = List.filled(@network.node_count(), false)
+  var is_held = List.filled(@flows.arrivals.size, false)
 
   // An outlet that's held gets the flow that it got as drawn, so each is harmed at most once.
   loop {
     for index in upstream_first {
       node = @nodes[index]
-      inflow = @routing.passages[node].treatment.inflow
-      @resize(index, if is_held[node] { 0 } else { @sizes[index].step_to_treat(inflow.liters) })
+      inflow = @flows.arrivals[node].load
+      step = if is_held[node] { 0 } else { @sizes[index].step_to_treat(inflow.liters) }
+      if step != @steps[index] { @resize(index, @flows.reach(node), step) }
     }
 
     var is_harmed = false
     for outlet, passes in @verdicts() {
       if passed[outlet] and not passes {
-        is_held[@network.stages.size + outlet] = true
+        is_held[@flows.stages.size + outlet] = true
         is_harmed = true
       }
     }
 
     if not is_harmed { return }
-    hold_upstream(edit is_held, @network)
+    hold_upstream(edit is_held, @flows.stages)
   }
 }
 
 // Holds every feature that drains to a node that's held, in the sense of `is_catchment`. The
 // network has already moved the main link of a feature that retains 100%.
-fn hold_upstream(edit is_held: [Bool], network: Network) {
-  for node, stage in reverse network.stages {
+fn hold_upstream(edit is_held: [Bool], stages: [Stage]) {
+  for node, stage in reverse stages {
     releases_into = stage.rating.violations.is_empty() and is_held[stage.drains_to]
     is_held[node] = releases_into or is_held[stage.overflows_to]
   }
@@ -87,10 +84,18 @@ internal fn Draft.cut_back(edit self) {
 
   // The sort is stable, so ties stay in the plan's order.
   order = List.filled_by(@steps.size, index => index).sorted_by(index => -@gained_units(index))
+
+  // After the first round, a feature can seldom lose more than a few steps. Two that work against
+  // each other can take thousands of rounds that way, so those rounds begin with small cuts.
+  var first_cut = Int.max_value()
   loop {
     before = copy @steps
-    for index in order { @cut_back_one(index, goals) }
+    for index in order {
+      if @steps[index] > 0 { @cut_back_one(index, first_cut, goals) }
+    }
+
     if @steps == before { return }
+    first_cut = 1
   }
 }
 
@@ -99,21 +104,29 @@ fn Draft.gained_units(self, index: Size) -> Int {
   sizes.feature_at(@steps[index]).footprint_m2.units - sizes.drawn.footprint_m2.units
 }
 
-fn Draft.cut_back_one(edit self, index: Size, goals: [Bool]) {
-  current = @steps[index]
-  if current == 0 or @try_size(index, 0, goals) { return }
+// Passing can come and go with size. The feature still ends as drawn, or at a step that passes just
+// above one that fails.
+fn Draft.cut_back_one(edit self, index: Size, first_cut: Int, goals: [Bool]) {
+  reach = @flows.reach(@nodes[index])
+  var passing = @steps[index], cut = first_cut
+  if @try_size(index, reach, 0, goals) { return }
 
-  // Passing can come and go with size. The search still ends at a step that passes, just above one
-  // that fails.
-  @resize(index, current.partition_point(step => not @try_size(index, step, goals)))
-}
-
-// Resizes a feature, and returns whether every outlet that's a goal passes.
-fn Draft.try_size(edit self, index: Size, step: Amount, goals: [Bool]) -> Bool {
-  @resize(index, step)
-  for outlet, passes in @verdicts() {
-    if goals[outlet] and not passes { return false }
+  while cut < passing and @try_size(index, reach, passing - cut, goals) {
+    passing -= cut
+    cut *= 2
   }
 
-  true
+  // The step below this one is known to fail.
+  lowest = if cut < passing { passing - cut + 1 } else { 1 }
+  extra =
+    (passing - lowest).partition_point(more => not @try_size(index, reach, lowest + more, goals))
+  @resize(index, reach, lowest + extra)
+}
+
+// Resizes a feature, and returns whether every goal below it passes.
+fn Draft.try_size(edit self, index: Size, reach: Reach, step: Amount, goals: [Bool]) -> Bool {
+  @resize(index, reach, step)
+  reach.outlets.all(node => {
+    not goals[node - @flows.stages.size] or is_passing(@flows.arrivals[node], @required)
+  })
 }

@@ -215,6 +215,23 @@ test "the rules hold under generated storms and tables" (sketch: Sketch) {
   check_rules(sketch.plan(), sketch.standards())
 }
 
+// In a plan this tangled, rounding alone makes passing come and go from one size to the next.
+test "the rules hold for forty features whose water parts and joins" {
+  var rng = random.new(each(1, 2, 3))
+  nodes: List<Name> = List.filled_by(44, index => Name("node {index}"))
+  kinds: List<Name> = ["garden", "garden", "swale", "pond"]
+  var plan = Plan { areas: [], outlets: nodes[40..] }
+  for index, name in nodes[..40] {
+    later = nodes[index + 1..].first_items(12)
+    (main, overflow) = (pick(edit rng, later), pick(edit rng, later))
+    plan.features.push(sited(name, pick(edit rng, kinds), 100, main, overflow))
+    plan.areas.push(paved("area {index}", Quantity.units(50_000 + rng.below(400_000)), name))
+  }
+
+  expect Sizing.of(plan, samples.city()).enlargements.size > 10
+  check_rules(plan, samples.city())
+}
+
 // These values come from the whole range of each type.
 test "a plan with extreme numbers is sized, unless its review is refused too" (
   area_m2: Quantity,
