@@ -128,3 +128,10 @@ pub spec fn Review.blames_within(self, names: [Name]) -> Bool {
     }
   }
 }
+
+// The review is what a call of `Review.of` returned for just this plan and these standards.
+pub spec fn is_review_of(review: Review, plan: Plan, standards: Standards) -> Bool {
+  any Review.of(reviewed, applied) returned found {
+    identical(reviewed, plan) and identical(applied, standards) and identical(found, review)
+  }
+}
