@@ -35,6 +35,21 @@ pub fn Feature.fits_room(self) -> Bool {
   not (@max_footprint_m2 is some(room) and room.units < @footprint_m2.units)
 }
 
+// The footprint is a larger multiple of 0.1 m2 that's within the room, the storage is in
+// proportion, rounded down, and all else is as drawn.
+pub spec fn Feature.is_enlarged_from(self, drawn: Feature) -> Bool {
+  units = @footprint_m2.units
+  units > drawn.footprint_m2.units
+    and units % 100 == 0
+    and (if drawn.max_footprint_m2 is some(room) { units <= room.units })
+    and @storage_liters == drawn.storage_liters * units / drawn.footprint_m2.units
+    and identical(self, Feature {
+      ..drawn,
+      footprint_m2: @footprint_m2,
+      storage_liters: @storage_liters,
+    })
+}
+
 pub fn Plan.from_json(source: [u8]) -> Plan fails json.Error { json.decode_strict<Plan>(source) }
 
 // The load is what the city's storm washes off this area, given its size and its surface.

@@ -2,7 +2,7 @@
 // has the next footprint that's a multiple of 0.1 m2, and so on.
 import ./amounts { Amount }
 import ./plan { Feature }
-import ./rating { Rating, rate }
+import ./rating { Rating, is_well_sited, rate }
 import ./standards { FeatureKind, Positive }
 
 // 0.1 m2, in a footprint's units.
@@ -14,28 +14,47 @@ internal type Sizes {
   // The last step that fits in the feature's room, or 0 if it treats nothing at any size.
   pub readonly largest: Amount,
 }
+  claim @largest == 0
+    or (is_well_sited(@drawn, @kind) and is_in_room(@drawn, units_at(@drawn, @largest)))
+
+spec fn units_at(drawn: Feature, step: Int) -> Int { (drawn.footprint_m2.units / 100 + step) * 100 }
+
+spec fn is_in_room(drawn: Feature, units: Int) -> Bool {
+  if drawn.max_footprint_m2 is some(room) { units <= room.units }
+}
 
 internal fn Sizes.of(drawn: Feature, kind: FeatureKind) -> Sizes {
+  claim identical(result.drawn, drawn) and identical(result.kind, kind)
+
   largest = Int.max_value().partition_point(step => has_room(drawn, kind, step + 1))
-  sizes = Sizes { drawn, kind, largest }
 
   // Slow soil may take under a liter as drawn, and still take some at a larger size.
-  if sizes.rating_at(largest).capacity_liters() > 0 { sizes } else { Sizes { ..sizes, largest: 0 } }
+  treats_any = rating_of(drawn, kind, largest).capacity_liters() > 0
+  Sizes { drawn, kind, largest: if treats_any { largest } else { 0 } }
 }
 
 internal fn Sizes.feature_at(self, step: Amount) -> Feature {
   require step <= @largest
+  claim identical(result, @drawn)
+    or (is_well_sited(@drawn, @kind) and result.is_enlarged_from(@drawn))
 
   grown(@drawn, step) else panic("a size can be counted if a larger one can")
 }
 
 internal fn Sizes.rating_at(self, step: Amount) -> Rating {
-  rate(@feature_at(step), @kind) else panic("a size can be rated if a larger one can")
+  require step <= @largest
+
+  rating_of(@drawn, @kind, step)
 }
 
 // Returns the smallest step that treats all of this water, or else the largest.
 internal fn Sizes.step_to_treat(self, liters: Amount) -> Amount {
   @largest.partition_point(step => @rating_at(step).capacity_liters() < liters)
+}
+
+fn rating_of(drawn: Feature, kind: FeatureKind, step: Amount) -> Rating {
+  feature = grown(drawn, step) else panic("a size can be counted if a larger one can")
+  rate(feature, kind) else panic("a size can be rated if a larger one can")
 }
 
 // A size that's too large to count is also beyond the feature's room.

@@ -4,7 +4,8 @@ pub module
 import ./amounts { Amount }
 import ./network { Network, PlanError }
 import ./plan { Feature, Plan }
-import ./review { OutletReview, Review }
+import ./rating { is_well_sited }
+import ./review { OutletReview, Review, is_review_of }
 import ./search { Draft }
 import ./sizes { Sizes }
 import ./standards { Standards }
@@ -21,9 +22,53 @@ pub data Sizing {
 
 pub data Enlargement { drawn: Feature, proposed: Feature }
 
+// Well-sited features may have been enlarged, and nothing else has changed.
+pub spec fn is_resized(proposal: Plan, plan: Plan, standards: Standards) -> Bool {
+  identical(proposal, Plan { ..plan, features: proposal.features })
+    and proposal.features.size == plan.features.size
+    and every index, drawn in plan.features {
+      may_grow =
+        standards.feature_kinds.get(drawn.kind) is some(kind) and is_well_sited(drawn, kind)
+      proposed = proposal.features[index]
+      identical(proposed, drawn) or (may_grow and proposed.is_enlarged_from(drawn))
+    }
+}
+
+// The list has just the features whose footprints differ, in their order.
+pub spec fn lists_changes(listed: [Enlargement], before: [Feature], after: [Feature]) -> Bool {
+  changed = range_list(0, min(before.size, after.size))
+    .filter(index => after[index].footprint_m2 != before[index].footprint_m2)
+  listed.size == changed.size and every place, each in listed {
+    identical(each.drawn, before[changed[place]])
+      and identical(each.proposed, after[changed[place]])
+  }
+}
+
 // Fails just as `Review.of` does, if the plan can't be reviewed.
 pub fn Sizing.of(plan: Plan, standards: Standards) -> Sizing fails PlanError {
-  network = Network.of(plan, standards)
+  claim if succeeds { is_resized(result.plan, plan, standards) }
+
+  // The verdicts are those that the proposed plan gets from an ordinary review.
+  claim if succeeds { is_review_of(result.review, result.plan, standards) }
+
+  // No outlet that passed as drawn fails.
+  claim if succeeds {
+    any Review.of(reviewed, applied) returned as_drawn {
+      identical(reviewed, plan)
+        and identical(applied, standards)
+        and is_harmless(as_drawn, result.review)
+    }
+  }
+
+  // Each change is listed, and nothing else.
+  claim if succeeds {
+    lists_changes(result.enlargements, plan.features, result.plan.features)
+  }
+
+  claim if fails problem { problem.is_true_of(plan, standards) }
+
+  drawn = Review.of(plan, standards)
+  network = Network.of(plan, standards) catch _ { panic("a plan that has a review has a network") }
   sizes = plan.features.map(feature => Sizes.of(feature, standards.feature_kinds[feature.kind]))
 
   var draft = Draft.as_drawn(network, sizes, standards.required)
@@ -38,13 +83,30 @@ pub fn Sizing.of(plan: Plan, standards: Standards) -> Sizing fails PlanError {
     proposal = resized(plan, sizes, draft.steps)
   }
 
+  // The search judges outlets by flows of its own, so a real review has the last word.
   review = review_again(proposal, standards)
+  if not is_harmless(drawn, review) { panic("a proposal never fails an outlet that passed") }
+
   Sizing {
     plan: proposal,
     review,
     enlargements: enlargements(plan.features, proposal.features),
     unsolved: unsolved(review, at_full_size),
   }
+}
+
+fn is_harmless(before: Review, after: Review) -> Bool {
+  claim result
+    == (before.outlets.size == after.outlets.size and every index, outlet in before.outlets {
+      if outlet.passes() { after.outlets[index].passes() }
+    })
+
+  if before.outlets.size != after.outlets.size { return false }
+  for index, outlet in before.outlets {
+    if outlet.passes() and not after.outlets[index].passes() { return false }
+  }
+
+  true
 }
 
 fn resized(plan: Plan, sizes: [Sizes], steps: [Amount]) -> Plan {
@@ -61,6 +123,9 @@ fn review_again(plan: Plan, standards: Standards) -> Review {
 }
 
 fn enlargements(before: [Feature], after: [Feature]) -> List<Enlargement> {
+  require before.size == after.size
+  claim lists_changes(result, before, after)
+
   var found = List<Enlargement>()
   for index, drawn in before {
     proposed = after[index]
