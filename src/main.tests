@@ -303,3 +303,25 @@ test "an outlet that passes isn't harmed for the sake of full size" with scenari
     """
   expect_proposal(plan, 1, proposal)
 }
+
+test "even the largest proposal can be typed into the plan, and passes" with scenarios {
+  plan = `{"areas": [{"name": "lot", "surface": "pavement", "area_m2": 2000000000000000,`
+    + `"drains_to": "tank"}], "outlets": ["creek"], "features": [{"name": "tank",`
+    + `"kind": "cistern", "drains_to": "creek", "footprint_m2": 1, "storage_liters": 7}]}`
+  proposal = """
+    Sizing: PASS (outlets passing: 1 of 1)
+      Enlarge tank from 1 m2 and 7 L to 5142857142857142.9 m2 and 36,000,000,000,000,000 L
+    """
+  expect_proposal(plan, 1, proposal)
+  with_examples(() => {
+    write_file("city", sizing_city)
+    write_file(
+      "plan",
+      plan.replace(
+        `1, "storage_liters": 7`,
+        `5142857142857142.9, "storage_liters": 36000000000000000`,
+      ),
+    )
+    expect run_command("city plan").exit_code == 0
+  })
+}

@@ -45,6 +45,20 @@ test "a feature goes back to its drawn size if that will do" {
   expect sizing.enlargements.map(each => each.drawn.name) == ["b"]
 }
 
+test "it does so even if the sizes in between would fail" {
+  // The tank gets only what the two ponds spill, and they spill least when the fork splits evenly.
+  features: List<Feature> = [
+    sited("fork", "vault", 10, "east", "west"),
+    Feature { ..sited("east", "pond", 400, "creek", "tank"), max_footprint_m2: 10 },
+    Feature { ..sited("west", "pond", 400, "creek", "tank"), max_footprint_m2: 10 },
+    sited("tank", "cistern", 1000, "creek"),
+    sited("apart", "cistern", 100, "sewer"),
+  ]
+
+  areas: List<Area> = [paved("lot", 100, "fork"), paved("yard", 100, "apart")]
+  expect sizing_of(areas, features, city(rates(50, 0))).footprints() == [10, 10, 10, 10, 50]
+}
+
 test "nothing is proposed unless a failing outlet passes, but full size is still reported" {
   pond = sited("pond", "pond", 100, "creek")
   sizing = sizing_of([paved("lot", 100, "pond")], [pond])
