@@ -1,6 +1,6 @@
 # Stormwater Plan Review
 
-A library, and a small command, that judges a development's drainage plan. It follows the runoff of a design storm through rain gardens, swales and ponds, passes or fails every outlet, and names the areas and features that cause each shortfall.
+A library, and a small command, that judges a development's drainage plan. It follows the runoff of a design storm through rain gardens, swales and ponds, passes or fails every outlet, and names the areas and features that cause each shortfall. It can also propose sizes that would make a failing plan pass.
 
 ## Running it
 
@@ -26,7 +26,7 @@ The exit code is 0 if every outlet passes, 1 if any fails, 2 if the plan can't b
 - `surfaces` gives each surface's runoff coefficient and sediment concentration.
 - `feature_kinds` gives each kind's `credit` and its `siting` conditions. A condition is a `min`, a `max` or both, on any measurement that the city names, and one with neither is refused. A kind that empties into the soil also has `drawdown_hours`.
 
-[The plan](examples/plan.json) lists areas, features and outlets. Each area or feature `drains_to` a feature or an outlet. Overflow goes the same way, unless the feature has `overflows_to`. A feature's `site` holds its soil results and other measurements, and needs `infiltration_mm_per_hour` if its kind has a drawdown time.
+[The plan](examples/plan.json) lists areas, features and outlets. Each area or feature `drains_to` a feature or an outlet. Overflow goes the same way, unless the feature has `overflows_to`. A feature's `site` holds its soil results and other measurements, and needs `infiltration_mm_per_hour` if its kind has a drawdown time. It may give `max_footprint_m2`, the room that it has to grow in, and the plan is refused if that's less than its footprint.
 
 Liters and hours are whole numbers. Percentages may have two decimal places, and other numbers three. An unknown field is refused.
 
@@ -42,12 +42,34 @@ A feature whose kind retains exactly 100%, such as a cistern, has a dry main lin
 
 A cause is an untreated area, or a feature that's badly sited, undersized, or of a kind that earns too little credit. Causes in a series let the same water through, so their amounts don't add up to the shortfall.
 
+## Proposing sizes
+
+    tmp/main --size examples/city.json examples/plan.json
+
+That prints the same report, then a blank line and:
+
+    Sizing: PASS (outlets passing: 2 of 2)
+      Enlarge back garden from 20 m2 and 10,000 L to 40 m2 and 20,000 L
+
+The first line judges the plan with the proposed sizes. **The exit code is still the verdict on the plan as drawn,** so here it's 1. Each outlet that would still fail then has a section such as `Outlet creek at full size: FAIL`, which shows what enlarging leaves unsolved.
+
+A feature grows at its drawn depth, to a multiple of 0.1 m2 that's within its room. Its storage grows in proportion, rounded down, and its readings stay.
+
+1. **Full size.** From upstream down, each feature that overflows takes the smallest size that treats all that now reaches it, or else the largest that its room allows. It stays as drawn if it's badly sited, has no storage, or its soil takes nothing.
+2. **No harm.** If that fails an outlet that passed as drawn, every feature that drains to the outlet is held as drawn, and full size is worked out again.
+3. **No gain.** If no failing outlet passes at full size, nothing is proposed.
+4. **Cutting back.** Otherwise each enlarged feature is cut back as far as it can go while every outlet that passed at full size still passes. The one that gained the most footprint goes first, ties go in the plan's order, and that's repeated until nothing changes.
+
 ## Limits
 
 - Amounts are whole, so roundings add up in a plan that's cut into very small parts. Areas that each shed under half a liter count as nothing, and 500 one-liter swales rated at 40% retain 500 L where one 500 L swale retains 200.
 - Where water divides, its credit is rounded too, so an outlet that meets its requirement exactly can come out slightly short.
 - Names are printed as the applicant wrote them, and an outlet can be named `creek: PASS`. A script should trust the exit code, and not search the report.
 - Every outlet lists all of its causes, so a very long series with many outlets makes a very large report. 2,000 undersized ponds in a series, each with its own outlet, make 100 MB.
+- A proposal isn't always the least total footprint. Where passing comes and goes with size, even by rounding, a feature may stop at any size whose next smaller one fails.
+- Where overflow goes another way than treated water, other sizes may pass though full size fails.
+- A larger feature's setbacks and other readings need checking again. Sizing takes them to be unchanged.
+- Sizing 200 features usually takes under a second, and a series of 2,000 takes about two. It can take far longer if two features each spill to the other's outlet, and those outlets only just pass, since the two are then cut back by turns, a little at a time. NOTES.md has figures.
 
 ## Using the library
 
@@ -70,6 +92,8 @@ fn print_causes(city_json: [u8], plan_json: [u8]) {
 
 `Review.of` fails with a `PlanError` if a plan can't be reviewed, as when its water drains in a circle.
 
+`Sizing.of(plan, standards)` gives the answers that `--size` prints, and fails as `Review.of` does. It has the resized `plan`, that plan's `review`, the `enlargements`, and the `unsolved` outlets as they are at full size. `sizing_text` writes it as the command does.
+
 ## What's proved, and what's tested
 
 These are proved of every review that `Review.of` returns, in terms of the plan and the standards that it was given. The claims are in [src/review.stet](src/review.stet).
@@ -82,12 +106,18 @@ These are proved of every review that `Review.of` returns, in terms of the plan 
 - An outlet passes exactly when it's less than a liter short of the one requirement, and less than a milligram short of the other. Each shortfall is exactly what's missing, and a plan passes exactly when every outlet does.
 - Every shortfall names at least one cause, and every cause drains to that outlet. A cause's amount is what that area sheds, or what that feature releases or bypasses, or both if its kind can't reduce that measure at all. An "untreated" area drains straight to the outlet, a "badly sited" feature fails its siting, and an "undersized" one doesn't.
 
-It's also proved that:
-- A plan that's refused for having no areas, a repeated name, or an unknown surface, kind or link target really has that fault.
-- The command reviews just what it read from the two files that it was given. Given a valid command line, it exits with 0 or 1 only after printing that review's whole report, and then with 0 exactly if the plan passes.
-- It exits with 3 exactly when writing the report fails, and with 2 if `Review.of` refuses the plan. It gives no verdict only in those cases, or if the command line or a file couldn't be read.
+These are proved of every proposal that `Sizing.of` returns. The claims are in [src/sizing.stet](src/sizing.stet).
+- Only well-sited features are enlarged, to a multiple of 0.1 m2 that's within their room, with storage in proportion. Nothing else in the plan changes, and the enlargements list just those features, in the plan's order.
+- Its review is what `Review.of` gives for the resized plan.
 
-The proofs cover calls that return, so they don't rule out a crash, and they rely on the claims of Stet's own libraries. That no sum overflows, and that the features were put in order from upstream down, are checked on every run.
+That no outlet which passed as drawn fails is checked on every call, against that review. Proposing nothing would meet all of these, so which sizes are chosen is only tested.
+
+It's also proved that:
+- A plan that's refused for having no areas, a repeated name, too little room, or an unknown surface, kind or link target really has that fault.
+- The command reviews just what it read from the two files that it was given. Given a valid command line, it exits with 0 or 1 only after printing that review's whole report, and then with 0 exactly if the plan as drawn passes. With `--size`, it sizes that same plan, and has printed the whole proposal too.
+- It exits with 3 exactly when writing the report fails, and with 2 if `Review.of` refuses the plan as drawn. It gives no verdict only in those cases, or if the command line or a file couldn't be read.
+
+The proofs cover calls that return, so they don't rule out a crash, and they rely on the claims of Stet's own libraries. That no sum overflows, that the features were put in order from upstream down, and that sizing never asks for a size past a feature's largest, are checked on every run.
 
 These are only tested:
 - Reading the two files and refusing a bad one, which names are accepted, and the report's text.
@@ -96,5 +126,7 @@ These are only tested:
 - That pointing a dry link somewhere else changes no amount, verdict or cause.
 - That no cause is left out or repeated, the order of the causes, that nothing is blamed above a feature that makes up for it, and that a kind which is said to earn too little credit does.
 - Which conditions are listed for a badly sited feature.
+- That every footprint which is beyond its room is refused, and that the room changes nothing else in a review.
+- That sizing follows its four steps, that nothing is oversized, which outlets are shown at full size, and the proposal's text.
 
-Besides examples, the tests compare every flow, verdict, shortfall and cause with a slow model. They do that for generated plans under generated storms and tables, for pairs of features of many kinds and sizes in a series, and for every way to link three features. A script reviews plans of 50,000 features.
+Besides examples, the tests compare every flow, verdict, shortfall and cause with a slow model. They do that for generated plans under generated storms and tables, for pairs of features of many kinds and sizes in a series, and for every way to link three features. Proposals for small plans are compared with a model that tries every size. Scripts review plans of 50,000 features, and size plans of 200 and 20,000.
