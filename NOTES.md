@@ -1,7 +1,7 @@
 # Notes
 
 ## Open questions
-- May cutting back take a short cut when two features can only shrink by turns? Its order and its time limit clash if each spills to the other's outlet, and both outlets only just pass. The rounds then grow with the features' size, however few features there are. The program keeps to the order. With outlets that have 2 L to spare, a plan of 200 features takes under a second if the ponds serve lots of 1,000 m2, and 40 s if they serve 100,000 m2. One such pair of small ponds, beside a series of 196 features, takes 16 s. A short cut could keep rules 9 to 11, but might end at other sizes.
+- May cutting back take a short cut when two features can only shrink by turns? Its order and its time limit clash if each spills to the other's outlet, and both outlets only just pass. The rounds then grow with the features' size, however few features there are. The program keeps to the order. With outlets that have 2 L to spare, a plan of 200 features takes under a second if the ponds serve lots of 1,000 m2, and over 20 s if they serve 100,000 m2. One such pair of small ponds, beside a series of 196 features, takes about 15 s. A short cut could keep rules 9 to 11, but might end at other sizes.
 
 ## Rules that must always hold
 1. Water retained and water discharged add up exactly to the runoff, in whole liters. Sediment adds up too, in whole milligrams. The outlets are credited just once with what the features keep.
