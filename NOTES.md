@@ -1,7 +1,8 @@
 # Notes
 
 ## Open questions
-- May cutting back take a short cut when two features can only shrink by turns? Its order and its time limit clash if each spills to the other's outlet, and both outlets only just pass. The rounds then grow with the features' size, however few features there are. The program keeps to the order. With outlets that have 2 L to spare, a plan of 200 features takes under a second if the ponds serve lots of 1,000 m2, and over 20 s if they serve 100,000 m2. One such pair of small ponds, beside a series of 196 features, takes about 15 s. A short cut could keep rules 9 to 11, but might end at other sizes.
+- Should sizing enlarge a feature whose only fault is a footprint under the city's `min`? A larger one would be well sited, but rule 10 lets only well-sited features grow. So it stays as drawn, and the report says what footprint it needs.
+- Is it right that sizing never proposes a size that fails a condition on footprint or depth? The owner's rules for sizing are older than those readings, and "the largest in its room" could now earn no credit. So the program stops at the city's largest footprint, and passes over a size whose rounded storage leaves it under the city's least depth.
 
 ## Rules that must always hold
 1. Water retained and water discharged add up exactly to the runoff, in whole liters. Sediment adds up too, in whole milligrams. The outlets are credited just once with what the features keep.
@@ -16,6 +17,8 @@
 10. Sizing only enlarges well-sited features, never beyond their room, and changes nothing else in the plan.
 11. Nothing is oversized: taking any one enlarged feature down to its next smaller size, or to its drawn size if none lies between, fails an outlet that the proposal passes.
 12. The exit code is the verdict on the plan as drawn, whatever sizing proposes.
+13. A condition on footprint or depth is judged by the feature's own figures, whatever its `site` says.
+14. If the city names neither of those readings, they change no answer.
 
 ## Other rules
 SPEC.md gives no formulas. The owner has settled these:
@@ -26,19 +29,21 @@ SPEC.md gives no formulas. The owner has settled these:
 - At any other feature, credit from upstream divides as the water does, and the feature's own goes with the treated water. So an outlet that gets only its overflow fails, unless credit from upstream comes with it.
 - Credit that reaches one of those other features with no water, since all of it was retained upstream, goes where the first liter would: down the main link, or by the overflow link if the feature can treat nothing.
 - Amounts are whole. Runoff and its sediment round to the nearest unit, with halves going up. What a feature lets through, what its soil can take, what an outlet must keep and the main link's share of the credit from upstream all round down.
+- Every feature has two readings that come from its own figures: `footprint_m2`, and `storage_depth_mm`, which is its storage ÷ its footprint, to the nearest millimeter, with halves going up. They're judged and reported like any other, and a `site` reading of the same name is ignored.
+- If a condition needs a depth that's too large to count, the plan is refused, naming the feature.
 - Names have no limits but those below, and a report's size has none.
-- A feature grows at its drawn depth. Its new footprint is a multiple of 0.1 m2, above the drawn one, and its storage grows in proportion, rounded down. Its readings stay.
+- A feature grows at its drawn depth. Its new footprint is a multiple of 0.1 m2, above the drawn one, and its storage grows in proportion, rounded down. The readings in its `site` stay.
 - `max_footprint_m2` is a feature's room. A plan is refused, naming the feature, if that's less than its footprint, and it changes nothing else in a review. A size too large to count is also beyond its room.
 - Sizing first finds full size. From upstream down, each feature that overflows takes the smallest size that treats all that now reaches it, or else the largest in its room. One that treats nothing at any size stays as drawn.
 - If full size fails an outlet that passed as drawn, every feature that drains to it is held as drawn, and full size is worked out again. If no failing outlet then passes, nothing is proposed.
 - Otherwise each enlarged feature is cut back as far as it can go while every outlet that passed at full size still passes. The one that gained the most footprint goes first, ties go in the plan's order, and that repeats until nothing changes. Where passing comes and goes with size, any size will do if the next smaller one fails.
 - An outlet that fails with the proposed sizes is reported as it is at full size.
-- Sizing 200 features should take seconds at most.
+- Sizing an ordinary plan of 200 features should take seconds at most. Cutting back keeps its order, with no short cut, even where two features can only shrink by turns and it takes longer.
 
 These are the program's own choices:
 - An area may have no size, and a plan that sheds no water passes.
 - A reading that's exactly on a condition's `min` or `max` meets it. A negative infiltration rate fails any kind that has a drawdown time.
-- Siting uses only the readings in the plan. If a city limits something such as the area that drains to a feature, the plan has to give that as a reading.
+- Apart from footprint and depth, siting uses only the readings in a feature's `site`. If a city limits something such as the area that drains to a feature, the plan has to give that as a reading.
 - All the water that reaches a badly sited feature leaves by its overflow link.
 - A dry main link still decides the order of the report's rows, where a feature comes before any that either of its links names.
 - An outlet that nothing reaches passes.
@@ -51,5 +56,7 @@ These are the program's own choices:
 - A name is one line of text with at least one visible character and no control characters. Names are compared exactly.
 - A room of zero or less is refused under the feature's name, like any other that's too small.
 - A size is too large to count if its footprint in thousandths, its storage or what its soil takes doesn't fit in 64 bits.
+- A depth is too large to count if it doesn't fit in 64 bits in thousandths of a millimeter, like any other reading. Any condition on depth in the feature's kind needs it, even one with only a `min`, or where another condition fails.
+- A feature's sizes are only those at which it's still well sited, by that size's own footprint and depth. "Smallest", "largest" and "next smaller" all choose among those.
 - In holding features as drawn, one that's badly sited or retains 100% drains only where its overflow goes. Any other drains down both links, even one that carries nothing in this storm. All the outlets that one full size harms are dealt with together.
 - An outlet that fails at full size, but passes once features are cut back, counts as passing and has no section at full size.
