@@ -82,9 +82,22 @@ fn leaving(feature: Feature, inflow: Stream, city: Standards) -> (Stream, Stream
   (Stream { liters, mg, retained, removed }, overflow)
 }
 
+// The feature's own footprint and depth replace any that its site gives.
+fn readings_of(feature: Feature) -> Map<Text, Reading> {
+  units = feature.footprint_m2.units
+  var depth_mm = feature.storage_liters * 1000 / units
+  if feature.storage_liters * 1000 % units * 2 >= units { depth_mm += 1 }
+
+  var readings = feature.site
+  readings["footprint_m2"] = Reading.units(units)
+  readings["storage_depth_mm"] = Reading.units(depth_mm * 1000)
+  readings
+}
+
 fn may_be_there(feature: Feature, kind: FeatureKind) -> Bool {
+  readings = readings_of(feature)
   for condition in kind.siting {
-    reading = feature.site.get(condition.measurement) else return false
+    reading = readings.get(condition.measurement) else return false
     if reading < (condition.min else reading) { return false }
     if reading > (condition.max else reading) { return false }
   }

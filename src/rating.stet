@@ -8,6 +8,10 @@ import ./standards { Condition, FeatureKind, Rates, Reading, Standards }
 // The soil result that says how quickly a feature empties into the ground.
 pub const infiltration = "infiltration_mm_per_hour"
 
+// These two readings come from a feature's own figures, and never from its site.
+pub const footprint = "footprint_m2"
+pub const storage_depth = "storage_depth_mm"
+
 // A siting condition that a feature fails. `measured` is none if the plan has no such reading.
 pub data Violation { condition: Condition, measured: Reading? }
 
@@ -33,10 +37,34 @@ pub fn Rating.capacity_liters(self) -> Amount {
 // Every condition has a reading in its range, and a kind that relies on the soil has a soil result.
 pub spec fn is_well_sited(feature: Feature, kind: FeatureKind) -> Bool {
   is_soil_tested = feature.site.get(infiltration) is some(speed) and speed >= 0
-  (kind.drawdown_hours is none or is_soil_tested) and every condition in kind.siting {
-    feature.site.get(condition.measurement) is some(reading)
-      and (condition.min else reading) <= reading <= (condition.max else reading)
+  (kind.drawdown_hours is none or is_soil_tested)
+    and every condition in kind.siting { meets(feature, condition) }
+}
+
+pub spec fn meets(feature: Feature, condition: Condition) -> Bool {
+  if condition.measurement == "footprint_m2" {
+    is_within(feature.footprint_m2.units, condition)
+  } else if condition.measurement == "storage_depth_mm" {
+    is_within(depth_mm(feature) * 1000, condition)
+  } else {
+    feature.site.get(condition.measurement) is some(reading) and is_within(reading.units, condition)
   }
+}
+
+pub spec fn is_within(thousandths: Int, condition: Condition) -> Bool {
+  (if condition.min is some(least) { least.units <= thousandths })
+    and (if condition.max is some(most) { thousandths <= most.units })
+}
+
+// A liter on a square meter is a millimeter. This rounds to the nearest one, with halves going up.
+pub spec fn depth_mm(feature: Feature) -> Int {
+  (2000 * feature.storage_liters + feature.footprint_m2.units) / (2 * feature.footprint_m2.units)
+}
+
+// A condition needs the feature's depth, and that's too large for a Reading.
+pub spec fn is_too_deep_to_count(feature: Feature, kind: FeatureKind) -> Bool {
+  depth_mm(feature) * 1000 > Int.max_value()
+    and any condition in kind.siting { condition.measurement == "storage_depth_mm" }
 }
 
 // How deep a column of water the soil takes in this many hours. A missing or negative result counts
@@ -69,13 +97,17 @@ pub spec fn Rating.is_fair_to(self, feature: Feature, standards: Standards) -> B
   standards.feature_kinds.get(feature.kind) is some(kind) and @is_for(feature, kind)
 }
 
-// Returns none if the soil could take more water than can be counted.
+// Returns none if the soil's intake, or a depth that a condition needs, is too large to count.
 pub fn rate(feature: Feature, kind: FeatureKind) -> Rating? {
   claim if result is some(rating) { rating.is_for(feature, kind) }
-  claim if result is none {
+  claim if is_too_deep_to_count(feature, kind) { result is none }
+  claim if result is none and not is_too_deep_to_count(feature, kind) {
     kind.drawdown_hours is some(hours)
       and max(soak_depth_um(feature, hours), soaked_liters(feature, hours)) > Int.max_value()
   }
+
+  needs_depth = kind.siting.any(condition => condition.measurement == storage_depth)
+  if needs_depth and depth_of(feature) is none { return none }
 
   var rating = Rating {
     violations: violations(feature, kind),
@@ -89,6 +121,7 @@ pub fn rate(feature: Feature, kind: FeatureKind) -> Rating? {
 }
 
 fn violations(feature: Feature, kind: FeatureKind) -> List<Violation> {
+  proved require not is_too_deep_to_count(feature, kind)
   claim result.is_empty() == is_well_sited(feature, kind)
 
   var found = kind.siting.filter_map(condition => violation(feature, condition))
@@ -102,11 +135,31 @@ fn violations(feature: Feature, kind: FeatureKind) -> List<Violation> {
 }
 
 fn violation(feature: Feature, condition: Condition) -> Violation? {
-  reading = feature.site.get(condition.measurement)
+  reading = reading_of(feature, condition.measurement)
     else return Violation { condition, measured: none }
   is_low = condition.min is some(least) and reading < least
   is_high = condition.max is some(most) and reading > most
   if is_low or is_high { Violation { condition, measured: reading } } else { none }
+}
+
+fn reading_of(feature: Feature, measurement: Str) -> Reading? {
+  if measurement == footprint { return Reading.units(feature.footprint_m2.units) }
+  if measurement == storage_depth { return depth_of(feature) }
+  feature.site.get(measurement)
+}
+
+// Returns the depth of a feature's storage in whole millimeters, or none if it's too large to
+// count.
+fn depth_of(feature: Feature) -> Reading? {
+  claim if result is some(depth) {
+    depth.units == depth_mm(feature) * 1000
+  } else {
+    depth_mm(feature) * 1000 > Int.max_value()
+  }
+
+  // The footprint and the reading are both counted in thousandths.
+  millimeters = try feature.storage_liters.mul_div(1000, feature.footprint_m2.units, :half_up)
+  Reading.units(try millimeters.checked_mul(1000))
 }
 
 // Returns the whole liters that soak through a feature's footprint in this many hours, or none if

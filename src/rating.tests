@@ -1,3 +1,5 @@
+import ./standards { Positive }
+
 const slope = Condition { measurement: "slope", min: 0.5, max: 4 }
 const soil_test = Condition { measurement: infiltration, min: 0 }
 
@@ -59,4 +61,59 @@ test "storage that the soil can't empty in time isn't credited" {
 test "a lined feature needs no soil result" {
   lined = FeatureKind { ..swale, drawdown_hours: none }
   expect rated(lined, [("slope", 2)]).capacity_liters() == 3000
+}
+
+// The site gives a footprint and a depth too, which aren't the feature's.
+fn basin(footprint_m2: Positive, storage_liters: Amount) -> Feature {
+  Feature {
+    name: "basin",
+    kind: "pond",
+    storage_liters,
+    footprint_m2,
+    site: Map.of_pairs([(footprint, 40), (storage_depth, 250)]),
+    drains_to: "creek",
+  }
+}
+
+fn pond_with(siting: List<Condition>) -> FeatureKind {
+  FeatureKind { ..swale, drawdown_hours: none, siting }
+}
+
+test "a depth is rounded to the nearest millimeter, with halves going up" {
+  expect depth_of(basin(15, 9000)) == 600
+  expect depth_of(basin(20, 6009)) == 300
+  expect depth_of(basin(20, 6010)) == 301
+  expect depth_of(basin(20, 2990)) == 150
+  expect depth_of(basin(2.001, 1)) == 0
+  expect depth_of(basin(0.001, 0)) == 0
+  expect depth_of(basin(9_000_000_000_000_000, 9_000_000_000_000_000_000)) == 1000
+}
+
+test "a footprint and a depth that are exactly on their bounds meet them, with or without a site" {
+  kind = pond_with([
+    Condition { measurement: footprint, min: 30, max: 30 },
+    Condition { measurement: storage_depth, min: 300, max: 300 },
+  ])
+
+  feature = each(basin(30, 9000), Feature { ..basin(30, 9000), site: Map() })
+  expect rate(feature, kind) is some(rating) and rating.capacity_liters() == 9000
+}
+
+test "a site can't vouch for a footprint or a depth, and failures keep the conditions' order" {
+  deep = Condition { measurement: storage_depth, max: 300 }
+  narrow = Condition { measurement: footprint, min: 25 }
+  expect rate(basin(24.999, 9000), pond_with([deep, slope, narrow]))?.violations == [
+    Violation { condition: deep, measured: 360 },
+    Violation { condition: slope, measured: none },
+    Violation { condition: narrow, measured: 24.999 },
+  ]
+}
+
+test "a depth that's too large to count stops a rating only if a condition needs it" {
+  deep = Condition { measurement: storage_depth, min: 1 }
+  expect rate(basin(1, 9_223_372_036_854_775), pond_with([deep]))?.violations == []
+
+  well = each(basin(1, 9_223_372_036_854_776), basin(0.001, Int.max_value()))
+  expect rate(well, pond_with([slope, deep])) is none
+  expect rate(well, pond_with([Condition { measurement: footprint, max: 1 }]))?.violations == []
 }

@@ -39,8 +39,8 @@ pub data FeatureKind {
   siting: List<Condition>,
 }
 
-// The range, ends included, that something measured at a feature's site has to be in. One with no
-// ends would let every reading through, so it's taken for a mistake.
+// The range, ends included, that one of a feature's readings has to be in. One with no ends
+// would let every reading through, so it's taken for a mistake.
 pub data Condition { measurement: Name, min: Reading? = none, max: Reading? = none }
   where min is not none or max is not none, "needs a min, a max or both",
     is_range(min, max), "min is above max"
