@@ -173,9 +173,9 @@ const sizing_city = `{"storm_depth_mm": 25, "required": {"retention_percent": 50
   + `"sediment_removal_percent": 0}, "siting": []}}}`
 
 // With `--size`, the command prints the usual report, a blank line and the proposal.
-fn expect_proposal(plan: Str, exit_code: u8, proposal: Str) {
+fn expect_proposal(plan: Str, exit_code: u8, proposal: Str, city: Str = sizing_city) {
   with_examples(() => {
-    write_file("city", sizing_city)
+    write_file("city", city)
     write_file("plan", plan)
     stdout = "{run_command("city plan").stdout}\n{proposal}\n"
     expect run_command("--size city plan") == CommandResult { exit_code, stdout }
@@ -605,4 +605,32 @@ test "such a depth is no fault if its own kind has no condition on it" with scen
 
     """
   expect_review(city_with(garden: garden), plan, CommandResult { exit_code: 0, stdout })
+}
+
+test "sizing stops at the city's largest footprint, and shows what that leaves" with scenarios {
+  plan = `{"areas": [{"name": "roof", "surface": "roof", "area_m2": 400, "drains_to": "garden"}],`
+    + `"features": [{"name": "garden", "kind": "rain garden", "storage_liters": 3000,`
+    + `"footprint_m2": 10, "site": {"infiltration_mm_per_hour": 25}, "drains_to": "creek"}],`
+    + `"outlets": ["creek"]}`
+  enough = """
+    Sizing: PASS (outlets passing: 1 of 1)
+      Enlarge garden from 10 m2 and 3,000 L to 26.7 m2 and 8,010 L
+    """
+  too_little = """
+    Sizing: FAIL (outlets passing: 0 of 1)
+
+    Outlet creek at full size: FAIL
+                    Runoff     Kept  Discharged  Must keep
+      water L        9,500    6,000       3,500      4,750
+      sediment mg  190,000  142,500      47,500    152,000
+      Sediment removal is 9,500 mg short:
+        garden is undersized, and lets 40,000 mg through
+    """
+  (most, proposal) = each(("28", enough), ("25", too_little))
+  expect_proposal(
+    plan,
+    1,
+    proposal,
+    city_with(`{"measurement": "footprint_m2", "max": ` + most + "}"),
+  )
 }

@@ -2,7 +2,7 @@
 // has the next footprint that's a multiple of 0.1 m2, and so on.
 import ./amounts { Amount }
 import ./plan { Feature }
-import ./rating { Rating, is_well_sited, rate }
+import ./rating { Rating, footprint, is_well_sited, rate }
 import ./standards { FeatureKind, Positive }
 
 // 0.1 m2, in a footprint's units.
@@ -11,7 +11,8 @@ const step_units = 100
 internal type Sizes {
   pub readonly drawn: Feature,
   pub readonly kind: FeatureKind,
-  // The last step that fits in the feature's room, or 0 if it treats nothing at any size.
+  // The last step that fits in the feature's room and the city's largest footprint, or 0 if the
+  // feature is badly sited or treats nothing at any size.
   pub readonly largest: Amount,
 }
   claim @largest == 0
@@ -25,6 +26,11 @@ spec fn is_in_room(drawn: Feature, units: Int) -> Bool {
 
 internal fn Sizes.of(drawn: Feature, kind: FeatureKind) -> Sizes {
   claim identical(result.drawn, drawn) and identical(result.kind, kind)
+
+  // A larger size might meet the conditions that this one fails, but sizing doesn't mend siting.
+  if not rating_of(drawn, kind, 0).violations.is_empty() {
+    return Sizes { drawn, kind, largest: 0 }
+  }
 
   largest = Int.max_value().partition_point(step => has_room(drawn, kind, step + 1))
 
@@ -57,9 +63,11 @@ fn rating_of(drawn: Feature, kind: FeatureKind, step: Amount) -> Rating {
   rate(feature, kind) else panic("a size can be rated if a larger one can")
 }
 
-// A size that's too large to count is also beyond the feature's room.
+// A size that's too large to count, or larger than the city allows, is also beyond the room.
 fn has_room(drawn: Feature, kind: FeatureKind, step: Amount) -> Bool {
-  grown(drawn, step) is some(feature) and feature.fits_room() and rate(feature, kind) is not none
+  feature = grown(drawn, step) else return false
+  rating = rate(feature, kind) else return false
+  feature.fits_room() and not rating.violations.any(each => each.condition.measurement == footprint)
 }
 
 // Returns the feature at its drawn depth, or none if its footprint or storage can't be counted.

@@ -1,7 +1,7 @@
 import ./plan { Room }
 import ./rating { infiltration }
 import ./samples { badly_sited, city, sited }
-import ./standards { Reading }
+import ./standards { Condition, Reading }
 
 fn pond(footprint_m2: Positive, storage_liters: Amount, room: Room? = none) -> Sizes {
   drawn = sited("a", "pond", storage_liters, "creek")
@@ -13,6 +13,10 @@ fn garden(mm_per_hour: Reading, hours: Amount) -> Sizes {
   var drawn = sited("a", "garden", 1000, "creek")
   drawn.site[infiltration] = mm_per_hour
   Sizes.of(drawn, FeatureKind { ..city().feature_kinds["garden"], drawdown_hours: hours })
+}
+
+fn Sizes.under(self, siting: List<Condition>) -> Sizes {
+  Sizes.of(@drawn, FeatureKind { ..@kind, siting })
 }
 
 fn Sizes.size_at(self, step: Amount) -> (Positive, Amount) {
@@ -68,4 +72,26 @@ test "a footprint, a storage or a soil's intake that's too large to count is bey
   expect pond(1, 4_000_000_000_000_000_000).size_to_treat(Int.max_value())
     == (2.3, 9_200_000_000_000_000_000)
   expect garden(1_000_000_000, 100_000).size_to_treat(Int.max_value()) == (92_233.7, 9_223_370)
+}
+
+test "a feature stops at the city's largest footprint, or sooner if its room is less" {
+  siting: List<Condition> = [
+    Condition { measurement: footprint, min: 10, max: 50 },
+    Condition { measurement: footprint, max: each(30, 30.099) },
+  ]
+
+  expect pond(10, 1000).under(siting).size_to_treat(2000) == (20, 2000)
+  expect pond(10, 1000).under(siting).size_to_treat(9000) == (30, 3000)
+  expect pond(10, 1000, 40).under(siting).size_to_treat(9000) == (30, 3000)
+  expect pond(10, 1000, 25).under(siting).size_to_treat(9000) == (25, 2500)
+  expect pond(30, 1000).under(siting).largest == 0
+}
+
+test "a feature that's badly sited stays as drawn, even if a larger one wouldn't be" {
+  expect pond(10, 1000).under([Condition { measurement: footprint, min: 10.1 }]).largest == 0
+
+  // This is 300.5 mm deep, and its storage is rounded down to less than that at 20.1 m2.
+  expect pond(20, 6010, 20.1)
+      .under([Condition { measurement: "storage_depth_mm", max: 300 }]).largest
+    == 0
 }
