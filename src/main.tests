@@ -634,3 +634,16 @@ test "sizing stops at the city's largest footprint, and shows what that leaves" 
     city_with(`{"measurement": "footprint_m2", "max": ` + most + "}"),
   )
 }
+
+test "sizing proposes the smallest size that passes and is still deep enough" with scenarios {
+  // Without the condition 53.6 m2 would do, but its 8,013 L are only 149 mm deep.
+  plan = `{"areas": [{"name": "roof", "surface": "roof", "area_m2": 400, "drains_to": "garden"}],`
+    + `"features": [{"name": "garden", "kind": "rain garden", "storage_liters": 2990,`
+    + `"footprint_m2": 20, "site": {"infiltration_mm_per_hour": 25}, "drains_to": "creek"}],`
+    + `"outlets": ["creek"]}`
+  proposal = """
+    Sizing: PASS (outlets passing: 1 of 1)
+      Enlarge garden from 20 m2 and 2,990 L to 54 m2 and 8,073 L
+    """
+  expect_proposal(plan, 1, proposal, city_with(`{"measurement": "storage_depth_mm", "min": 150}`))
+}

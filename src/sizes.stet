@@ -1,5 +1,6 @@
 // The sizes that one feature may take. They're numbered by steps: step 0 is the drawn size, step 1
-// has the next footprint that's a multiple of 0.1 m2, and so on.
+// has the next footprint that's a multiple of 0.1 m2, and so on. A step at which the feature would
+// be badly sited repeats the size before it, so a later step never treats less.
 import ./amounts { Amount }
 import ./plan { Feature }
 import ./rating { Rating, footprint, is_well_sited, rate }
@@ -28,14 +29,14 @@ internal fn Sizes.of(drawn: Feature, kind: FeatureKind) -> Sizes {
   claim identical(result.drawn, drawn) and identical(result.kind, kind)
 
   // A larger size might meet the conditions that this one fails, but sizing doesn't mend siting.
-  if not rating_of(drawn, kind, 0).violations.is_empty() {
+  if not rated_size(drawn, kind, 0).rating.violations.is_empty() {
     return Sizes { drawn, kind, largest: 0 }
   }
 
   largest = Int.max_value().partition_point(step => has_room(drawn, kind, step + 1))
 
   // Slow soil may take under a liter as drawn, and still take some at a larger size.
-  treats_any = rating_of(drawn, kind, largest).capacity_liters() > 0
+  treats_any = rated_size(drawn, kind, largest).rating.capacity_liters() > 0
   Sizes { drawn, kind, largest: if treats_any { largest } else { 0 } }
 }
 
@@ -44,13 +45,13 @@ internal fn Sizes.feature_at(self, step: Amount) -> Feature {
   claim identical(result, @drawn)
     or (is_well_sited(@drawn, @kind) and result.is_enlarged_from(@drawn))
 
-  grown(@drawn, step) else panic("a size can be counted if a larger one can")
+  rated_size(@drawn, @kind, step).feature
 }
 
 internal fn Sizes.rating_at(self, step: Amount) -> Rating {
   require step <= @largest
 
-  rating_of(@drawn, @kind, step)
+  rated_size(@drawn, @kind, step).rating
 }
 
 // Returns the smallest step that treats all of this water, or else the largest.
@@ -58,9 +59,19 @@ internal fn Sizes.step_to_treat(self, liters: Amount) -> Amount {
   @largest.partition_point(step => @rating_at(step).capacity_liters() < liters)
 }
 
-fn rating_of(drawn: Feature, kind: FeatureKind, step: Amount) -> Rating {
-  feature = grown(drawn, step) else panic("a size can be counted if a larger one can")
-  rate(feature, kind) else panic("a size can be rated if a larger one can")
+type RatedSize { feature: Feature, rating: Rating }
+
+// Rounding its storage down can leave a feature under the city's least depth. That never happens
+// at a multiple of 2 m2, where any depth in half millimeters is whole liters, so this goes back at
+// most 19 steps.
+fn rated_size(drawn: Feature, kind: FeatureKind, step: Amount) -> RatedSize {
+  var tried = step
+  loop {
+    feature = grown(drawn, tried) else panic("a size can be counted if a larger one can")
+    rating = rate(feature, kind) else panic("a size can be rated if a larger one can")
+    if tried == 0 or rating.violations.is_empty() { return RatedSize { feature, rating } }
+    tried -= 1
+  }
 }
 
 // A size that's too large to count, or larger than the city allows, is also beyond the room.

@@ -1,5 +1,5 @@
 import ./plan { Room }
-import ./rating { infiltration }
+import ./rating { infiltration, storage_depth }
 import ./samples { badly_sited, city, sited }
 import ./standards { Condition, Reading }
 
@@ -91,7 +91,34 @@ test "a feature that's badly sited stays as drawn, even if a larger one wouldn't
   expect pond(10, 1000).under([Condition { measurement: footprint, min: 10.1 }]).largest == 0
 
   // This is 300.5 mm deep, and its storage is rounded down to less than that at 20.1 m2.
-  expect pond(20, 6010, 20.1)
-      .under([Condition { measurement: "storage_depth_mm", max: 300 }]).largest
+  expect pond(20, 6010, 20.1).under([Condition { measurement: storage_depth, max: 300 }]).largest
     == 0
+}
+
+// As drawn, the pond is 149.5 mm deep, and it's less at any size whose storage has to be rounded.
+fn barely_deep_enough(room: Room? = none) -> Sizes {
+  pond(20, 2990, room).under([Condition { measurement: storage_depth, min: 150 }])
+}
+
+test "a size that rounding leaves too shallow is passed over" {
+  expect barely_deep_enough().size_to_treat(each(2991, 3289)) == (22, 3289)
+  expect barely_deep_enough().size_to_treat(3290) == (24, 3588)
+  expect barely_deep_enough(25.9).size_to_treat(9000) == (24, 3588)
+  expect barely_deep_enough(21.9).size_to_treat(9000) == (20, 2990)
+}
+
+// This bounds the time that `rated_size` takes.
+test "a feature that's deep enough as drawn is so at every multiple of 2 m2" (
+  thousandths: u16,
+  storage_liters: u16,
+  count: u16,
+) {
+  sizes = pond(Positive.units(1 + Int(thousandths)), 1 + Int(storage_liters))
+  units = sizes.drawn.footprint_m2.units
+  depth_mm = (2000 * sizes.drawn.storage_liters + units) / (2 * units)
+  depth = Reading.units(depth_mm * 1000)
+  step = (units / 2000 + 1 + count) * 20 - units / 100
+  expect sizes.under([Condition { measurement: storage_depth, min: depth, max: depth }])
+      .size_at(step)
+    == sizes.size_at(step)
 }
