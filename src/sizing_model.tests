@@ -9,7 +9,7 @@ import ./review { FeatureReview, Review }
 import ./samples { badly_sited, paved, rates, sited }
 import ./sizing { Sizing }
 import ./sketches { Sketch }
-import ./standards { FeatureKind, Positive, Reading, Standards }
+import ./standards { Condition, FeatureKind, Positive, Reading, Standards }
 
 fn verdicts(plan: Plan, city: Standards) -> List<Bool> {
   Review.of(plan, city).outlets.map(outlet => outlet.passes())
@@ -39,6 +39,17 @@ fn scaled(drawn: Feature, units: Int) -> Feature {
   Feature { ..drawn, footprint_m2: Positive.units(units), storage_liters }
 }
 
+fn is_sited(index: Size, plan: Plan, city: Standards) -> Bool {
+  finding(plan.features[index].name, plan, city).rating.violations.is_empty()
+}
+
+// Returns the proposal with one feature at the next smaller size at which it's well sited.
+fn one_size_down(proposal: Plan, index: Size, drawn: Feature, city: Standards) -> Plan {
+  units = proposal.features[index].footprint_m2.units
+  smaller = with_feature(proposal, index, scaled(drawn, units - 100))
+  if is_sited(index, smaller, city) { smaller } else { one_size_down(smaller, index, drawn, city) }
+}
+
 fn check_rules(plan: Plan, city: Standards) {
   sizing = Sizing.of(plan, city)
   expect sizing.review == Review.of(sizing.plan, city)
@@ -58,8 +69,8 @@ fn check_rules(plan: Plan, city: Standards) {
     units = proposed.footprint_m2.units
     expect proposed == scaled(drawn, units) and units % 100 == 0
     expect not (drawn.max_footprint_m2 is some(room) and room.units < units)
-    expect finding(drawn.name, plan, city).rating.violations == []
-    expect not passes_all(goals, with_feature(sizing.plan, index, scaled(drawn, units - 100)), city)
+    expect is_sited(index, plan, city) and is_sited(index, sizing.plan, city)
+    expect not passes_all(goals, one_size_down(sizing.plan, index, drawn, city), city)
   }
 
   expect sizing.enlargements.map(each => (each.drawn, each.proposed)) == changes
@@ -69,7 +80,15 @@ fn check_rules(plan: Plan, city: Standards) {
 // The small plans below have no soil so slow that it takes nothing from 1,000 m2.
 fn treats_nothing(index: Size, plan: Plan, city: Standards) -> Bool {
   vast = Feature { ..scaled(plan.features[index], 1_000_000), max_footprint_m2: none }
-  finding(vast.name, with_feature(plan, index, vast), city).rating.capacity_liters() == 0
+  rating = finding(vast.name, with_feature(plan, index, vast), city).rating
+  not is_sited(index, plan, city) or rating.storage_liters == 0 or rating.soil_liters == 0
+}
+
+fn is_past_limit(units: Int, drawn: Feature, city: Standards) -> Bool {
+  (drawn.max_footprint_m2 is some(room) and room.units < units)
+    or city.feature_kinds[drawn.kind].siting.any(each => {
+      each.measurement == "footprint_m2" and each.max is some(most) and most.units < units
+    })
 }
 
 fn full_size(plan: Plan, city: Standards, held: [Name]) -> Plan {
@@ -79,10 +98,13 @@ fn full_size(plan: Plan, city: Standards, held: [Name]) -> Plan {
     if held.has(name) or treats_nothing(index, plan, city) { continue }
 
     drawn = plan.features[index]
+    var units = drawn.footprint_m2.units
     while finding(name, full, city).treatment.bypassed.liters > 0 {
-      units = full.features[index].footprint_m2.units / 100 * 100 + 100
-      if drawn.max_footprint_m2 is some(room) and room.units < units { break }
-      full.features[index] = scaled(drawn, units)
+      units = units / 100 * 100 + 100
+      if is_past_limit(units, drawn, city) { break }
+
+      trial = with_feature(full, index, scaled(drawn, units))
+      if is_sited(index, trial, city) { full = trial }
     }
   }
 
@@ -123,10 +145,13 @@ fn cut_back(plan: Plan, full: Plan, city: Standards) -> Plan? {
     before = copy proposal
     for index in order {
       tenths = proposal.features[index].footprint_m2.units / 100
-      trials = List.filled_by(tenths + 1, count => {
+      var trials = List.filled_by(tenths + 1, count => {
         with_feature(proposal, index, scaled(plan.features[index], count * 100))
       })
 
+      trials.retain(
+        each => each.features[index] == plan.features[index] or is_sited(index, each, city)
+      )
       passes = trials.map(trial => passes_all(goals, trial, city))
       if not passes[0] and not passes.is_sorted() { return none }
       proposal = trials[passes.find(true) else panic("the size that it has passes")]
@@ -211,6 +236,36 @@ test "small plans are sized as the model sizes them" (seed: u32) {
   }
 }
 
+// Each limit is near one feature's own figures, so that it's likely to decide some size.
+fn with_limits(edit rng: random.Rng, take city: Standards, plan: Plan) -> Standards {
+  for _ in 0..=rng.below(3) {
+    feature = pick(edit rng, plan.features)
+    units = feature.footprint_m2.units
+    depth = Reading.units((2000 * feature.storage_liters + units) / (2 * units) * 1000)
+    limits = [
+      Condition { measurement: "storage_depth_mm", min: depth },
+      Condition { measurement: "storage_depth_mm", min: depth, max: depth },
+      Condition { measurement: "storage_depth_mm", max: depth - 1 },
+      Condition { measurement: "footprint_m2", min: Reading.units(units + rng.below(2)) },
+      Condition { measurement: "footprint_m2", max: Reading.units(units + rng.below(1500)) },
+    ]
+
+    city.feature_kinds[feature.kind].siting.push(pick(edit rng, limits))
+  }
+
+  city
+}
+
+test "so are those whose city limits footprints and depths" (seed: u32) {
+  var rng = random.new(seed)
+  for _ in 0..4 {
+    (plan, plain_city) = (small_plan(edit rng), small_city(edit rng))
+    city = with_limits(edit rng, plain_city, plan)
+    check_rules(plan, city)
+    compare_with_model(plan, city)
+  }
+}
+
 test "the rules hold under generated storms and tables" (sketch: Sketch) {
   check_rules(sketch.plan(), sketch.standards())
 }
@@ -240,9 +295,20 @@ test "a plan with extreme numbers is sized, unless its review is refused too" (
   max_footprint_m2: Room?,
   speed: Reading,
   drawdown_hours: Amount?,
+  least_depth: Reading?,
+  most_footprint: Reading?,
 ) {
   var city = samples.city(), basin = sited("basin", "garden", storage_liters, "creek")
   city.feature_kinds["garden"].drawdown_hours = drawdown_hours
+  edit siting = city.feature_kinds["garden"].siting
+  if least_depth is some(least) {
+    siting.push(Condition { measurement: "storage_depth_mm", min: least })
+  }
+
+  if most_footprint is some(most) {
+    siting.push(Condition { measurement: "footprint_m2", max: most })
+  }
+
   basin.site[infiltration] = speed
   plan = Plan {
     areas: [paved("lot", area_m2, "basin")],

@@ -3,7 +3,7 @@ import ./amounts { Percent, Quantity }
 import ./names { Name }
 import ./plan { Area, Feature, Plan }
 import ./samples { rates }
-import ./standards { Coefficient, FeatureKind, Positive, Reading, Standards, Surface }
+import ./standards { Coefficient, Condition, FeatureKind, Positive, Reading, Standards, Surface }
 
 const city_json: [u8] = embed "../examples/city.json"
 const surface_names: List<Name> = ["roof", "pavement", "lawn"]
@@ -20,6 +20,9 @@ type SurfaceSketch { losses: Small, dirtiness: Small }
 // `siting` chooses among the conditions of the example's kinds, and none means no conditions.
 type KindSketch { retention: Rate, removal: Rate, drawdown_hours: Small?, siting: Choice? }
 
+// A further condition, on a footprint or a depth.
+type LimitSketch { kind: Choice, is_depth: Bool, is_least: Bool, bound: Small }
+
 // Where a part is none, the example city's is used.
 type CitySketch {
   storm: Small?,
@@ -27,6 +30,7 @@ type CitySketch {
   removal: Rate,
   surfaces: [SurfaceSketch?; 3],
   kinds: [KindSketch?; 3],
+  limits: [LimitSketch?; 3],
 }
 
 type Site = good | slow_soil | negative_soil | steep_and_close | unmeasured
@@ -52,6 +56,17 @@ fn Rate.percent(self) -> Percent {
     :eighty => 80
     :hundred => 100
     :uneven(step) => Percent.units((1 + step * 3331) % 10_000)
+  }
+}
+
+// A bound on the footprint is one of the footprints that a feature may have.
+fn LimitSketch.condition(self) -> Condition {
+  measurement: Name = if @is_depth { "storage_depth_mm" } else { "footprint_m2" }
+  bound = Reading.units((@bound + 1) * (if @is_depth { 500 } else { 625 }))
+  if @is_least {
+    Condition { measurement, min: bound }
+  } else {
+    Condition { measurement, max: bound }
   }
 }
 
@@ -81,6 +96,11 @@ pub fn Sketch.standards(self) -> Standards {
     }
   }
 
+  for sketch in @city.limits {
+    limit = sketch else continue
+    standards.feature_kinds[kind_names[limit.kind]].siting.push(limit.condition())
+  }
+
   standards
 }
 
@@ -101,6 +121,8 @@ fn Site.readings(self) -> Map<Text, Reading> {
     ("water_table_clearance_m", 1),
     ("building_setback_m", if self == :steep_and_close { 3 } else { 10 }),
     ("slope_percent", if self == :steep_and_close { 4.5 } else { 4 }),
+    ("footprint_m2", 40),
+    ("storage_depth_mm", 100),
   ])
 }
 
