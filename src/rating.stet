@@ -100,6 +100,21 @@ pub spec fn Rating.is_fair_to(self, feature: Feature, standards: Standards) -> B
 // Returns none if the soil's intake, or a depth that a condition needs, is too large to count.
 pub fn rate(feature: Feature, kind: FeatureKind) -> Rating? {
   claim if result is some(rating) { rating.is_for(feature, kind) }
+
+  // Whatever its site says, a feature that gets any credit covers no more or less than the city
+  // allows, and what it stores is within half a millimeter of a depth that the city allows.
+  claim if result is some(rating) and rating.capacity_liters() > 0 {
+    units = feature.footprint_m2.units
+    every condition in kind.siting {
+      (if condition.measurement == "footprint_m2" { is_within(units, condition) })
+        and if condition.measurement == "storage_depth_mm" {
+          stored = rating.storage_liters * 1_000_000
+          (if condition.min is some(least) { stored >= (least.units - 500) * units })
+            and (if condition.max is some(most) { stored < (most.units + 500) * units })
+        }
+    }
+  }
+
   claim if is_too_deep_to_count(feature, kind) { result is none }
   claim if result is none and not is_too_deep_to_count(feature, kind) {
     kind.drawdown_hours is some(hours)

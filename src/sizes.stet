@@ -44,6 +44,7 @@ internal fn Sizes.feature_at(self, step: Amount) -> Feature {
   require step <= @largest
   claim identical(result, @drawn)
     or (is_well_sited(@drawn, @kind) and result.is_enlarged_from(@drawn))
+  claim identical(result, @drawn) or is_well_sited(result, @kind)
 
   rated_size(@drawn, @kind, step).feature
 }
@@ -65,6 +66,10 @@ type RatedSize { feature: Feature, rating: Rating }
 // at a multiple of 2 m2, where any depth in half millimeters is whole liters, so this goes back at
 // most 19 steps.
 fn rated_size(drawn: Feature, kind: FeatureKind, step: Amount) -> RatedSize {
+  claim if step == 0 { identical(result.feature, drawn) }
+  claim result.rating.is_for(result.feature, kind)
+  claim identical(result.feature, drawn) or is_well_sited(result.feature, kind)
+
   var tried = step
   loop {
     feature = grown(drawn, tried) else panic("a size can be counted if a larger one can")

@@ -22,14 +22,16 @@ pub data Sizing {
 
 pub data Enlargement { drawn: Feature, proposed: Feature }
 
-// Well-sited features may have been enlarged, and nothing else has changed.
+// Well-sited features may have been enlarged, to sizes at which they're still well sited, and
+// nothing else has changed.
 pub spec fn is_resized(proposal: Plan, plan: Plan, standards: Standards) -> Bool {
   identical(proposal, Plan { ..plan, features: proposal.features })
     and proposal.features.size == plan.features.size
     and every index, drawn in plan.features {
-      may_grow =
-        standards.feature_kinds.get(drawn.kind) is some(kind) and is_well_sited(drawn, kind)
       proposed = proposal.features[index]
+      may_grow = standards.feature_kinds.get(drawn.kind) is some(kind)
+        and is_well_sited(drawn, kind)
+        and is_well_sited(proposed, kind)
       identical(proposed, drawn) or (may_grow and proposed.is_enlarged_from(drawn))
     }
 }
