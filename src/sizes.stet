@@ -29,14 +29,14 @@ internal fn Sizes.of(drawn: Feature, kind: FeatureKind) -> Sizes {
   claim identical(result.drawn, drawn) and identical(result.kind, kind)
 
   // A larger size might meet the conditions that this one fails, but sizing doesn't mend siting.
-  if not rated_size(drawn, kind, 0).rating.violations.is_empty() {
+  if not rating_of(drawn, kind, 0).violations.is_empty() {
     return Sizes { drawn, kind, largest: 0 }
   }
 
   largest = Int.max_value().partition_point(step => has_room(drawn, kind, step + 1))
 
   // Slow soil may take under a liter as drawn, and still take some at a larger size.
-  treats_any = rated_size(drawn, kind, largest).rating.capacity_liters() > 0
+  treats_any = rating_of(drawn, kind, sited_step(drawn, kind, largest)).capacity_liters() > 0
   Sizes { drawn, kind, largest: if treats_any { largest } else { 0 } }
 }
 
@@ -46,13 +46,17 @@ internal fn Sizes.feature_at(self, step: Amount) -> Feature {
     or (is_well_sited(@drawn, @kind) and result.is_enlarged_from(@drawn))
   claim identical(result, @drawn) or is_well_sited(result, @kind)
 
-  rated_size(@drawn, @kind, step).feature
+  grown(@drawn, sited_step(@drawn, @kind, step))
+    else panic("a size can be counted if a larger one can")
 }
 
 internal fn Sizes.rating_at(self, step: Amount) -> Rating {
   require step <= @largest
 
-  rated_size(@drawn, @kind, step).rating
+  // The search spends its time here, so a size that's well sited is rated only once.
+  rating = rating_of(@drawn, @kind, step)
+  if rating.violations.is_empty() { return rating }
+  rating_of(@drawn, @kind, sited_step(@drawn, @kind, step))
 }
 
 // Returns the smallest step that treats all of this water, or else the largest.
@@ -60,23 +64,21 @@ internal fn Sizes.step_to_treat(self, liters: Amount) -> Amount {
   @largest.partition_point(step => @rating_at(step).capacity_liters() < liters)
 }
 
-type RatedSize { feature: Feature, rating: Rating }
+// Returns the last step up to this one at which the feature is well sited, or else 0. Rounding its
+// storage down can leave it under the city's least depth. That never happens at a multiple of 2 m2,
+// where any depth in half millimeters is whole liters, so this goes back at most 19 steps.
+fn sited_step(drawn: Feature, kind: FeatureKind, step: Amount) -> Amount {
+  claim result <= step
+  claim result == 0 or (grown(drawn, result) is some(feature) and is_well_sited(feature, kind))
 
-// Rounding its storage down can leave a feature under the city's least depth. That never happens
-// at a multiple of 2 m2, where any depth in half millimeters is whole liters, so this goes back at
-// most 19 steps.
-fn rated_size(drawn: Feature, kind: FeatureKind, step: Amount) -> RatedSize {
-  claim if step == 0 { identical(result.feature, drawn) }
-  claim result.rating.is_for(result.feature, kind)
-  claim identical(result.feature, drawn) or is_well_sited(result.feature, kind)
+  var sited = step
+  while sited > 0 and not rating_of(drawn, kind, sited).violations.is_empty() { sited -= 1 }
+  sited
+}
 
-  var tried = step
-  loop {
-    feature = grown(drawn, tried) else panic("a size can be counted if a larger one can")
-    rating = rate(feature, kind) else panic("a size can be rated if a larger one can")
-    if tried == 0 or rating.violations.is_empty() { return RatedSize { feature, rating } }
-    tried -= 1
-  }
+fn rating_of(drawn: Feature, kind: FeatureKind, step: Amount) -> Rating {
+  feature = grown(drawn, step) else panic("a size can be counted if a larger one can")
+  rate(feature, kind) else panic("a size can be rated if a larger one can")
 }
 
 // A size that's too large to count, or larger than the city allows, is also beyond the room.

@@ -107,7 +107,7 @@ test "a size that rounding leaves too shallow is passed over" {
   expect barely_deep_enough(21.9).size_to_treat(9000) == (20, 2990)
 }
 
-// This bounds the time that `rated_size` takes.
+// This bounds the time that `sited_step` takes.
 test "a feature that's deep enough as drawn is so at every multiple of 2 m2" (
   thousandths: u16,
   storage_liters: u16,
