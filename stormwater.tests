@@ -20,6 +20,22 @@ test "a caller gets the command's proposal, and a plan that it can review" {
   expect sizing_text(found).starts_with("Sizing: PASS (outlets passing: 2 of 2)\n")
 }
 
+test "a caller's condition on depth is judged by the feature's own figures" {
+  shallow = Condition { measurement: "storage_depth_mm", max: 300 }
+  var city = Standards.from_json(city_json), drawn = Plan.from_json(plan_json)
+  city.feature_kinds["rain garden"].siting.push(shallow)
+  drawn.features[2].site["storage_depth_mm"] = 250
+
+  // The front garden is just 300 mm deep.
+  gardens = Review.of(drawn, city).features.filter(each => each.kind == "rain garden")
+  expect gardens.sorted_by(each => each.name[..]).map(each => each.rating.violations)
+    == [[Violation { condition: shallow, measured: 500 }], []]
+
+  drawn.features[2].storage_liters = Int.max_value()
+  expect Review.of(drawn, city) fails :too_large("back garden")
+  expect Sizing.of(drawn, city) fails :too_large("back garden")
+}
+
 // Each kind of decimal is a type of its own, and a caller can name only those that are exported.
 test "every number in a plan or a city has a type that a caller can name" (
   storm_depth_mm: Positive,
