@@ -28,6 +28,16 @@ The exit code is 0 if every outlet passes, 1 if any fails, 2 if the plan can't b
 
 [The plan](examples/plan.json) lists areas, features and outlets. Each area or feature `drains_to` a feature or an outlet. Overflow goes the same way, unless the feature has `overflows_to`. A feature's `site` holds its soil results and other measurements, and needs `infiltration_mm_per_hour` if its kind has a drawdown time. It may give `max_footprint_m2`, the room that it has to grow in, and the plan is refused if that's less than its footprint.
 
+Every feature also has two readings that come from its own figures, and a condition may name either:
+- `footprint_m2` is its footprint.
+- `storage_depth_mm` is its storage ÷ its footprint, rounded to the nearest whole millimeter, with halves going up. A liter on a square meter is one millimeter.
+
+The plan needn't give them, and a reading of the same name in a feature's `site` is ignored. They're judged and reported like any other, so a bound itself is allowed. Under `{ "measurement": "storage_depth_mm", "max": 300 }`, a garden that stores 9,000 L on 15 m2 gets:
+
+    garden (rain garden) earns no credit: storage_depth_mm is 600, and must be at most 300
+
+If a condition needs a depth that's too large to count, which is over about 9.2 × 10^15 mm, the plan is refused, naming the feature.
+
 Liters and hours are whole numbers. Percentages may have two decimal places, and other numbers three. An unknown field is refused.
 
 ## How a plan is judged
@@ -53,7 +63,7 @@ That prints the same report, then a blank line and:
 
 The first line judges the plan with the proposed sizes. **The exit code is still the verdict on the plan as drawn,** so here it's 1. Each outlet that would still fail then has a section such as `Outlet creek at full size: FAIL`, which shows what enlarging leaves unsolved.
 
-A feature grows at its drawn depth, to a multiple of 0.1 m2 that's within its room. Its storage grows in proportion, rounded down, and its readings stay.
+A feature grows at its drawn depth, to a multiple of 0.1 m2 that's within its room. Its storage grows in proportion, rounded down, and the readings in its `site` stay. It takes only sizes that meet the city's conditions on footprint and depth. So the city's largest footprint limits it as its room does, and a size is passed over if rounding its storage down leaves it too shallow.
 
 1. **Full size.** From upstream down, each feature that overflows takes the smallest size that treats all that now reaches it, or else the largest that its room allows. It stays as drawn if it's badly sited, has no storage, or its soil takes nothing.
 2. **No harm.** If that fails an outlet that passed as drawn, every feature that drains to the outlet is held as drawn, and full size is worked out again.
@@ -68,8 +78,9 @@ A feature grows at its drawn depth, to a multiple of 0.1 m2 that's within its ro
 - Every outlet lists all of its causes, so a very long series with many outlets makes a very large report. 2,000 undersized ponds in a series, each with its own outlet, make 100 MB.
 - A proposal isn't always the least total footprint. Where passing comes and goes with size, even by rounding, a feature may stop at any size whose next smaller one fails.
 - Where overflow goes another way than treated water, other sizes may pass though full size fails.
-- A larger feature's setbacks and other readings need checking again. Sizing takes them to be unchanged.
-- Sizing 200 features usually takes under a second, and a series of 2,000 takes about two. It can take far longer if two features each spill to the other's outlet, and those outlets only just pass, since the two are then cut back by turns, a little at a time. NOTES.md has figures.
+- A larger feature's setbacks and other `site` readings need checking again. Sizing takes them to be unchanged.
+- Sizing doesn't mend siting. A feature that's too small, too deep or too shallow for the city stays as drawn, even if another size would be allowed.
+- Sizing 200 features usually takes under a second, and a series of 2,000 takes about two. It can take far longer if two features each spill to the other's outlet, and those outlets only just pass, since the two are then cut back by turns, a little at a time. With outlets that have 2 L to spare, a plan of 200 such features takes under a second if the ponds serve lots of 1,000 m2, and over 20 s if they serve 100,000 m2. One such pair of small ponds, beside a series of 196 features, takes about 15 s.
 
 ## Using the library
 
@@ -101,13 +112,14 @@ These are proved of every review that `Review.of` returns, in terms of the plan 
 - Water retained and water discharged add up exactly to the site's runoff. So does sediment.
 - A feature or an outlet receives exactly what the plan's links bring it. A feature keeps, releases or bypasses all of that, so it can't remove sediment that doesn't reach it.
 - A feature is rated by its own readings, size and kind. If it fails a siting condition, or lacks a reading that it needs, it keeps nothing.
+- A condition on footprint or depth is judged by the feature's own footprint and storage, whatever its `site` says.
 - What a feature treats, bypasses, retains and removes is exactly what steps 2 to 4 give, rounded as NOTES.md says. The water that flows on is no cleaner than the city's removal rate would make it, to within two milligrams.
 - Together, the outlets are credited with just what the features keep. No outlet, or group of outlets, gets more credit than the features that drain to it keep, or more runoff than the areas that drain to it shed. A feature that's badly sited, or whose kind retains 100%, counts as draining only where its overflow goes.
 - An outlet passes exactly when it's less than a liter short of the one requirement, and less than a milligram short of the other. Each shortfall is exactly what's missing, and a plan passes exactly when every outlet does.
 - Every shortfall names at least one cause, and every cause drains to that outlet. A cause's amount is what that area sheds, or what that feature releases or bypasses, or both if its kind can't reduce that measure at all. An "untreated" area drains straight to the outlet, a "badly sited" feature fails its siting, and an "undersized" one doesn't.
 
 These are proved of every proposal that `Sizing.of` returns. The claims are in [src/sizing.stet](src/sizing.stet).
-- Only well-sited features are enlarged, to a multiple of 0.1 m2 that's within their room, with storage in proportion. Nothing else in the plan changes, and the enlargements list just those features, in the plan's order.
+- Only well-sited features are enlarged, to a multiple of 0.1 m2 that's within their room, with storage in proportion, and they're still well sited at that size. Nothing else in the plan changes, and the enlargements list just those features, in the plan's order.
 - Its review is what `Review.of` gives for the resized plan.
 
 That no outlet which passed as drawn fails is checked on every call, against that review. Proposing nothing would meet all of these, so which sizes are chosen is only tested.
@@ -121,12 +133,12 @@ The proofs cover calls that return, so they don't rule out a crash, and they rel
 
 These are only tested:
 - Reading the two files and refusing a bad one, which names are accepted, and the report's text.
-- Which plans are refused for draining in a circle, or for amounts that are too large to count.
+- Which plans are refused for draining in a circle, or for amounts or depths that are too large to count.
 - Each outlet's exact share of the credit, where water divides between outlets. The division at one feature that any water reaches is proved, but for a whole plan only the limits above are.
 - That pointing a dry link somewhere else changes no amount, verdict or cause.
 - That no cause is left out or repeated, the order of the causes, that nothing is blamed above a feature that makes up for it, and that a kind which is said to earn too little credit does.
-- Which conditions are listed for a badly sited feature.
+- Which conditions are listed for a badly sited feature, and the readings shown with them.
 - That every footprint which is beyond its room is refused, and that the room changes nothing else in a review.
 - That sizing follows its four steps, that nothing is oversized, which outlets are shown at full size, and the proposal's text.
 
-Besides examples, the tests compare every flow, verdict, shortfall and cause with a slow model. They do that for generated plans under generated storms and tables, for pairs of features of many kinds and sizes in a series, and for every way to link three features. Proposals for small plans are compared with a model that tries every size. Scripts review plans of 50,000 features, and size plans of 200 and 20,000.
+Besides examples, the tests compare every flow, verdict, shortfall and cause with a slow model. They do that for generated plans under generated storms and tables, for pairs of features of many kinds and sizes in a series, and for every way to link three features. Proposals for small plans are compared with a model that tries every size, with and without limits on footprint and depth. Scripts review plans of 50,000 features, and size plans of 200 and 20,000.
