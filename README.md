@@ -26,7 +26,9 @@ The exit code is 0 if every outlet passes, 1 if any fails, 2 if the plan can't b
 - `surfaces` gives each surface's runoff coefficient and sediment concentration.
 - `feature_kinds` gives each kind's `credit` and its `siting` conditions. A condition is a `min`, a `max` or both, on any measurement that the city names, and one with neither is refused. A kind that empties into the soil also has `drawdown_hours`.
 
-[The plan](examples/plan.json) lists areas, features and outlets. Each area or feature `drains_to` a feature or an outlet. Overflow goes the same way, unless the feature has `overflows_to`. A feature's `site` holds its soil results and other measurements, and needs `infiltration_mm_per_hour` if its kind has a drawdown time. It may give `max_footprint_m2`, the room that it has to grow in, and the plan is refused if that's less than its footprint.
+[The plan](examples/plan.json) lists areas, features and outlets. Each area or feature `drains_to` a feature or an outlet. Overflow goes the same way, unless the feature has `overflows_to`. A feature's `site` holds its soil results and other measurements, and needs `infiltration_mm_per_hour` if its kind has a drawdown time.
+
+A feature may also give `max_footprint_m2`, the room that it has to grow in. That goes beside its `footprint_m2`, and sets no room if it's inside `site`. The plan is refused if the room is less than the footprint.
 
 Every feature also has two readings that come from its own figures, and a condition may name either:
 - `footprint_m2` is its footprint.
@@ -107,38 +109,55 @@ fn print_causes(city_json: [u8], plan_json: [u8]) {
 
 ## What's proved, and what's tested
 
-These are proved of every review that `Review.of` returns, in terms of the plan and the standards that it was given. The claims are in [src/review.stet](src/review.stet).
+The proofs begin with the plan and the city's standards once they've been read, and end with the answers before they're written as text. Reading the files and writing the report are only tested. The proofs don't rule out a crash, and they rely on what Stet's own libraries claim.
+
+### A review
+These are proved of every review that `Review.of` returns. The claims are in [src/review.stet](src/review.stet), and the steps are those of [How a plan is judged](#how-a-plan-is-judged).
 - Each area, feature and outlet appears once. An area's runoff and sediment follow step 1, for its own size and surface.
 - Water retained and water discharged add up exactly to the site's runoff. So does sediment.
-- A feature or an outlet receives exactly what the plan's links bring it. A feature keeps, releases or bypasses all of that, so it can't remove sediment that doesn't reach it.
+- A feature or an outlet receives exactly the water and sediment that the plan's links bring it. A feature keeps, releases or bypasses all of that, so it can't remove sediment that doesn't reach it.
 - A feature is rated by its own readings, size and kind. If it fails a siting condition, or lacks a reading that it needs, it keeps nothing.
 - A condition on footprint or depth is judged by the feature's own footprint and storage, whatever its `site` says.
-- What a feature treats, bypasses, retains and removes is exactly what steps 2 to 4 give, rounded as NOTES.md says. The water that flows on is no cleaner than the city's removal rate would make it, to within two milligrams.
-- Together, the outlets are credited with just what the features keep. No outlet, or group of outlets, gets more credit than the features that drain to it keep, or more runoff than the areas that drain to it shed. A feature that's badly sited, or whose kind retains 100%, counts as draining only where its overflow goes.
-- An outlet passes exactly when it's less than a liter short of the one requirement, and less than a milligram short of the other. Each shortfall is exactly what's missing, and a plan passes exactly when every outlet does.
-- Every shortfall names at least one cause, and every cause drains to that outlet. A cause's amount is what that area sheds, or what that feature releases or bypasses, or both if its kind can't reduce that measure at all. An "untreated" area drains straight to the outlet, a "badly sited" feature fails its siting, and an "undersized" one doesn't.
+- What a feature treats, bypasses, retains and removes is exactly what steps 2 to 4 give, rounded as NOTES.md says. The treated water that flows on is no cleaner than the city's removal rate would make it, to within two milligrams.
+- Together, the outlets are credited with just what the features keep. No outlet, or group of outlets, gets more credit than the features that drain to it keep, or more runoff than the areas that drain to it shed.
+- An outlet passes exactly when its credit meets both percentages of its runoff, rounded down to a liter and a milligram. Each shortfall is exactly what's missing, and a plan passes exactly when every outlet does.
+- Every shortfall names at least one cause, and every cause drains to that outlet.
+- An "untreated" area drains straight to the outlet. A "badly sited" feature fails its siting, and an "undersized" one is well sited but overflows.
+- A cause's amount is what the area sheds, or what the feature releases or bypasses. It may be the sum of both, if the feature's kind can't reduce that measure at all.
 
+In these rules, a feature drains down both of its links, even one that carries no water in this storm. One that's badly sited, or whose kind retains 100%, drains only where its overflow goes.
+
+**Where a feature's two links lead to different outlets, each outlet's exact share of the credit is only tested, and its verdict depends on that share.** The limits above are still proved, and so is the arithmetic of dividing credit at a feature that some water reaches.
+
+It's also proved that a plan which is refused for having no areas, a repeated name, too little room, or an unknown surface, kind or link target really has that fault.
+
+### A proposal
 These are proved of every proposal that `Sizing.of` returns. The claims are in [src/sizing.stet](src/sizing.stet).
-- Only well-sited features are enlarged, to a multiple of 0.1 m2 that's within their room, with storage in proportion, and they're still well sited at that size. Nothing else in the plan changes, and the enlargements list just those features, in the plan's order.
-- Its review is what `Review.of` gives for the resized plan.
+- Only well-sited features are enlarged, to a multiple of 0.1 m2 that's within their room, with storage in proportion.
+- An enlarged feature is still well sited, going by its new footprint and depth, and by its `site` readings as drawn.
+- Nothing else in the plan changes, and the enlargements list just the features that grew, in the plan's order.
+- The proposal's review is what `Review.of` gives for the resized plan.
 
-That no outlet which passed as drawn fails is checked on every call, against that review. Proposing nothing would meet all of these, so which sizes are chosen is only tested.
+Every call also checks that no outlet which passed as drawn now fails, and would crash rather than propose that. Proposing nothing would meet all of these rules, so which sizes are chosen is only tested.
 
-It's also proved that:
-- A plan that's refused for having no areas, a repeated name, too little room, or an unknown surface, kind or link target really has that fault.
-- The command reviews just what it read from the two files that it was given. Given a valid command line, it exits with 0 or 1 only after printing that review's whole report, and then with 0 exactly if the plan as drawn passes. With `--size`, it sizes that same plan, and has printed the whole proposal too.
-- It exits with 3 exactly when writing the report fails, and with 2 if `Review.of` refuses the plan as drawn. It gives no verdict only in those cases, or if the command line or a file couldn't be read.
+### The command
+These are proved when the command line is valid, and doesn't ask for help. The claims are in [src/main.stet](src/main.stet).
+- It reviews just what it read from the two files that it was given. With `--size`, it sizes that same plan.
+- It exits with 0 or 1 only after printing the whole report, and with `--size` the whole proposal. It then exits with 0 exactly if the plan as drawn passes.
+- It exits with 2 if the review refuses the plan, and with 3 exactly when writing the report fails.
+- It gives a verdict in every other case, unless a file can't be read or isn't a valid city or plan.
 
-The proofs cover calls that return, so they don't rule out a crash, and they rely on the claims of Stet's own libraries. That no sum overflows, that the features were put in order from upstream down, and that sizing never asks for a size past a feature's largest, are checked on every run.
-
-These are only tested:
-- Reading the two files and refusing a bad one, which names are accepted, and the report's text.
+### Only tested
+Besides the gaps named above, these are only tested:
+- That every faulty file or plan is refused, and which names are accepted.
 - Which plans are refused for draining in a circle, or for amounts or depths that are too large to count.
-- Each outlet's exact share of the credit, where water divides between outlets. The division at one feature that any water reaches is proved, but for a whole plan only the limits above are.
 - That pointing a dry link somewhere else changes no amount, verdict or cause.
-- That no cause is left out or repeated, the order of the causes, that nothing is blamed above a feature that makes up for it, and that a kind which is said to earn too little credit does.
+- That no cause is left out or repeated, and the order of the causes.
+- That nothing is blamed above a feature that makes up for it, and that a kind is blamed only if it really earns too little credit.
 - Which conditions are listed for a badly sited feature, and the readings shown with them.
-- That every footprint which is beyond its room is refused, and that the room changes nothing else in a review.
-- That sizing follows its four steps, that nothing is oversized, which outlets are shown at full size, and the proposal's text.
+- That a feature's room changes nothing else in a review.
+- That sizing follows its four steps, that nothing is oversized, and which outlets are shown at full size.
+
+Every run checks that no sum overflows, that the features are in order from upstream down, and that sizing never tries a size past a feature's largest. The program would crash if one of those checks failed.
 
 Besides examples, the tests compare every flow, verdict, shortfall and cause with a slow model. They do that for generated plans under generated storms and tables, for pairs of features of many kinds and sizes in a series, and for every way to link three features. Proposals for small plans are compared with a model that tries every size, with and without limits on footprint and depth. Scripts review plans of 50,000 features, and size plans of 200 and 20,000.
