@@ -1,5 +1,7 @@
 // These tests run the real main on a simulated machine.
+import json
 import server/scenarios { CommandResult, run_command, write_file }
+import ./samples { paved, town, typical, with_reading, without_reading }
 
 const example_city: [u8] = embed "../examples/city.json"
 const example_plan: [u8] = embed "../examples/plan.json"
@@ -473,27 +475,31 @@ test "a footprint and a depth are reported in the order of the kind's conditions
     + `{"name": "garden", "kind": "rain garden", "storage_liters": 9000, "footprint_m2": 30,`
     + `"site": {"infiltration_mm_per_hour": 25}, "drains_to": "creek"}], "outlets": ["creek"]}`
   stdout = """
-    Plan: PASS (outlets passing: 1 of 1)
-    Runoff 9,000 L = retained 7,200 L + discharged 1,800 L
+    Plan: FAIL (outlets passing: 0 of 1)
+    Runoff 9,000 L = retained 0 L + discharged 9,000 L
 
     Area  Runoff L  Sediment mg
     lot      9,000    1,350,000
 
     Feature  Inflow L  Retained L  Released L  Bypassed L  Inflow mg  Removed mg
-    pond        9,000           0           0       9,000  1,350,000           0
-    garden      9,000       7,200       1,800           0  1,350,000   1,282,500
+    pond        9,000           0       9,000           0  1,350,000           0
+    garden          0           0           0           0          0           0
 
     pond (pond) earns no credit: footprint_m2 is 24.999, and must be at least 25
     pond (pond) earns no credit: building_setback_m is 5, and must be at least 6
     pond (pond) earns no credit: storage_depth_mm is 360, and must be at least 900 and at most 2400
 
-    Outlet creek: PASS
-                      Runoff       Kept  Discharged  Must keep
-      water L          9,000      7,200       1,800      4,500
-      sediment mg  1,350,000  1,282,500      67,500  1,080,000
+    Outlet creek: FAIL
+                      Runoff  Kept  Discharged  Must keep
+      water L          9,000     0       9,000      4,500
+      sediment mg  1,350,000     0   1,350,000  1,080,000
+      Water retention is 4,500 L short:
+        pond fails its siting conditions, and lets 9,000 L through
+      Sediment removal is 1,080,000 mg short:
+        pond fails its siting conditions, and lets 1,350,000 mg through
 
     """
-  expect_review(city_with(garden: garden, pond: pond), plan, CommandResult { exit_code: 0, stdout })
+  expect_review(city_with(garden: garden, pond: pond), plan, CommandResult { exit_code: 1, stdout })
 }
 
 test "a footprint can be too large, and a feature with no storage too shallow" with scenarios {
@@ -646,4 +652,129 @@ test "sizing proposes the smallest size that passes and is still deep enough" wi
       Enlarge garden from 20 m2 and 2,990 L to 54 m2 and 8,073 L
     """
   expect_proposal(plan, 1, proposal, city_with(`{"measurement": "storage_depth_mm", "min": 150}`))
+}
+
+fn expect_run(command: Str, city: Standards, plan: Plan, expected: CommandResult) {
+  with_examples(() => {
+    write_file("city", json.encode(city))
+    write_file("plan", json.encode(plan))
+    expect run_command(command) == expected
+  })
+}
+
+test "a plan that fails doesn't pass once its pond's setback is left out" {
+  pond = typical("pond", "pond", 9000, "creek", overflows_to: "garden")
+  plan = Plan {
+    areas: [paved("lot", 400, "pond")],
+    features: [
+      each(pond, without_reading(pond, "building_setback_m")),
+      typical("garden", "rain garden", 9000, "creek"),
+    ],
+    outlets: ["creek"],
+  }
+
+  review = Review.of(plan, town())
+  expect not review.passes() and review.features[1].treatment.inflow.liters == 0
+}
+
+test "a badly sited split feature fills first, and is named once for both parts" with scenarios {
+  pond = typical("pond", "pond", 6000, "creek", overflows_to: "garden")
+  plan = Plan {
+    areas: [paved("lot", 400, "pond")],
+    features: [
+      without_reading(pond, "building_setback_m"),
+      typical("garden", "rain garden", 1500, "creek"),
+    ],
+    outlets: ["creek"],
+  }
+
+  stdout = """
+    Plan: FAIL (outlets passing: 0 of 1)
+    Runoff 9,000 L = retained 1,200 L + discharged 7,800 L
+
+    Area  Runoff L  Sediment mg
+    lot      9,000    1,350,000
+
+    Feature  Inflow L  Retained L  Released L  Bypassed L  Inflow mg  Removed mg
+    pond        9,000           0       6,000       3,000  1,350,000           0
+    garden      3,000       1,200         300       1,500    450,000     213,750
+
+    pond (pond) earns no credit: building_setback_m wasn't measured
+    garden (rain garden) receives 3,000 L, but it stores 1,500 L
+
+    Outlet creek: FAIL
+                      Runoff     Kept  Discharged  Must keep
+      water L          9,000    1,200       7,800      4,500
+      sediment mg  1,350,000  213,750   1,136,250  1,080,000
+      Water retention is 3,300 L short:
+        pond fails its siting conditions, and lets 9,000 L through
+        garden is undersized, and lets 1,500 L through
+      Sediment removal is 866,250 mg short:
+        pond fails its siting conditions, and lets 1,350,000 mg through
+        garden is undersized, and lets 225,000 mg through
+
+    """
+  expect_run("city plan", town(), plan, CommandResult { exit_code: 1, stdout })
+}
+
+test "it fills as far as its soil takes, and divides the credit from upstream" with scenarios {
+  steep = with_reading(typical("swale", "swale", 9000, "garden", "sewer"), "slope_percent", 6)
+  plan = Plan {
+    areas: [paved("lot", 800, "cistern")],
+    features: [
+      typical("cistern", "cistern", 6000, "swale"),
+      with_reading(steep, "infiltration_mm_per_hour", 10),
+      typical("garden", "rain garden", 9000, "creek"),
+    ],
+    outlets: ["creek", "sewer"],
+  }
+
+  stdout = """
+    Plan: FAIL (outlets passing: 1 of 2)
+    Runoff 18,000 L = retained 11,760 L + discharged 6,240 L
+
+    Area  Runoff L  Sediment mg
+    lot     18,000    2,700,000
+
+    Feature  Inflow L  Retained L  Released L  Bypassed L  Inflow mg  Removed mg
+    cistern    18,000       6,000           0      12,000  2,700,000     900,000
+    swale      12,000           0       7,200       4,800  1,800,000           0
+    garden      7,200       5,760       1,440           0  1,080,000   1,026,000
+
+    cistern (cistern) receives 18,000 L, but it stores 6,000 L
+    swale (swale) earns no credit: slope_percent is 6, and must be at least 0.5 and at most 4
+
+    Outlet creek: PASS
+                      Runoff       Kept  Discharged  Must keep
+      water L         10,800      9,360       1,440      5,400
+      sediment mg  1,620,000  1,566,000      54,000  1,296,000
+
+    Outlet sewer: FAIL
+                      Runoff     Kept  Discharged  Must keep
+      water L          7,200    2,400       4,800      3,600
+      sediment mg  1,080,000  360,000     720,000    864,000
+      Water retention is 1,200 L short:
+        cistern is undersized, and lets 12,000 L through
+        swale fails its siting conditions, and lets 4,800 L through
+      Sediment removal is 504,000 mg short:
+        cistern is undersized, and lets 1,800,000 mg through
+        swale fails its siting conditions, and lets 720,000 mg through
+
+    """
+  expect_run("city plan", town(), plan, CommandResult { exit_code: 1, stdout })
+}
+
+test "a split feature that relies on the soil is refused without a soil result" with scenarios {
+  swale = typical("swale", "swale", 9000, "creek", overflows_to: "garden")
+  plan = Plan {
+    areas: [paved("lot", 400, "swale")],
+    features: [
+      without_reading(swale, "infiltration_mm_per_hour"),
+      typical("garden", "rain garden", 9000, "creek"),
+    ],
+    outlets: ["creek"],
+  }
+
+  message = `plan: "swale": its water can't be followed without infiltration_mm_per_hour`
+  expect_run(each("city plan", "--size city plan"), town(), plan, refusal(message))
 }

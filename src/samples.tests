@@ -2,7 +2,9 @@
 import ./amounts { Amount, Load, Percent, Quantity }
 import ./names { Name }
 import ./plan { Area, Feature }
-import ./standards { Condition, FeatureKind, Rates, Standards, Surface }
+import ./standards { Condition, FeatureKind, Positive, Rates, Reading, Standards, Surface }
+
+const example_json: [u8] = embed "../examples/city.json"
 
 pub fn rates(retention_percent: Percent, sediment_removal_percent: Percent) -> Rates {
   Rates { retention_percent, sediment_removal_percent }
@@ -58,3 +60,40 @@ pub fn badly_sited(take feature: Feature) -> Feature {
 }
 
 pub fn load(liters: Amount, sediment_mg: Amount) -> Load { Load { liters, sediment_mg } }
+
+// This is the example's city, with a cistern too. A square meter of its pavement sheds 22.5 liters.
+pub fn town() -> Standards {
+  var standards = Standards.from_json(example_json)
+  standards.feature_kinds["cistern"] = FeatureKind { credit: rates(100, 0), siting: [] }
+  standards
+}
+
+// The feature is 300 mm deep, and is well sited in the town.
+pub fn typical(
+  name: Name,
+  kind: Name,
+  storage_liters: Amount,
+  drains_to: Name,
+  overflows_to: Name? = none,
+) -> Feature {
+  Feature {
+    ..sited(name, kind, storage_liters, drains_to, overflows_to),
+    footprint_m2: Positive.units(storage_liters * 1000 / 300),
+    site: Map.of_pairs([
+      ("infiltration_mm_per_hour", 25),
+      ("water_table_clearance_m", 1.2),
+      ("building_setback_m", 20),
+      ("slope_percent", 2),
+    ]),
+  }
+}
+
+pub fn with_reading(take feature: Feature, measurement: Str, reading: Reading) -> Feature {
+  feature.site[measurement] = reading
+  feature
+}
+
+pub fn without_reading(take feature: Feature, measurement: Str) -> Feature {
+  _ = feature.site.swap_remove(measurement)
+  feature
+}
