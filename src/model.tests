@@ -5,7 +5,7 @@ import ./causes { Cause, Reason }
 import ./names { Name }
 import ./plan { Area, Feature, Plan }
 import ./review { Review, Shortfall }
-import ./samples { badly_sited, paved, rates, sited }
+import ./samples { badly_sited, paved, rates, sited, without_reading }
 import ./sketches { Sketch }
 import ./standards { FeatureKind, Positive, Rates, Reading, Standards, Surface }
 
@@ -74,9 +74,10 @@ fn leaving(feature: Feature, inflow: Stream, city: Standards) -> (Stream, Stream
     removed: inflow.removed - inflow.removed * treated / inflow.liters,
   }
 
-  liters = treated * (10_000 - kind.credit.retention_percent.units) / 10_000
+  credit = if may_be_there(feature, kind) { kind.credit } else { rates(0, 0) }
+  liters = treated * (10_000 - credit.retention_percent.units) / 10_000
   suspended = (inflow.mg - overflow.mg) * liters / treated
-  mg = suspended * (10_000 - kind.credit.sediment_removal_percent.units) / 10_000
+  mg = suspended * (10_000 - credit.sediment_removal_percent.units) / 10_000
   retained = inflow.retained - overflow.retained + treated - liters
   removed = inflow.removed - overflow.removed + inflow.mg - overflow.mg - mg
   (Stream { liters, mg, retained, removed }, overflow)
@@ -105,10 +106,17 @@ fn may_be_there(feature: Feature, kind: FeatureKind) -> Bool {
   kind.drawdown_hours is none or (feature.site.get("infiltration_mm_per_hour") else -1) >= 0
 }
 
+fn is_split(feature: Feature, kind: FeatureKind) -> Bool {
+  feature.overflows_to is some(target)
+    and target != feature.drains_to
+    and hundredths(kind.credit, :water) != 10_000
+}
+
 fn room_in(feature: Feature, kind: FeatureKind) -> Int {
-  if not may_be_there(feature, kind) { return 0 }
+  if not may_be_there(feature, kind) and not is_split(feature, kind) { return 0 }
   hours = kind.drawdown_hours else return feature.storage_liters
   speed = feature.site["infiltration_mm_per_hour"]
+  if speed < 0 { return 0 }
   min(feature.storage_liters, feature.footprint_m2.units * speed.units * hours / 1_000_000)
 }
 
@@ -134,8 +142,11 @@ fn outflows(
   }
 
   (release, overflow) = leaving(feature, inflow, city)
-  fault: Reason = if may_be_there(feature, kind) { :undersized } else { :failed_siting }
-  [(feature.drains_to, release, :weak_treatment), (overflows_to, overflow, fault)]
+  if may_be_there(feature, kind) {
+    [(feature.drains_to, release, :weak_treatment), (overflows_to, overflow, :undersized)]
+  } else {
+    [(feature.drains_to, release, :failed_siting), (overflows_to, overflow, :failed_siting)]
+  }
 }
 
 // Whether all that leaves the one node reaches the other.
@@ -157,20 +168,21 @@ fn is_adequate(feature: Feature, measure: Measure, plan: Plan, city: Standards) 
     and goals.any(goal => goal != feature.name and all_reaches(feature.name, goal, plan, city))
 }
 
-fn faults_above(name: Str, measure: Measure, plan: Plan, city: Standards) -> List<Cause> {
-  var causes = List<Cause>()
+// Returns each cause with the place that its stream goes to, which tells a feature's two apart.
+fn faults_above(name: Str, measure: Measure, plan: Plan, city: Standards) -> List<(Name, Cause)> {
+  var found = List<(Name, Cause)>()
   for feature in plan.features.filter(each => each.drains_to == name or each.overflows_to == name) {
     faults = outflows(feature, measure, plan, city).filter_map(((target, stream, reason)) => {
       if target != name or not falls_short(stream, measure, city) { return none }
-      Cause { name: feature.name, reason, amount: stream.split(measure).0 }
+      (target, Cause { name: feature.name, reason, amount: stream.split(measure).0 })
     })
 
-    for cause in faults { causes.push_unique(cause) }
+    for fault in faults { found.push_unique(fault) }
     if faults.is_empty() or is_adequate(feature, measure, plan, city) { continue }
-    for cause in faults_above(feature.name, measure, plan, city) { causes.push_unique(cause) }
+    for fault in faults_above(feature.name, measure, plan, city) { found.push_unique(fault) }
   }
 
-  causes
+  found
 }
 
 fn shortfall_at(outlet: Str, measure: Measure, plan: Plan, city: Standards) -> Shortfall? {
@@ -178,7 +190,16 @@ fn shortfall_at(outlet: Str, measure: Measure, plan: Plan, city: Standards) -> S
   required = (left + kept) * hundredths(city.required, measure) / 10_000
   if kept >= required { return none }
 
-  var causes = faults_above(outlet, measure, plan, city)
+  var causes = List<Cause>()
+  for (_, cause) in faults_above(outlet, measure, plan, city) {
+    if causes.find_where(each => each.name == cause.name and each.reason == cause.reason)
+        is some(at) {
+      causes[at].amount += cause.amount
+    } else {
+      causes.push(cause)
+    }
+  }
+
   for area in plan.areas.filter(each => each.drains_to == outlet) {
     (amount, _) = shed_by(area, city).split(measure)
     if amount > 0 {
@@ -235,15 +256,32 @@ test "every flow and verdict matches the model" (sketch: Sketch) {
   compare_with_model(sketch.plan(), sketch.standards())
 }
 
-// Returns a feature of each kind, with no room, too little, enough or a bad site, and with or
-// without an overflow to the sewer.
+test "a missing soil result is refused only where it hides a split feature's water" (
+  sketch: Sketch,
+) {
+  (plan, city) = (sketch.plan(), sketch.standards())
+  for index, feature in plan.features {
+    var untested = copy plan
+    untested.features[index] = without_reading(feature, "infiltration_mm_per_hour")
+    kind = city.feature_kinds[feature.kind]
+    if is_split(feature, kind) and kind.drawdown_hours is not none {
+      expect Review.of(untested, city) fails _
+    } else {
+      compare_with_model(untested, city)
+    }
+  }
+}
+
+// Returns a feature of each kind, with no room, too little or enough, with a good site or a bad
+// one, and with or without an overflow to the sewer.
 fn variations(name: Name, drains_to: Name) -> List<Feature> {
   var features = List<Feature>()
   for kind in samples.city().feature_kinds.keys() {
     for overflows_to in [none, some("sewer")] {
-      large = sited(name, kind, 2000, drains_to, overflows_to)
-      for storage_liters in [0, 333, 2000] { features.push(Feature { ..large, storage_liters }) }
-      features.push(badly_sited(large))
+      for storage_liters in [0, 333, 2000] {
+        feature = sited(name, kind, storage_liters, drains_to, overflows_to)
+        features += [feature, badly_sited(feature)]
+      }
     }
   }
 

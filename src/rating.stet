@@ -78,6 +78,17 @@ pub spec fn soaked_liters(feature: Feature, hours: Int) -> Int {
   feature.footprint_m2.units * soak_depth_um(feature, hours) / 1_000_000
 }
 
+// The feature's two links name different places, and water can take either.
+pub spec fn has_two_ways(feature: Feature, kind: FeatureKind) -> Bool {
+  (feature.overflows_to else feature.drains_to) != feature.drains_to
+    and kind.credit.retention_percent < 100
+}
+
+// The feature's kind relies on the soil, and its site doesn't say what that takes.
+pub spec fn lacks_soil_result(feature: Feature, kind: FeatureKind) -> Bool {
+  kind.drawdown_hours is not none and not feature.site.has(infiltration)
+}
+
 // The rating comes from this feature's readings and size, and from this kind's row of the table.
 pub spec fn Rating.is_for(self, feature: Feature, kind: FeatureKind) -> Bool {
   @violations.is_empty() == is_well_sited(feature, kind)

@@ -8,8 +8,8 @@ import ./catchment { is_catchment }
 import ./causes { Cause, Leaks, are_fair, causes_are_fair, is_tight, shortfall_has_cause }
 import ./names { Name }
 import ./network { Network, PlanError, catchments_match }
-import ./plan { Plan }
-import ./rating { Rating, is_well_sited }
+import ./plan { Feature, Plan }
+import ./rating { Rating, has_two_ways, is_well_sited, lacks_soil_result, soaked_liters }
 import ./routing {
   Flow, Routing, Tally, delivered, discharge_is_limited, route, runoff_to, shed, total_credit,
   total_kept, total_load,
@@ -79,6 +79,15 @@ pub fn Review.of(plan: Plan, standards: Standards) -> Review fails PlanError {
         if found.name == feature.name and found.treatment.kept != Load {} {
           standards.feature_kinds.get(feature.kind) is some(kind) and is_well_sited(feature, kind)
         }
+      }
+    }
+  }
+
+  // Failing them can't send water down an overflow link that it would never take.
+  claim if succeeds {
+    every feature in plan.features {
+      any found in result.features {
+        found.name == feature.name and found.overflows_once_full(feature, standards)
       }
     }
   }

@@ -114,7 +114,6 @@ fn full_size(plan: Plan, city: Standards, held: [Name]) -> Plan {
 fn drains_to(name: Str, outlet: Str, plan: Plan, city: Standards) -> Bool {
   feature = plan.features.first_where(each => each.name == name) else return name == outlet
   is_dry = city.feature_kinds[feature.kind].credit.retention_percent == 100
-    or not finding(name, plan, city).rating.violations.is_empty()
   drains_to(feature.overflows_to else feature.drains_to, outlet, plan, city)
     or (not is_dry and drains_to(feature.drains_to, outlet, plan, city))
 }

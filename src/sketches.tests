@@ -153,5 +153,16 @@ pub fn Sketch.plan(self) -> Plan {
     })
   }
 
+  // A split feature that relies on the soil is refused without a soil result.
+  kinds = @standards().feature_kinds
+  for edit feature in plan.features {
+    kind = kinds[feature.kind]
+    is_split = (feature.overflows_to else feature.drains_to) != feature.drains_to
+      and kind.credit.retention_percent < 100
+    if is_split and kind.drawdown_hours is not none and feature.site.is_empty() {
+      feature.site["infiltration_mm_per_hour"] = infiltration_at(:good)
+    }
+  }
+
   plan
 }

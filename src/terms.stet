@@ -23,6 +23,21 @@ pub spec fn Review.adds_up(self) -> Bool {
   }
 }
 
+// If the feature is split, its storage and its soil decide what overflows, and its siting doesn't.
+pub spec fn FeatureReview.overflows_once_full(
+  self,
+  feature: Feature,
+  standards: Standards,
+) -> Bool {
+  kind = standards.feature_kinds.get(feature.kind) else return false
+  stored = feature.storage_liters
+  soaked = if kind.drawdown_hours is some(hours) { soaked_liters(feature, hours) } else { stored }
+  if has_two_ways(feature, kind) {
+    not lacks_soil_result(feature, kind)
+      and @treatment.bypassed.liters == max(@treatment.inflow.liters - min(stored, soaked), 0)
+  }
+}
+
 // What the areas and features send to a feature or an outlet, along the links in the plan.
 pub spec fn Review.brought_to(self, target: Name, plan: Plan, measure: Measure) -> Int {
   opaque
