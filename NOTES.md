@@ -6,7 +6,7 @@
 
 ## Rules that must always hold
 1. Water retained and water discharged add up exactly to the runoff, in whole liters. Sediment adds up too, in whole milligrams. The outlets are credited just once with what the features keep.
-2. A feature that fails its siting conditions earns no credit.
+2. A feature that fails its siting conditions earns no credit. It keeps nothing, and a split one overflows only once it's full.
 3. Features in a series can remove only the sediment that actually reaches them.
 4. A feature is credited only for the water that it can really treat. The rest bypasses it, and keeps its sediment.
 5. An outlet passes exactly when it meets both requirements, and a plan passes only when every outlet does.
@@ -26,8 +26,11 @@ SPEC.md gives no formulas. The owner has settled these:
 - The storm is one volume. Peak flows aren't judged, and a feature fills only once.
 - Retained water leaves all of its sediment behind, and a removal rate applies to the treated water that flows on. A table of overall rates has to be converted first, or it gives too much credit.
 - A feature whose kind retains exactly 100% has a dry main link. If it has `overflows_to`, its own credit and all that reaches it from upstream follow that link.
-- At any other feature, credit from upstream divides as the water does, and the feature's own goes with the treated water. So an outlet that gets only its overflow fails, unless credit from upstream comes with it.
-- Credit that reaches one of those other features with no water, since all of it was retained upstream, goes where the first liter would: down the main link, or by the overflow link if the feature can treat nothing.
+- At any other feature, well sited or not, credit from upstream divides as the water does, and the feature's own goes with the treated water. So an outlet that gets only its overflow fails, unless credit from upstream comes with it.
+- Credit that reaches one of those other features with no water, since all of it was retained upstream, goes where the first liter would: down the main link, or by the overflow link if the feature can hold nothing.
+- A feature is *split* if its two links name different places and its kind doesn't retain 100%. One that's badly sited still fills, up to its storage and what its soil takes, which is nothing at a negative rate. That water is released down the main link with all its sediment, and the rest overflows. In every rule it drains down both links.
+- Either of those parts can be a cause, for failing its siting. Where both are causes of one shortfall, the feature is named once, with their sum.
+- If a split feature's kind has a drawdown time and its infiltration rate is missing, the plan is refused, naming the feature and that reading.
 - Amounts are whole. Runoff and its sediment round to the nearest unit, with halves going up. What a feature lets through, what its soil can take, what an outlet must keep and the main link's share of the credit from upstream all round down.
 - Every feature has two readings that come from its own figures: `footprint_m2`, and `storage_depth_mm`, which is its storage ÷ its footprint, to the nearest millimeter, with halves going up. They're judged and reported like any other, and a `site` reading of the same name is ignored.
 - If a condition needs a depth that's too large to count, the plan is refused, naming the feature.
@@ -44,7 +47,7 @@ These are the program's own choices:
 - An area may have no size, and a plan that sheds no water passes.
 - A reading that's exactly on a condition's `min` or `max` meets it. A negative infiltration rate fails any kind that has a drawdown time.
 - Apart from footprint and depth, siting uses only the readings in a feature's `site`. If a city limits something such as the area that drains to a feature, the plan has to give that as a reading.
-- All the water that reaches a badly sited feature leaves by its overflow link.
+- All the water that reaches a badly sited feature that isn't split shows as bypassed.
 - A dry main link still decides the order of the report's rows, where a feature comes before any that either of its links names.
 - An outlet that nothing reaches passes.
 - Causes are traced upstream only along flows that would miss the requirement by themselves, and not past a feature that makes up for the faults above it. That's one whose treated water and overflow together meet the requirement, and all join up again. It's still named for its own overflow. The report still notes every badly sited or overflowing feature.
@@ -58,5 +61,5 @@ These are the program's own choices:
 - A size is too large to count if its footprint in thousandths, its storage or what its soil takes doesn't fit in 64 bits.
 - A depth is too large to count if it doesn't fit in 64 bits in thousandths of a millimeter, like any other reading. Any condition on depth in the feature's kind needs it, even one with only a `min`, or where another condition fails.
 - A feature's sizes are only those at which it's still well sited, by that size's own footprint and depth. "Smallest", "largest" and "next smaller" all choose among those.
-- In holding features as drawn, one that's badly sited or retains 100% drains only where its overflow goes. Any other drains down both links, even one that carries nothing in this storm. All the outlets that one full size harms are dealt with together.
+- In holding features as drawn, one that retains 100% drains only where its overflow goes. Any other drains down both links, even one that carries nothing in this storm. All the outlets that one full size harms are dealt with together.
 - An outlet that fails at full size, but passes once features are cut back, counts as passing and has no section at full size.

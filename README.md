@@ -28,6 +28,8 @@ The exit code is 0 if every outlet passes, 1 if any fails, 2 if the plan can't b
 
 [The plan](examples/plan.json) lists areas, features and outlets. Each area or feature `drains_to` a feature or an outlet. Overflow goes the same way, unless the feature has `overflows_to`. A feature's `site` holds its soil results and other measurements, and needs `infiltration_mm_per_hour` if its kind has a drawdown time.
 
+A feature is *split* if its two links name different places and its kind doesn't retain 100%. If a split feature lacks an infiltration rate that it needs, its water can't be followed, and the plan is refused. Any other feature that lacks one just earns no credit.
+
 A feature may also give `max_footprint_m2`, the room that it has to grow in. That goes beside its `footprint_m2`, and sets no room if it's inside `site`. The plan is refused if the room is less than the footprint.
 
 Every feature also has two readings that come from its own figures, and a condition may name either:
@@ -45,14 +47,14 @@ Liters and hours are whole numbers. Percentages may have two decimal places, and
 ## How a plan is judged
 
 1. An area's runoff is its size × the storm's depth × its coefficient. Its sediment is that × the concentration.
-2. A feature treats water up to its storage. If its kind has a drawdown time, it's also limited to footprint × infiltration rate × that time. If a siting condition fails, or wasn't measured, it treats nothing.
+2. A feature treats water up to its storage. If its kind has a drawdown time, it's also limited to footprint × infiltration rate × that time. If a siting condition fails, or wasn't measured, it treats nothing. If it's split, it still fills to those limits, and releases that water down its main link with all of its sediment.
 3. The rest bypasses the feature, with its share of the sediment.
 4. Of the treated water, the table's percentage is retained, with all of its sediment. The removal rate applies to the sediment in the remainder. So 40% retention and 50% removal take out 70% of the treated water's sediment.
 5. An outlet passes if enough water and enough sediment were kept from the runoff that was headed for it.
 
 A feature whose kind retains exactly 100%, such as a cistern, has a dry main link. If it has `overflows_to`, it's judged as if its `drains_to` named that same place. So its own credit, and all that reaches it from upstream, follows the overflow link, whether or not it overflows in this storm. The dry link is still required, has to name a feature or an outlet, and can't close a circle. Only the kind's percentage decides this, so one that retains 99.99% is credited down its main link even when it releases nothing.
 
-A cause is an untreated area, or a feature that's badly sited, undersized, or of a kind that earns too little credit. Causes in a series let the same water through, so their amounts don't add up to the shortfall.
+A cause is an untreated area, or a feature that's badly sited, undersized, or of a kind that earns too little credit. A badly sited feature is named once, even if both what it releases and what it bypasses are causes. Causes in a series let the same water through, so their amounts don't add up to the shortfall.
 
 ## Proposing sizes
 
@@ -117,19 +119,20 @@ These are proved of every review that `Review.of` returns. The claims are in [sr
 - Water retained and water discharged add up exactly to the site's runoff. So does sediment.
 - A feature or an outlet receives exactly the water and sediment that the plan's links bring it. A feature keeps, releases or bypasses all of that, so it can't remove sediment that doesn't reach it.
 - A feature is rated by its own readings, size and kind. If it fails a siting condition, or lacks a reading that it needs, it keeps nothing.
+- A split feature bypasses just the water that its storage or its soil can't take, whether or not it's well sited. If it needs an infiltration rate, the plan gives one.
 - A condition on footprint or depth is judged by the feature's own footprint and storage, whatever its `site` says.
 - What a feature treats, bypasses, retains and removes is exactly what steps 2 to 4 give, rounded as NOTES.md says. The treated water that flows on is no cleaner than the city's removal rate would make it, to within two milligrams.
 - Together, the outlets are credited with just what the features keep. No outlet, or group of outlets, gets more credit than the features that drain to it keep, or more runoff than the areas that drain to it shed.
 - An outlet passes exactly when its credit meets both percentages of its runoff, rounded down to a liter and a milligram. Each shortfall is exactly what's missing, and a plan passes exactly when every outlet does.
 - Every shortfall names at least one cause, and every cause drains to that outlet.
 - An "untreated" area drains straight to the outlet. A "badly sited" feature fails its siting, and an "undersized" one is well sited but overflows.
-- A cause's amount is what the area sheds, or what the feature releases or bypasses. It may be the sum of both, if the feature's kind can't reduce that measure at all.
+- A cause's amount is what the area sheds, or what the feature releases or bypasses. It may be the sum of both, if the feature is badly sited, or its kind can't reduce that measure at all.
 
-In these rules, a feature drains down both of its links, even one that carries no water in this storm. One that's badly sited, or whose kind retains 100%, drains only where its overflow goes.
+In these rules, a feature drains down both of its links, even one that carries no water in this storm. One whose kind retains 100% drains only where its overflow goes.
 
 **Where a feature's two links lead to different outlets, each outlet's exact share of the credit is only tested, and its verdict depends on that share.** The limits above are still proved, and so is the arithmetic of dividing credit at a feature that some water reaches.
 
-It's also proved that a plan which is refused for having no areas, a repeated name, too little room, or an unknown surface, kind or link target really has that fault.
+It's also proved that a plan which is refused for having no areas, a repeated name, too little room, a missing infiltration rate, or an unknown surface, kind or link target really has that fault.
 
 ### A proposal
 These are proved of every proposal that `Sizing.of` returns. The claims are in [src/sizing.stet](src/sizing.stet).
@@ -152,7 +155,7 @@ Besides the gaps named above, these are only tested:
 - That every faulty file or plan is refused, and which names are accepted.
 - Which plans are refused for draining in a circle, or for amounts or depths that are too large to count.
 - That pointing a dry link somewhere else changes no amount, verdict or cause.
-- That no cause is left out or repeated, and the order of the causes.
+- That no cause is left out or repeated, which parts of a badly sited feature's water it's blamed for, and the order of the causes.
 - That nothing is blamed above a feature that makes up for it, and that a kind is blamed only if it really earns too little credit.
 - Which conditions are listed for a badly sited feature, and the readings shown with them.
 - That a feature's room changes nothing else in a review.

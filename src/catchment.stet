@@ -3,13 +3,12 @@ pub module
 
 import ./names { Name }
 import ./plan { Plan }
-import ./rating { is_well_sited }
 import ./standards { Standards }
 
 // A catchment is a set of a plan's areas, features and outlets that nothing else drains into. The
 // smallest that has some outlet is just that outlet and what drains to it, so a claim about every
-// catchment is also about that one. A feature's main link doesn't count if the feature is badly
-// sited or its kind retains 100%, since no water can take it.
+// catchment is also about that one. A feature's main link doesn't count if its kind retains
+// 100%, since no water can take it.
 pub spec fn is_catchment(names: [Name], plan: Plan, standards: Standards) -> Bool {
   opaque
 
@@ -18,7 +17,6 @@ pub spec fn is_catchment(names: [Name], plan: Plan, standards: Standards) -> Boo
   })
     and every feature in plan.features {
       may_release = standards.feature_kinds.get(feature.kind) is some(kind)
-        and is_well_sited(feature, kind)
         and kind.credit.retention_percent < 100
       releases_into = may_release and names.has(feature.drains_to)
       overflows_into = names.has(feature.overflows_to else feature.drains_to)

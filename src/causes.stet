@@ -30,7 +30,8 @@ pub spec fn Cause.fits_area(self, runoff: Load, measure: Measure) -> Bool {
 }
 
 // The reason agrees with the feature's siting, and the amount is just what it lets through that
-// way. A kind that can't reduce the measure at all may answer for its overflow too.
+// way. A badly sited feature may answer for either link or both, and a kind that can't reduce the
+// measure at all for its overflow too.
 pub spec fn Cause.fits_feature(
   self,
   rating: Rating,
@@ -45,14 +46,28 @@ pub spec fn Cause.fits_feature(
     and (measure == :water or rating.rates.sediment_removal_percent == 0)
   match @reason {
     :untreated_area => false
-    :failed_siting => not rating.violations.is_empty() and @amount == bypassed
+    :failed_siting => not rating.violations.is_empty()
+      and (@amount == bypassed or @amount == released or @amount == released + bypassed)
     :undersized => rating.violations.is_empty() and @amount == bypassed
-    :weak_treatment => @amount == released or (is_useless and @amount == released + bypassed)
+    :weak_treatment => (rating.violations.is_empty() and @amount == released)
+      or (is_useless and @amount == released + bypassed)
   }
 }
 
 // `node` is the feature that it comes from, or none for an area.
-type Leak { node: Size?, cause: Cause }
+type Leak { node: Size?, cause: Cause, pair: Pair? = none }
+
+// A badly sited feature that leaks by both of its links, and what it lets through in all.
+type Pair { drains_to: Size, overflows_to: Size, amount: Amount }
+
+// If both leaks of a pair reach these nodes, each gives the same cause, with their sum.
+fn Leak.cause_among(self, nodes: Set<Size>) -> Cause {
+  if @pair is some(pair) and nodes.has(pair.drains_to) and nodes.has(pair.overflows_to) {
+    Cause { ..@cause, amount: pair.amount }
+  } else {
+    @cause
+  }
+}
 
 // A flow on its way to a node, with what's at fault if it's a leak.
 type Link { to: Size, flow: Flow, reason: Reason }
@@ -97,7 +112,7 @@ internal fn Leaks.find(
     link = Link { to: source.drains_to, flow, reason: :untreated_area }
 
     // Once an area drains to a feature, that feature answers for it.
-    if link.to >= network.stages.size { leaks.add_if_leaking(source.name, none, link) }
+    if link.to >= network.stages.size { leaks.add_if_leaking(source.name, none, link, none) }
   }
 
   spec from_areas = leaks
@@ -164,6 +179,7 @@ fn Leaks.add_feature(edit self, node: Size, stage: Stage, passage: Passage) {
   }
 
   links = links_from(stage, passage, @measure)
+  pair = @pair_from(stage, passage)
   for index, link in links {
     invariant every target: Size {
       if @reaching(target).is_empty() {
@@ -173,12 +189,24 @@ fn Leaks.add_feature(edit self, node: Size, stage: Stage, passage: Passage) {
       }
     }
 
-    @add_if_leaking(stage.name, node, link)
+    @add_if_leaking(stage.name, node, link, pair)
   }
+}
+
+fn Leaks.pair_from(self, stage: Stage, passage: Passage) -> Pair? {
+  Passage { release, overflow, .. } = passage
+  if stage.rating.violations.is_empty() { return none }
+  if not (is_leak(release, @measure, @required) and is_leak(overflow, @measure, @required)) {
+    return none
+  }
+
+  amount = release.load.amount(@measure) + overflow.load.amount(@measure)
+  Pair { drains_to: stage.drains_to, overflows_to: stage.overflows_to, amount }
 }
 
 fn links_from(stage: Stage, passage: Passage, measure: Measure) -> List<Link> {
   release = Link { to: stage.drains_to, flow: passage.release, reason: :weak_treatment }
+  overflow = Link { to: stage.overflows_to, flow: passage.overflow, reason: :undersized }
 
   // Enlarging or moving a pond that retains nothing wouldn't save any water, so its size and its
   // site aren't blamed for that, unless they send the water another way.
@@ -186,8 +214,8 @@ fn links_from(stage: Stage, passage: Passage, measure: Measure) -> List<Link> {
     return [Link { ..release, flow: passage.release.plus(passage.overflow) }]
   }
 
-  reason: Reason = if stage.rating.violations.is_empty() { :undersized } else { :failed_siting }
-  [release, Link { to: stage.overflows_to, flow: passage.overflow, reason }]
+  if stage.rating.violations.is_empty() { return [release, overflow] }
+  [Link { ..release, reason: :failed_siting }, Link { ..overflow, reason: :failed_siting }]
 }
 
 fn reduces(rates: Rates, measure: Measure) -> Bool {
@@ -195,7 +223,7 @@ fn reduces(rates: Rates, measure: Measure) -> Bool {
   rates.retention_percent > 0 or rates.percent(measure) > 0
 }
 
-fn Leaks.add_if_leaking(edit self, name: Name, node: Size?, link: Link) {
+fn Leaks.add_if_leaking(edit self, name: Name, node: Size?, link: Link, pair: Pair?) {
   claim every target: Size {
     if @reaching(target).is_empty() {
       (old self).reaching(target).is_empty()
@@ -205,7 +233,7 @@ fn Leaks.add_if_leaking(edit self, name: Name, node: Size?, link: Link) {
 
   claim every target: Size {
     every leak in @reaching(target) {
-      is_new = target == link.to and leak == Leak { node, cause: link.cause(name, @measure) }
+      is_new = target == link.to and leak == Leak { node, cause: link.cause(name, @measure), pair }
       (old self).reaching(target).has(leak) or (is_new and leak.cause.amount > 0)
     }
   }
@@ -213,7 +241,7 @@ fn Leaks.add_if_leaking(edit self, name: Name, node: Size?, link: Link) {
   if not is_leak(link.flow, @measure, @required) { return }
 
   cause = link.cause(name, @measure)
-  @into.get_or_insert(link.to, []).push(Leak { node, cause })
+  @into.get_or_insert(link.to, []).push(Leak { node, cause, pair })
 }
 
 // Returns the causes of a shortfall at a node, largest first. Features that work as well as the
@@ -225,9 +253,11 @@ internal fn Leaks.causes(self, outlet_node: Size) -> List<Cause> {
     @reaching(node).filter_map(leak => leak.node).filter(feeder => not @adequate.has(feeder))
   })
 
-  causes = nodes.keys()
-    .flat_map(node => @reaching(node).map(leak => leak.cause))
+  var causes = nodes.keys()
+    .flat_map(node => @reaching(node).map(leak => leak.cause_among(nodes)))
     .sorted_by(cause => (cause.reason == :weak_treatment, -cause.amount, cause.name[..]))
+  prove @is_trail(outlet_node, nodes.keys(), causes)
+  causes.dedup()
   prove @is_trail(outlet_node, nodes.keys(), causes)
   causes
 }

@@ -93,6 +93,32 @@ test "a pond's size is blamed when its overflow misses a garden" {
   expect blamed(:water, [paved("lot", 100, "a")], features) == [("a", :undersized, 600)]
 }
 
+test "a badly sited split feature is blamed for each part that the outlet falls short by" {
+  (drains_to, overflows_to, liters): (Name, Name, Amount) = each(
+    ("creek", "sewer", 300),
+    ("sewer", "creek", 700),
+    ("creek", "good", 300),
+    ("good", "creek", 700),
+  )
+  areas: List<Area> = [paved("lot", 100, "a"), paved("road", 20, "creek")]
+  features: List<Feature> = [
+    badly_sited(sited("a", "garden", 300, drains_to, overflows_to)),
+    sited("good", "garden", 1000, "creek"),
+  ]
+  expect blamed(:sediment, areas, features)
+    == [("a", :failed_siting, liters * 100), ("road", :untreated_area, 20_000)]
+}
+
+test "if that's both parts, it's named once, and takes its place by their sum" {
+  areas: List<Area> = [paved("lot", 100, "a"), paved("road", 80, "creek")]
+  features: List<Feature> = [
+    badly_sited(sited("a", "garden", 500, "creek", overflows_to: "b")),
+    sited("b", "garden", 0, "creek"),
+  ]
+  expect blamed(:water, areas, features)
+    == [("a", :failed_siting, 1000), ("road", :untreated_area, 800), ("b", :undersized, 500)]
+}
+
 // Returns the plan with a cistern below all of it, and a creek and a sewer for outlets.
 fn ending_in(plan: Plan, cistern: Feature, below: List<Feature> = []) -> Plan {
   pipes = plan.outlets.map(name => sited(name, "cistern", 0, cistern.name))

@@ -265,7 +265,7 @@ test "a missing soil result is refused only where it hides a split feature's wat
     untested.features[index] = without_reading(feature, "infiltration_mm_per_hour")
     kind = city.feature_kinds[feature.kind]
     if is_split(feature, kind) and kind.drawdown_hours is not none {
-      expect Review.of(untested, city) fails _
+      expect Review.of(untested, city) fails :no_soil_result(feature.name)
     } else {
       compare_with_model(untested, city)
     }

@@ -10,7 +10,7 @@ import ./amounts { Load }
 import ./catchment { is_catchment }
 import ./names { Name }
 import ./plan { Area, Feature, Plan }
-import ./rating { Rating, rate }
+import ./rating { Rating, has_two_ways, infiltration, lacks_soil_result, rate }
 import ./standards { Standards }
 
 // Why a plan can't be reviewed at all.
@@ -23,6 +23,7 @@ pub type PlanError =
   | circular_drainage(features: List<Name>)
   | too_large(Name)
   | beyond_room(feature: Name)
+  | no_soil_result(feature: Name)
 
 pub PlanError is Shown {
   fn text(self) -> Text {
@@ -35,6 +36,8 @@ pub PlanError is Shown {
       :circular_drainage(features) => "water drains in a circle through {features.join(", ")}"
       :too_large(name) => "\"{name}\": the water or sediment is too much to count"
       :beyond_room(feature) => "\"{feature}\": max_footprint_m2 is less than footprint_m2"
+      :no_soil_result(feature) =>
+        "\"{feature}\": its water can't be followed without {infiltration}"
     }
   }
 }
@@ -55,6 +58,12 @@ pub spec fn PlanError.is_true_of(self, plan: Plan, standards: Standards) -> Bool
       feature.name == name
         and feature.max_footprint_m2 is some(room)
         and room.units < feature.footprint_m2.units
+    }
+    :no_soil_result(name) => any feature in plan.features {
+      feature.name == name
+        and standards.feature_kinds.get(feature.kind) is some(kind)
+        and has_two_ways(feature, kind)
+        and lacks_soil_result(feature, kind)
     }
     :circular_drainage(_) | :too_large(_) => true
   }
@@ -114,8 +123,8 @@ internal spec fn Network.is_catchment(self, names: [Name]) -> Bool {
     if @is_among(source.drains_to, names) { names.has(source.name) }
   })
     and every node, stage in @stages {
-      releases_into = stage.rating.violations.is_empty() and @is_among(stage.drains_to, names)
-      if releases_into or @is_among(stage.overflows_to, names) { @is_among(node, names) }
+      is_feeder = @is_among(stage.drains_to, names) or @is_among(stage.overflows_to, names)
+      if is_feeder { @is_among(node, names) }
     }
 }
 
@@ -286,6 +295,9 @@ fn stage_for(feature: Feature, standards: Standards, nodes: Map<Text, Size>) -> 
   if not feature.fits_room() { fail PlanError.beyond_room(feature.name) }
   rating = rate(feature, kind) else fail PlanError.too_large(feature.name)
   (main_target, overflows_to) = targets(feature, nodes)
+  if rating.is_split and kind.drawdown_hours is not none and not feature.site.has(infiltration) {
+    fail PlanError.no_soil_result(feature.name)
+  }
 
   // No water can take the main link of a kind that retains it all, so no credit may either. That
   // link still counts in `upstream_first`, which refuses circles and puts the features in order.

@@ -22,16 +22,24 @@ pub data Rating {
   storage_liters: Amount,
   // What the soil can take in the drawdown time, or none for a kind that doesn't rely on the soil.
   soil_liters: Amount?,
-}
+  // Its two links name different places, and its kind doesn't retain 100%.
+  is_split: Bool,
+} where not is_split or rates.retention_percent < 100
 
-// The most water that the feature is credited with treating in one storm.
-pub fn Rating.capacity_liters(self) -> Amount {
-  if not @violations.is_empty() { return 0 }
+// The most water that the feature takes in one storm before it overflows. One that's badly sited
+// still fills, which matters only if it's split.
+pub fn Rating.fill_liters(self) -> Amount {
+  if not (@violations.is_empty() or @is_split) { return 0 }
   if @soil_liters is some(soil_liters) {
     min(@storage_liters, soil_liters)
   } else {
     @storage_liters
   }
+}
+
+// The most water that the feature is credited with treating in one storm.
+pub fn Rating.capacity_liters(self) -> Amount {
+  if @violations.is_empty() { @fill_liters() } else { 0 }
 }
 
 // Every condition has a reading in its range, and a kind that relies on the soil has a soil result.
@@ -93,6 +101,7 @@ pub spec fn lacks_soil_result(feature: Feature, kind: FeatureKind) -> Bool {
 pub spec fn Rating.is_for(self, feature: Feature, kind: FeatureKind) -> Bool {
   @violations.is_empty() == is_well_sited(feature, kind)
     and @rates == kind.credit
+    and @is_split == has_two_ways(feature, kind)
     and @storage_liters == feature.storage_liters
     and if kind.drawdown_hours is some(hours) {
       @soil_liters is some(liters) and liters == soaked_liters(feature, hours)
@@ -101,11 +110,14 @@ pub spec fn Rating.is_for(self, feature: Feature, kind: FeatureKind) -> Bool {
     }
 }
 
-// The rating is for this feature, and for the kind that the plan gives it.
+// The rating is for this feature, and for the kind that the plan gives it. If it's split, the
+// rating doesn't rest on a guess at what its soil takes.
 pub spec fn Rating.is_fair_to(self, feature: Feature, standards: Standards) -> Bool {
   opaque
 
-  standards.feature_kinds.get(feature.kind) is some(kind) and @is_for(feature, kind)
+  standards.feature_kinds.get(feature.kind) is some(kind)
+    and @is_for(feature, kind)
+    and not (@is_split and lacks_soil_result(feature, kind))
 }
 
 // Returns none if the soil's intake, or a depth that a condition needs, is too large to count.
@@ -140,6 +152,9 @@ pub fn rate(feature: Feature, kind: FeatureKind) -> Rating? {
     rates: kind.credit,
     storage_liters: feature.storage_liters,
     soil_liters: none,
+    is_split: feature.overflows_to is some(target)
+      and target != feature.drains_to
+      and kind.credit.retention_percent < 100,
   }
 
   if kind.drawdown_hours is some(hours) { rating.soil_liters = try soil_liters(feature, hours) }

@@ -59,7 +59,8 @@ test "a badly sited feature is as good as none" {
 
 test "an outlet can't pass on credit from a link that no water could take" {
   pond = sited("b", "pond", 1000, "creek", overflows_to: "sewer")
-  useless = each(badly_sited(pond), Feature { ..pond, storage_liters: 0 })
+  empty = Feature { ..pond, storage_liters: 0 }
+  useless = each(empty, badly_sited(empty), badly_sited(Feature { ..pond, kind: "cistern" }))
   areas: List<Area> = [paved("lot", 100, "a"), paved("road", 10, "creek")]
   review = reviewed(areas, [sited("a", "cistern", 1000, "b"), useless])
   expect review.outlets.map(outlet => outlet.kept) == [load(0, 0), load(1000, 100_000)]

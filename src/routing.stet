@@ -90,13 +90,13 @@ internal spec fn Routing.adds_up(self, network: Network) -> Bool {
     }
 }
 
-// The treated water and the overflow each take their own link. Nothing, not even credit, takes the
-// main link of a feature that can treat nothing.
+// The released water and the overflow each take their own link. Nothing, not even credit, takes the
+// main link of a feature that can hold nothing.
 internal spec fn Passage.is_right(self, rating: Rating) -> Bool {
   @treatment.is_right(rating)
     and @release.load == @treatment.released
     and @overflow.load == @treatment.bypassed
-    and (rating.capacity_liters() > 0 or @release == Flow {})
+    and (rating.fill_liters() > 0 or @release == Flow {})
 }
 
 // What must have reached a feature, given what left it.
@@ -182,24 +182,24 @@ internal fn pass_through(arrival: Flow, rating: Rating) -> Passage {
   claim every tally: Tally { result.arrived(tally) == tally.of(arrival) }
   claim every measure: Measure {
     from_upstream = result.release.credit.amount(measure) - result.treatment.kept.amount(measure)
-    treated = arrival.load.liters - result.overflow.load.liters
+    taken = arrival.load.liters - result.overflow.load.liters
     if arrival.load.liters > 0 {
-      from_upstream == arrival.credit.amount(measure) * treated / arrival.load.liters
+      from_upstream == arrival.credit.amount(measure) * taken / arrival.load.liters
     }
   }
 
   treatment = treat(arrival.load, rating)
 
   // Credit can arrive with no water, if all of that was retained upstream. It then goes where the
-  // first liter would have, which is never the main link of a feature that can treat nothing.
-  if rating.capacity_liters() == 0 {
+  // first liter would have, which is never the main link of a feature that can hold nothing.
+  if rating.fill_liters() == 0 {
     return Passage { treatment, release: Flow {}, overflow: arrival }
   }
 
-  treated_liters = arrival.load.liters - treatment.bypassed.liters
+  taken_liters = arrival.load.liters - treatment.bypassed.liters
   inherited = Load {
-    liters: share(arrival.credit.liters, treated_liters, arrival.load.liters),
-    sediment_mg: share(arrival.credit.sediment_mg, treated_liters, arrival.load.liters),
+    liters: share(arrival.credit.liters, taken_liters, arrival.load.liters),
+    sediment_mg: share(arrival.credit.sediment_mg, taken_liters, arrival.load.liters),
   }
 
   Passage {

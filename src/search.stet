@@ -73,8 +73,7 @@ internal fn Draft.enlarge(edit self) {
 // network has already moved the main link of a feature that retains 100%.
 fn hold_upstream(edit is_held: [Bool], stages: [Stage]) {
   for node, stage in reverse stages {
-    releases_into = stage.rating.violations.is_empty() and is_held[stage.drains_to]
-    is_held[node] = releases_into or is_held[stage.overflows_to]
+    is_held[node] = is_held[stage.drains_to] or is_held[stage.overflows_to]
   }
 }
 

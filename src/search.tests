@@ -51,7 +51,8 @@ test "a link counts as draining to a harmed outlet unless the rules say that it'
   top = sited("top", "cistern", 100, "fork")
   (fork, expected) = each(
     (sited("fork", "cistern", 1, "creek", "sewer"), Positive(50)),
-    (badly_sited(sited("fork", "garden", 1, "creek", "sewer")), Positive(50)),
+    (badly_sited(sited("fork", "cistern", 1, "creek", "sewer")), Positive(50)),
+    (badly_sited(sited("fork", "garden", each(0, 1), "creek", "sewer")), Positive(10)),
     (sited("fork", "garden", 0, "creek", "sewer"), Positive(10)),
     (sited("fork", "garden", 1000, "sewer", "creek"), Positive(10)),
   )

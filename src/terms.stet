@@ -29,6 +29,8 @@ pub spec fn FeatureReview.overflows_once_full(
   feature: Feature,
   standards: Standards,
 ) -> Bool {
+  opaque
+
   kind = standards.feature_kinds.get(feature.kind) else return false
   stored = feature.storage_liters
   soaked = if kind.drawdown_hours is some(hours) { soaked_liters(feature, hours) } else { stored }

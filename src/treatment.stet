@@ -9,7 +9,7 @@ pub data Treatment {
   inflow: Load,
   // The water retained and the sediment removed. This is the feature's credit.
   kept: Load,
-  // The water that was treated and flows on.
+  // The water that flows on by the main link. It was treated, unless the feature is badly sited.
   released: Load,
   // The water that the feature had no capacity for.
   bypassed: Load,
@@ -22,22 +22,28 @@ pub spec fn Treatment.adds_up(self) -> Bool {
     and @kept.sediment_mg + @released.sediment_mg + @bypassed.sediment_mg == @inflow.sediment_mg
 }
 
-// A feature treats no more than its storage and its soil allow, and nothing if it's badly sited.
-// The water that it doesn't treat keeps its share of the sediment, to within a milligram.
+// A feature takes no more than its storage and its soil allow, and keeps nothing if it's badly
+// sited. The water that it doesn't take keeps its share of the sediment, to within a milligram.
 pub spec fn Treatment.is_earned(self, rating: Rating) -> Bool {
-  treated = @kept.liters + @released.liters
-  treated <= rating.storage_liters
-    and treated <= (rating.soil_liters else treated)
-    and (rating.violations.is_empty() or (@kept == Load {} and @bypassed == @inflow))
+  taken = @kept.liters + @released.liters
+  taken <= rating.storage_liters
+    and taken <= (rating.soil_liters else taken)
+    and (rating.violations.is_empty() or @kept == Load {})
     and (@bypassed.sediment_mg + 1) * @inflow.liters >= @inflow.sediment_mg * @bypassed.liters
 }
 
 // Water bypasses a feature only once it's full, and takes its share of the sediment, rounded down.
+// All of it bypasses one that's badly sited and isn't split.
 pub spec fn Treatment.fills_first(self, rating: Rating) -> Bool {
   room = min(rating.storage_liters, rating.soil_liters else rating.storage_liters)
-  treated = if rating.violations.is_empty() { min(@inflow.liters, room) } else { 0 }
-  @bypassed.liters == @inflow.liters - treated
-    and if treated == 0 {
+  taken = if rating.violations.is_empty() or rating.is_split {
+    min(@inflow.liters, room)
+  } else {
+    0
+  }
+
+  @bypassed.liters == @inflow.liters - taken
+    and if taken == 0 {
       @bypassed == @inflow
     } else {
       @bypassed.sediment_mg == @inflow.sediment_mg * @bypassed.liters / @inflow.liters
@@ -59,23 +65,29 @@ pub spec fn Treatment.follows_table(self, rates: Rates) -> Bool {
 pub spec fn Treatment.is_right(self, rating: Rating) -> Bool {
   opaque
 
-  @adds_up() and @is_earned(rating) and @fills_first(rating) and @follows_table(rating.rates)
+  @adds_up()
+    and @is_earned(rating)
+    and @fills_first(rating)
+    and (if rating.violations.is_empty() { @follows_table(rating.rates) })
 }
 
 pub fn treat(inflow: Load, rating: Rating) -> Treatment {
   claim result.inflow == inflow and result.is_right(rating)
 
-  excess = max(inflow.liters - rating.capacity_liters(), 0)
+  excess = max(inflow.liters - rating.fill_liters(), 0)
   bypassed = Load { liters: excess, sediment_mg: share(inflow.sediment_mg, excess, inflow.liters) }
-  treated = inflow.minus(bypassed)
+  taken = inflow.minus(bypassed)
+  if not rating.violations.is_empty() {
+    return Treatment { inflow, kept: Load {}, released: taken, bypassed }
+  }
 
   // Retained water leaves all of its sediment behind, so the removal rate applies to the rest.
-  liters = left_after(treated.liters, rating.rates.retention_percent)
-  suspended_mg = share(treated.sediment_mg, liters, treated.liters)
+  liters = left_after(taken.liters, rating.rates.retention_percent)
+  suspended_mg = share(taken.sediment_mg, liters, taken.liters)
   sediment_mg = left_after(suspended_mg, rating.rates.sediment_removal_percent)
   released = Load { liters, sediment_mg }
 
-  Treatment { inflow, kept: treated.minus(released), released, bypassed }
+  Treatment { inflow, kept: taken.minus(released), released, bypassed }
 }
 
 // The water that flows on from a feature is no cleaner than the city's removal rate would make it,

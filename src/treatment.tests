@@ -8,6 +8,7 @@ const swale = Rating {
   rates: Rates { retention_percent: 40, sediment_removal_percent: 50 },
   storage_liters: 1000,
   soil_liters: none,
+  is_split: false,
 }
 
 test "a feature that's large enough treats everything, and spare room earns nothing" {
@@ -29,10 +30,21 @@ test "overflow keeps its sediment, whether the storage or the soil runs out" {
   }
 }
 
-test "everything bypasses a feature that fails its siting" {
-  violation = Violation { condition: Condition { measurement: "slope", max: 4 }, measured: 5 }
-  expect treat(inflow, Rating { ..swale, violations: [violation] })
+const too_steep = Violation { condition: Condition { measurement: "slope", max: 4 }, measured: 5 }
+
+test "everything bypasses a feature that fails its siting, unless it's split" {
+  expect treat(inflow, Rating { ..swale, violations: [too_steep] })
     == Treatment { inflow, kept: Load {}, released: Load {}, bypassed: inflow }
+}
+
+test "one that's split fills, and releases that water with all of its sediment" {
+  small = each(Rating { ..swale, storage_liters: 250 }, Rating { ..swale, soil_liters: 250 })
+  expect treat(inflow, Rating { ..small, violations: [too_steep], is_split: true }) == Treatment {
+    inflow,
+    kept: Load {},
+    released: Load { liters: 250, sediment_mg: 25_000 },
+    bypassed: Load { liters: 750, sediment_mg: 75_000 },
+  }
 }
 
 test "no sediment leaves a feature that retains all of its water" {

@@ -55,6 +55,11 @@ internal spec fn Leaks.explains(self, node: Size, causes: [Cause]) -> Bool {
     and any nodes: List<Size> { @is_trail(node, nodes, causes) }
 }
 
+// The cause is the leak's own, or else that of its pair.
+spec fn Leak.gives(self, cause: Cause) -> Bool {
+  cause == @cause or (@pair is some(pair) and cause == Cause { ..@cause, amount: pair.amount })
+}
+
 // The nodes were found by following leaks up from the outlet, and each cause reaches one of them.
 spec fn Leaks.is_trail(self, outlet: Size, nodes: [Size], causes: [Cause]) -> Bool {
   (every at, node in nodes {
@@ -64,7 +69,7 @@ spec fn Leaks.is_trail(self, outlet: Size, nodes: [Size], causes: [Cause]) -> Bo
   })
     and every cause in causes {
       any node in nodes {
-        any leak in @reaching(node) { leak.cause == cause }
+        any leak in @reaching(node) { leak.gives(cause) }
       }
     }
 }
@@ -105,11 +110,16 @@ internal proof fn shortfall_has_cause(
 spec fn Leak.leaves(self, stage: Stage, passage: Passage, target: Int, measure: Measure) -> Bool {
   opaque
 
-  is_released = stage.drains_to == target and stage.rating.violations.is_empty()
-  (is_released or stage.overflows_to == target)
+  (stage.drains_to == target or stage.overflows_to == target)
     and @cause.name == stage.name
     and @cause.amount > 0
     and @cause.fits_feature(stage.rating, passage.treatment, measure)
+    and if @pair is some(pair) {
+      pair.amount > 0
+        and Cause { ..@cause, amount: pair.amount }.fits_feature(
+          stage.rating, passage.treatment, measure,
+        )
+    }
 }
 
 spec fn Cause.is_area_at(self, target: Int, network: Network, measure: Measure) -> Bool {
@@ -131,6 +141,7 @@ spec fn Leak.is_real(
       and @leaves(network.stages[node], passages[node], target, measure)
   } else {
     target >= network.stages.size
+      and @pair is none
       and @cause.amount > 0
       and @cause.is_area_at(target, network, measure)
   }
