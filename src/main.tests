@@ -137,6 +137,15 @@ test "a room that's large enough changes nothing in a review" with scenarios {
   })
 }
 
+test "a room that's inside the site is refused, and not ignored" with scenarios {
+  setback = `"building_setback_m": 12`
+  message = `"back garden": max_footprint_m2 is in site, but the room belongs beside footprint_m2`
+  with_examples(() => {
+    write_file("plan", example_plan.replace(setback, setback + `, "max_footprint_m2": 21`))
+    expect run_command(each("--size city plan", "city plan")) == refusal("plan: {message}")
+  })
+}
+
 test "a plan with no areas is refused, and doesn't pass" with scenarios {
   with_examples(() => {
     write_file("plan", `{"areas": [], "outlets": ["creek"]}`)
