@@ -35,6 +35,15 @@ pub fn Feature.fits_room(self) -> Bool {
   not (@max_footprint_m2 is some(room) and room.units < @footprint_m2.units)
 }
 
+pub spec fn Plan.has_usable_rooms(self) -> Bool {
+  opaque
+
+  every feature in @features {
+    not feature.site.has("max_footprint_m2")
+      and if feature.max_footprint_m2 is some(room) { feature.footprint_m2.units <= room.units }
+  }
+}
+
 // The footprint is a larger multiple of 0.1 m2 that's within the room, the storage is in
 // proportion, rounded down, and all else is as drawn.
 pub spec fn Feature.is_enlarged_from(self, drawn: Feature) -> Bool {

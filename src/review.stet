@@ -92,6 +92,9 @@ pub fn Review.of(plan: Plan, standards: Standards) -> Review fails PlanError {
     }
   }
 
+  // No feature has a room where sizing wouldn't see it, or one that it has already outgrown.
+  claim if succeeds { plan.has_usable_rooms() }
+
   // Each of its outlets is judged once.
   claim if succeeds { result.outlets.map(outlet => outlet.name) == plan.outlets }
 
