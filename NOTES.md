@@ -36,7 +36,7 @@ SPEC.md gives no formulas. The owner has settled these:
 - If a condition needs a depth that's too large to count, the plan is refused, naming the feature.
 - Names have no limits but those below, and a report's size has none.
 - A feature grows at its drawn depth. Its new footprint is a multiple of 0.1 m2, above the drawn one, and its storage grows in proportion, rounded down. The readings in its `site` stay.
-- `max_footprint_m2` is a feature's room. A plan is refused, naming the feature, if that's less than its footprint, and it changes nothing else in a review. A size too large to count is also beyond its room.
+- `max_footprint_m2` is a feature's room. A plan is refused, naming the feature, if that's less than its footprint, or if its `site` has a reading of that name. The room changes nothing else in a review. A size too large to count is also beyond its room.
 - Sizing first finds full size. From upstream down, each feature that overflows takes the smallest size that treats all that now reaches it, or else the largest in its room. One that treats nothing at any size stays as drawn.
 - If full size fails an outlet that passed as drawn, every feature that drains to it is held as drawn, and full size is worked out again. If no failing outlet then passes, nothing is proposed.
 - Otherwise each enlarged feature is cut back as far as it can go while every outlet that passed at full size still passes. The one that gained the most footprint goes first, ties go in the plan's order, and that repeats until nothing changes. Where passing comes and goes with size, any size will do if the next smaller one fails.

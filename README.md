@@ -30,7 +30,7 @@ The exit code is 0 if every outlet passes, 1 if any fails, 2 if the plan can't b
 
 A feature is *split* if its two links name different places and its kind doesn't retain 100%. If a split feature lacks an infiltration rate that it needs, its water can't be followed, and the plan is refused. Any other feature that lacks one just earns no credit.
 
-A feature may also give `max_footprint_m2`, the room that it has to grow in. That goes beside its `footprint_m2`, and sets no room if it's inside `site`. The plan is refused if the room is less than the footprint.
+A feature may also give `max_footprint_m2`, the room that it has to grow in. That goes beside its `footprint_m2`. The plan is refused if it's inside `site`, or if the room is less than the footprint.
 
 Every feature also has two readings that come from its own figures, and a condition may name either:
 - `footprint_m2` is its footprint.
@@ -121,6 +121,7 @@ These are proved of every review that `Review.of` returns. The claims are in [sr
 - A feature is rated by its own readings, size and kind. If it fails a siting condition, or lacks a reading that it needs, it keeps nothing.
 - A split feature bypasses just the water that its storage or its soil can't take, whether or not it's well sited. If it needs an infiltration rate, the plan gives one.
 - A condition on footprint or depth is judged by the feature's own footprint and storage, whatever its `site` says.
+- No feature has a room inside its `site`, or one that's less than its footprint.
 - What a feature treats, bypasses, retains and removes is exactly what steps 2 to 4 give, rounded as NOTES.md says. The treated water that flows on is no cleaner than the city's removal rate would make it, to within two milligrams.
 - Together, the outlets are credited with just what the features keep. No outlet, or group of outlets, gets more credit than the features that drain to it keep, or more runoff than the areas that drain to it shed.
 - An outlet passes exactly when its credit meets both percentages of its runoff, rounded down to a liter and a milligram. Each shortfall is exactly what's missing, and a plan passes exactly when every outlet does.
@@ -132,7 +133,7 @@ In these rules, a feature drains down both of its links, even one that carries n
 
 **Where a feature's two links lead to different outlets, each outlet's exact share of the credit is only tested, and its verdict depends on that share.** The limits above are still proved, and so is the arithmetic of dividing credit at a feature that some water reaches.
 
-It's also proved that a plan which is refused for having no areas, a repeated name, too little room, a missing infiltration rate, or an unknown surface, kind or link target really has that fault.
+It's also proved that a plan which is refused for having no areas, a repeated name, too little room, a room inside `site`, a missing infiltration rate, or an unknown surface, kind or link target really has that fault.
 
 ### A proposal
 These are proved of every proposal that `Sizing.of` returns. The claims are in [src/sizing.stet](src/sizing.stet).

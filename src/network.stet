@@ -23,6 +23,7 @@ pub type PlanError =
   | circular_drainage(features: List<Name>)
   | too_large(Name)
   | beyond_room(feature: Name)
+  | room_in_site(feature: Name)
   | no_soil_result(feature: Name)
 
 pub PlanError is Shown {
@@ -36,6 +37,8 @@ pub PlanError is Shown {
       :circular_drainage(features) => "water drains in a circle through {features.join(", ")}"
       :too_large(name) => "\"{name}\": the water or sediment is too much to count"
       :beyond_room(feature) => "\"{feature}\": max_footprint_m2 is less than footprint_m2"
+      :room_in_site(feature) =>
+        "\"{feature}\": max_footprint_m2 is in site, but the room belongs beside footprint_m2"
       :no_soil_result(feature) =>
         "\"{feature}\": its water can't be followed without {infiltration}"
     }
@@ -58,6 +61,9 @@ pub spec fn PlanError.is_true_of(self, plan: Plan, standards: Standards) -> Bool
       feature.name == name
         and feature.max_footprint_m2 is some(room)
         and room.units < feature.footprint_m2.units
+    }
+    :room_in_site(name) => any feature in plan.features {
+      feature.name == name and feature.site.has("max_footprint_m2")
     }
     :no_soil_result(name) => any feature in plan.features {
       feature.name == name
@@ -160,6 +166,7 @@ internal fn Network.of(plan: Plan, standards: Standards) -> Network fails PlanEr
     plan.names().all_distinct(name => name) and result.has_links_of(plan)
   }
 
+  claim if succeeds { plan.has_usable_rooms() }
   claim if fails problem { problem.is_true_of(plan, standards) }
 
   // With no areas there's no runoff, so a plan that left them out would pass.
@@ -292,6 +299,7 @@ fn stage_for(feature: Feature, standards: Standards, nodes: Map<Text, Size>) -> 
 
   kind = standards.feature_kinds.get(feature.kind)
     else fail PlanError.unknown_kind(feature.name, feature.kind)
+  if feature.site.has("max_footprint_m2") { fail PlanError.room_in_site(feature.name) }
   if not feature.fits_room() { fail PlanError.beyond_room(feature.name) }
   rating = rate(feature, kind) else fail PlanError.too_large(feature.name)
   (main_target, overflows_to) = targets(feature, nodes)

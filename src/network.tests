@@ -1,5 +1,5 @@
 import ./rating { infiltration }
-import ./samples { badly_sited, city, load, paved, sited }
+import ./samples { badly_sited, city, load, paved, sited, with_reading }
 
 fn network_of(areas: List<Area>, features: List<Feature> = []) -> Network {
   Network.of(Plan { areas, features, outlets: ["creek"] }, city())
@@ -49,6 +49,12 @@ test "a footprint has to fit in its room, even if the feature is badly sited" {
   pond = each(sited("a", "pond", 1, "creek"), badly_sited(sited("a", "pond", 1, "creek")))
   expect network_of(areas, [Feature { ..pond, max_footprint_m2: 9.999 }]) fails :beyond_room("a")
   expect network_of(areas, [Feature { ..pond, max_footprint_m2: 10 }]) == network_of(areas, [pond])
+}
+
+test "a room in a site is refused, even one that agrees with the feature's own" {
+  pond = each(sited("a", "pond", 1, "creek"), badly_sited(sited("a", "pond", 1, "creek")))
+  misplaced = with_reading(Feature { ..pond, max_footprint_m2: 20 }, "max_footprint_m2", 20)
+  expect network_of([paved("lot", 1, "creek")], [misplaced]) fails :room_in_site("a")
 }
 
 test "water can't drain in a circle" {
