@@ -1,7 +1,9 @@
 // These tests run the real main on a simulated machine.
 import json
 import server/scenarios { CommandResult, run_command, write_file }
+import ./plan { Feature }
 import ./samples { paved, town, typical, with_reading, without_reading }
+import ./standards { Condition }
 
 const example_city: [u8] = embed "../examples/city.json"
 const example_plan: [u8] = embed "../examples/plan.json"
@@ -593,7 +595,7 @@ test "a depth that's too large to count is refused, under the feature's name" wi
   expect_review(
     city_with(cistern: cistern),
     plan,
-    refusal(`plan: "deep tank": the water or sediment is too much to count`),
+    refusal(`plan: "deep tank": storage_depth_mm is too large to count`),
   )
 }
 
@@ -786,4 +788,25 @@ test "a split feature that relies on the soil is refused without a soil result" 
 
   message = `plan: "swale": its water can't be followed without infiltration_mm_per_hour`
   expect_run(each("city plan", "--size city plan"), town(), plan, refusal(message))
+}
+
+// Returns the town, with more conditions on its rain gardens.
+fn town_with(conditions: List<Condition>) -> Standards {
+  var city = town()
+  city.feature_kinds["rain garden"].siting += conditions
+  city
+}
+
+fn lot_above(garden: Feature) -> Plan {
+  Plan { areas: [paved("lot", 400, garden.name)], features: [garden], outlets: ["creek"] }
+}
+
+test "a refusal names the reading that's too large to count" with scenarios {
+  garden = typical("garden", "rain garden", 9000, "creek")
+  expect_run(
+    each("city plan", "--size city plan"),
+    town_with([Condition { measurement: "storage_depth_mm", max: 300 }]),
+    lot_above(Feature { ..garden, storage_liters: 4_611_686_018_427_387_904, footprint_m2: 0.001 }),
+    refusal(`plan: "garden": storage_depth_mm is too large to count`),
+  )
 }
