@@ -10,7 +10,10 @@ import ./amounts { Load }
 import ./catchment { is_catchment }
 import ./names { Name }
 import ./plan { Area, Feature, Plan }
-import ./rating { Rating, has_two_ways, infiltration, lacks_soil_result, rate }
+import ./rating {
+  Rating, has_two_ways, infiltration, is_too_deep_to_count, lacks_soil_result, rate,
+  soaks_too_much_to_count,
+}
 import ./standards { Standards }
 
 // Why a plan can't be reviewed at all.
@@ -45,7 +48,8 @@ pub PlanError is Shown {
   }
 }
 
-// The plan really has this fault. Circles and amounts that are too large are left to tests.
+// The plan really has this fault. Circles, and whether an area's runoff is too large, are left to
+// tests.
 pub spec fn PlanError.is_true_of(self, plan: Plan, standards: Standards) -> Bool {
   match self {
     :no_areas => plan.areas.is_empty()
@@ -71,7 +75,14 @@ pub spec fn PlanError.is_true_of(self, plan: Plan, standards: Standards) -> Bool
         and has_two_ways(feature, kind)
         and lacks_soil_result(feature, kind)
     }
-    :circular_drainage(_) | :too_large(_) => true
+    :too_large(name) => (any area in plan.areas { area.name == name })
+      or any feature in plan.features {
+        feature.name == name
+          and standards.feature_kinds.get(feature.kind) is some(kind)
+          and soaks_too_much_to_count(feature, kind)
+          and not is_too_deep_to_count(feature, kind)
+      }
+    :circular_drainage(_) => true
   }
 }
 

@@ -86,6 +86,11 @@ pub spec fn soaked_liters(feature: Feature, hours: Int) -> Int {
   feature.footprint_m2.units * soak_depth_um(feature, hours) / 1_000_000
 }
 
+pub spec fn soaks_too_much_to_count(feature: Feature, kind: FeatureKind) -> Bool {
+  kind.drawdown_hours is some(hours)
+    and max(soak_depth_um(feature, hours), soaked_liters(feature, hours)) > Int.max_value()
+}
+
 // The feature's two links name different places, and water can take either.
 pub spec fn has_two_ways(feature: Feature, kind: FeatureKind) -> Bool {
   (feature.overflows_to else feature.drains_to) != feature.drains_to
@@ -140,8 +145,7 @@ pub fn rate(feature: Feature, kind: FeatureKind) -> Rating? {
 
   claim if is_too_deep_to_count(feature, kind) { result is none }
   claim if result is none and not is_too_deep_to_count(feature, kind) {
-    kind.drawdown_hours is some(hours)
-      and max(soak_depth_um(feature, hours), soaked_liters(feature, hours)) > Int.max_value()
+    soaks_too_much_to_count(feature, kind)
   }
 
   needs_depth = kind.siting.any(condition => condition.measurement == storage_depth)
