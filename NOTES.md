@@ -33,7 +33,7 @@ SPEC.md gives no formulas. The owner has settled these:
 - If a split feature's kind has a drawdown time and its infiltration rate is missing, the plan is refused, naming the feature and that reading.
 - Amounts are whole. Runoff and its sediment round to the nearest unit, with halves going up. What a feature lets through, what its soil can take, what an outlet must keep and the main link's share of the credit from upstream all round down.
 - Every feature has two readings that come from its own figures: `footprint_m2`, and `storage_depth_mm`, which is its storage ÷ its footprint, to the nearest millimeter, with halves going up. They're judged and reported like any other, and a `site` reading of the same name is ignored.
-- If a condition needs a depth that's too large to count, the plan is refused, naming the feature.
+- If a condition needs a reading from the plan that's too large to count, the plan is refused, naming the feature and that reading.
 - Names have no limits but those below, and a report's size has none.
 - A feature grows at its drawn depth. Its new footprint is a multiple of 0.1 m2, above the drawn one, and its storage grows in proportion, rounded down. The readings in its `site` stay.
 - `max_footprint_m2` is a feature's room. A plan is refused, naming the feature, if that's less than its footprint, or if its `site` has a reading of that name. The room changes nothing else in a review. A size too large to count is also beyond its room.

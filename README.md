@@ -40,7 +40,7 @@ The plan needn't give them, and a reading of the same name in a feature's `site`
 
     garden (rain garden) earns no credit: storage_depth_mm is 600, and must be at most 300
 
-If a condition needs a depth that's too large to count, which is over about 9.2 × 10^15 mm, the plan is refused, naming the feature.
+If a condition needs a depth that's too large to count, which is over about 9.2 × 10^15 mm, the plan is refused, naming the feature and the reading.
 
 Liters and hours are whole numbers. Percentages may have two decimal places, and other numbers three. An unknown field is refused.
 
@@ -133,7 +133,7 @@ In these rules, a feature drains down both of its links, even one that carries n
 
 **Where a feature's two links lead to different outlets, each outlet's exact share of the credit is only tested, and its verdict depends on that share.** The limits above are still proved, and so is the arithmetic of dividing credit at a feature that some water reaches.
 
-It's also proved that a plan which is refused for having no areas, a repeated name, too little room, a room inside `site`, a missing infiltration rate, or an unknown surface, kind or link target really has that fault.
+It's also proved that a plan which is refused for having no areas, a repeated name, too little room, a room inside `site`, a missing infiltration rate, or an unknown surface, kind or link target really has that fault. So does one that's refused because a feature's depth, or what its soil takes, is too large to count.
 
 ### A proposal
 These are proved of every proposal that `Sizing.of` returns. The claims are in [src/sizing.stet](src/sizing.stet).

@@ -32,8 +32,8 @@ test "a caller's condition on depth is judged by the feature's own figures" {
     == [[Violation { condition: shallow, measured: 500 }], []]
 
   drawn.features[2].storage_liters = Int.max_value()
-  expect Review.of(drawn, city) fails :too_large("back garden")
-  expect Sizing.of(drawn, city) fails :too_large("back garden")
+  expect Review.of(drawn, city) fails :reading_too_large("back garden", "storage_depth_mm")
+  expect Sizing.of(drawn, city) fails :reading_too_large("back garden", "storage_depth_mm")
 }
 
 // Each kind of decimal is a type of its own, and a caller can name only those that are exported.

@@ -11,8 +11,8 @@ import ./catchment { is_catchment }
 import ./names { Name }
 import ./plan { Area, Feature, Plan }
 import ./rating {
-  Rating, has_two_ways, infiltration, is_too_deep_to_count, lacks_soil_result, rate,
-  soaks_too_much_to_count,
+  Rating, has_two_ways, infiltration, is_uncountable, lacks_soil_result, needs_uncountable, rate,
+  soaks_too_much_to_count, uncountable_reading,
 }
 import ./standards { Standards }
 
@@ -25,6 +25,7 @@ pub type PlanError =
   | unknown_target(source: Name, target: Name)
   | circular_drainage(features: List<Name>)
   | too_large(Name)
+  | reading_too_large(feature: Name, measurement: Name)
   | beyond_room(feature: Name)
   | room_in_site(feature: Name)
   | no_soil_result(feature: Name)
@@ -39,6 +40,8 @@ pub PlanError is Shown {
       :unknown_target(source, target) => "\"{source}\": \"{target}\" isn't a feature or an outlet"
       :circular_drainage(features) => "water drains in a circle through {features.join(", ")}"
       :too_large(name) => "\"{name}\": the water or sediment is too much to count"
+      :reading_too_large(feature, measurement) =>
+        "\"{feature}\": {measurement} is too large to count"
       :beyond_room(feature) => "\"{feature}\": max_footprint_m2 is less than footprint_m2"
       :room_in_site(feature) =>
         "\"{feature}\": max_footprint_m2 is in site, but the room belongs beside footprint_m2"
@@ -80,8 +83,14 @@ pub spec fn PlanError.is_true_of(self, plan: Plan, standards: Standards) -> Bool
         feature.name == name
           and standards.feature_kinds.get(feature.kind) is some(kind)
           and soaks_too_much_to_count(feature, kind)
-          and not is_too_deep_to_count(feature, kind)
+          and not needs_uncountable(feature, kind)
       }
+    :reading_too_large(name, measurement) => any feature in plan.features {
+      feature.name == name
+        and standards.feature_kinds.get(feature.kind) is some(kind)
+        and is_uncountable(feature, measurement)
+        and any condition in kind.siting { condition.measurement == measurement }
+    }
     :circular_drainage(_) => true
   }
 }
@@ -312,6 +321,10 @@ fn stage_for(feature: Feature, standards: Standards, nodes: Map<Text, Size>) -> 
     else fail PlanError.unknown_kind(feature.name, feature.kind)
   if feature.site.has("max_footprint_m2") { fail PlanError.room_in_site(feature.name) }
   if not feature.fits_room() { fail PlanError.beyond_room(feature.name) }
+  if uncountable_reading(feature, kind) is some(measurement) {
+    fail PlanError.reading_too_large(feature.name, measurement)
+  }
+
   rating = rate(feature, kind) else fail PlanError.too_large(feature.name)
   (main_target, overflows_to) = targets(feature, nodes)
   if rating.is_split and kind.drawdown_hours is not none and not feature.site.has(infiltration) {

@@ -1,5 +1,6 @@
 import ./rating { infiltration }
 import ./samples { badly_sited, city, load, paved, sited, with_reading }
+import ./standards { Condition }
 
 fn network_of(areas: List<Area>, features: List<Feature> = []) -> Network {
   Network.of(Plan { areas, features, outlets: ["creek"] }, city())
@@ -101,4 +102,14 @@ test "soil that could take too much to count is refused, under its feature's nam
   garden.site[infiltration] = 1
   plan = Plan { areas: [paved("lot", 1, "a")], features: [garden], outlets: ["creek"] }
   expect Network.of(plan, standards) fails :too_large("a")
+}
+
+test "a reading that's too large to count is named, even if the soil takes too much as well" {
+  var standards = city()
+  garden = with_reading(sited("a", "garden", Int.max_value(), "creek"), infiltration, 1)
+  standards.feature_kinds["garden"].drawdown_hours = each(24, Int.max_value())
+  measurement: Name = "storage_depth_mm"
+  standards.feature_kinds["garden"].siting.push(Condition { measurement, min: 1 })
+  plan = Plan { areas: [paved("lot", 1, "a")], features: [garden], outlets: ["creek"] }
+  expect Network.of(plan, standards) fails :reading_too_large("a", measurement)
 }

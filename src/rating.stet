@@ -2,6 +2,7 @@
 pub module
 
 import ./amounts { Amount }
+import ./names { Name }
 import ./plan { Feature }
 import ./standards { Condition, FeatureKind, Rates, Reading, Standards }
 
@@ -69,10 +70,13 @@ pub spec fn depth_mm(feature: Feature) -> Int {
   (2000 * feature.storage_liters + feature.footprint_m2.units) / (2 * feature.footprint_m2.units)
 }
 
-// A condition needs the feature's depth, and that's too large for a Reading.
-pub spec fn is_too_deep_to_count(feature: Feature, kind: FeatureKind) -> Bool {
-  depth_mm(feature) * 1000 > Int.max_value()
-    and any condition in kind.siting { condition.measurement == "storage_depth_mm" }
+// The feature's own figures give this reading, and it's too large for a Reading.
+pub spec fn is_uncountable(feature: Feature, measurement: Str) -> Bool {
+  measurement == "storage_depth_mm" and depth_mm(feature) * 1000 > Int.max_value()
+}
+
+pub spec fn needs_uncountable(feature: Feature, kind: FeatureKind) -> Bool {
+  any condition in kind.siting { is_uncountable(feature, condition.measurement) }
 }
 
 // How deep a column of water the soil takes in this many hours. A missing or negative result counts
@@ -125,7 +129,7 @@ pub spec fn Rating.is_fair_to(self, feature: Feature, standards: Standards) -> B
     and not (@is_split and lacks_soil_result(feature, kind))
 }
 
-// Returns none if the soil's intake, or a depth that a condition needs, is too large to count.
+// Returns none if the soil's intake, or a reading that a condition needs, is too large to count.
 pub fn rate(feature: Feature, kind: FeatureKind) -> Rating? {
   claim if result is some(rating) { rating.is_for(feature, kind) }
 
@@ -143,13 +147,12 @@ pub fn rate(feature: Feature, kind: FeatureKind) -> Rating? {
     }
   }
 
-  claim if is_too_deep_to_count(feature, kind) { result is none }
-  claim if result is none and not is_too_deep_to_count(feature, kind) {
+  claim if needs_uncountable(feature, kind) { result is none }
+  claim if result is none and not needs_uncountable(feature, kind) {
     soaks_too_much_to_count(feature, kind)
   }
 
-  needs_depth = kind.siting.any(condition => condition.measurement == storage_depth)
-  if needs_depth and depth_of(feature) is none { return none }
+  if uncountable_reading(feature, kind) is not none { return none }
 
   var rating = Rating {
     violations: violations(feature, kind),
@@ -165,8 +168,27 @@ pub fn rate(feature: Feature, kind: FeatureKind) -> Rating? {
   rating
 }
 
+// Returns the first reading that a condition needs from the feature's own figures, but that's too
+// large to count.
+pub fn uncountable_reading(feature: Feature, kind: FeatureKind) -> Name? {
+  claim if result is some(measurement) {
+    is_uncountable(feature, measurement)
+      and any condition in kind.siting { condition.measurement == measurement }
+  } else {
+    not needs_uncountable(feature, kind)
+  }
+
+  for condition in kind.siting {
+    if condition.measurement == storage_depth and depth_of(feature) is none {
+      return condition.measurement
+    }
+  }
+
+  none
+}
+
 fn violations(feature: Feature, kind: FeatureKind) -> List<Violation> {
-  proved require not is_too_deep_to_count(feature, kind)
+  proved require not needs_uncountable(feature, kind)
   claim result.is_empty() == is_well_sited(feature, kind)
 
   var found = kind.siting.filter_map(condition => violation(feature, condition))
