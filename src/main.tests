@@ -1,9 +1,10 @@
 // These tests run the real main on a simulated machine.
 import json
 import server/scenarios { CommandResult, run_command, write_file }
-import ./plan { Feature }
+import ./names { Name }
+import ./plan { Area, Feature }
 import ./samples { paved, town, typical, with_reading, without_reading }
-import ./standards { Condition }
+import ./standards { Condition, Reading }
 
 const example_city: [u8] = embed "../examples/city.json"
 const example_plan: [u8] = embed "../examples/plan.json"
@@ -809,4 +810,112 @@ test "a refusal names the reading that's too large to count" with scenarios {
     lot_above(Feature { ..garden, storage_liters: 4_611_686_018_427_387_904, footprint_m2: 0.001 }),
     refusal(`plan: "garden": storage_depth_mm is too large to count`),
   )
+}
+
+test "a garden can't pass a limit on its storage or its drainage area by typing it" {
+  (measurement, most): (Name, Reading) = each(("storage_liters", 5000), ("drainage_area_m2", 200))
+  garden = with_reading(typical("garden", "rain garden", 9000, "creek"), measurement, most)
+  expect Review.of(lot_above(garden), town()).passes()
+  expect not Review.of(lot_above(garden), town_with([Condition { measurement, max: most }]))
+    .passes()
+}
+
+test "a drainage area has each area once, and none that's behind a dry link" with scenarios {
+  city = town_with([
+    Condition { measurement: "storage_liters", max: 5000 },
+    Condition { measurement: "drainage_area_m2", max: 200 },
+  ])
+
+  garden = with_reading(typical("garden", "rain garden", 9000, "creek"), "storage_liters", 5000)
+  plan = Plan {
+    areas: [
+      paved("lot", 300, "pond"),
+      paved("walk", 100.5, "swale"),
+      Area { name: "roof", surface: "roof", area_m2: 100, drains_to: "cistern" },
+    ],
+    features: [
+      typical("cistern", "cistern", 3000, "garden", overflows_to: "sewer"),
+      typical("pond", "pond", 9000, "garden", overflows_to: "swale"),
+      typical("swale", "swale", 3000, "garden"),
+      with_reading(garden, "drainage_area_m2", 200),
+    ],
+    outlets: ["creek", "sewer"],
+  }
+
+  stdout = """
+    Plan: FAIL (outlets passing: 1 of 2)
+    Runoff 11,386 L = retained 3,280 L + discharged 8,106 L
+
+    Area  Runoff L  Sediment mg
+    lot      6,750    1,012,500
+    walk     2,261      339,150
+    roof     2,375       47,500
+
+    Feature  Inflow L  Retained L  Released L  Bypassed L  Inflow mg  Removed mg
+    cistern     2,375       2,375           0           0     47,500      47,500
+    pond        6,750           0       6,750           0  1,012,500     810,000
+    swale       2,261         905       1,356           0    339,150     237,450
+    garden      8,106           0           0       8,106    304,200           0
+
+    garden (rain garden) earns no credit: storage_liters is 9000, and must be at most 5000
+    garden (rain garden) earns no credit: drainage_area_m2 is 400.5, and must be at most 200
+
+    Outlet creek: FAIL
+                      Runoff       Kept  Discharged  Must keep
+      water L          9,011        905       8,106      4,505
+      sediment mg  1,351,650  1,047,450     304,200  1,081,320
+      Water retention is 3,600 L short:
+        garden fails its siting conditions, and lets 8,106 L through
+        pond is of a kind that earns too little credit, and lets 6,750 L through
+        swale is of a kind that earns too little credit, and lets 1,356 L through
+      Sediment removal is 33,870 mg short:
+        garden fails its siting conditions, and lets 304,200 mg through
+        swale is of a kind that earns too little credit, and lets 101,700 mg through
+
+    Outlet sewer: PASS
+                   Runoff    Kept  Discharged  Must keep
+      water L       2,375   2,375           0      1,187
+      sediment mg  47,500  47,500           0     38,000
+
+    """
+  expect_run("city plan", city, plan, CommandResult { exit_code: 1, stdout })
+}
+
+test "sizing stops at the city's largest storage, and shows what that leaves" with scenarios {
+  city = town_with([Condition { measurement: "storage_liters", max: 5000 }])
+  garden = with_reading(typical("garden", "rain garden", 3000, "creek"), "storage_liters", 3000)
+  stdout = """
+    Plan: FAIL (outlets passing: 0 of 1)
+    Runoff 9,000 L = retained 2,400 L + discharged 6,600 L
+
+    Area  Runoff L  Sediment mg
+    lot      9,000    1,350,000
+
+    Feature  Inflow L  Retained L  Released L  Bypassed L  Inflow mg  Removed mg
+    garden      9,000       2,400         600       6,000  1,350,000     427,500
+
+    garden (rain garden) receives 9,000 L, but it stores 3,000 L and its soil takes 6,000 L
+
+    Outlet creek: FAIL
+                      Runoff     Kept  Discharged  Must keep
+      water L          9,000    2,400       6,600      4,500
+      sediment mg  1,350,000  427,500     922,500  1,080,000
+      Water retention is 2,100 L short:
+        garden is undersized, and lets 6,000 L through
+      Sediment removal is 652,500 mg short:
+        garden is undersized, and lets 900,000 mg through
+
+    Sizing: FAIL (outlets passing: 0 of 1)
+
+    Outlet creek at full size: FAIL
+                      Runoff     Kept  Discharged  Must keep
+      water L          9,000    3,984       5,016      4,500
+      sediment mg  1,350,000  709,650     640,350  1,080,000
+      Water retention is 516 L short:
+        garden is undersized, and lets 4,020 L through
+      Sediment removal is 370,350 mg short:
+        garden is undersized, and lets 603,000 mg through
+
+    """
+  expect_run("--size city plan", city, lot_above(garden), CommandResult { exit_code: 1, stdout })
 }
