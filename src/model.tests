@@ -31,10 +31,17 @@ fn hundredths(percents: Rates, measure: Measure) -> Int {
 }
 
 // A feature that retains 100% is judged as if its `drains_to` named the place that it overflows to.
+// Each feature's drainage area then replaces any that its site gives.
 fn as_judged(take plan: Plan, city: Standards) -> Plan {
   for edit feature in plan.features {
     retains_all = hundredths(city.feature_kinds[feature.kind].credit, :water) == 10_000
     if retains_all and feature.overflows_to is some(target) { feature.drains_to = target }
+  }
+
+  for index in 0..plan.features.size {
+    above = plan.areas.filter(area => leads_to(area.name, plan.features[index].name, plan))
+    total = Reading.units(above.sum(area => area.area_m2.units))
+    plan.features[index].site["drainage_area_m2"] = total
   }
 
   plan
@@ -83,7 +90,7 @@ fn leaving(feature: Feature, inflow: Stream, city: Standards) -> (Stream, Stream
   (Stream { liters, mg, retained, removed }, overflow)
 }
 
-// The feature's own footprint and depth replace any that its site gives.
+// The feature's own footprint, depth and storage replace any that its site gives.
 fn readings_of(feature: Feature) -> Map<Text, Reading> {
   units = feature.footprint_m2.units
   var depth_mm = feature.storage_liters * 1000 / units
@@ -92,6 +99,7 @@ fn readings_of(feature: Feature) -> Map<Text, Reading> {
   var readings = feature.site
   readings["footprint_m2"] = Reading.units(units)
   readings["storage_depth_mm"] = Reading.units(depth_mm * 1000)
+  readings["storage_liters"] = Reading.units(feature.storage_liters * 1000)
   readings
 }
 
@@ -214,14 +222,15 @@ fn shortfall_at(outlet: Str, measure: Measure, plan: Plan, city: Standards) -> S
   Shortfall { measure, amount: required - kept, causes }
 }
 
-fn leads_to(name: Str, outlet: Str, plan: Plan) -> Bool {
+fn leads_to(name: Str, goal: Str, plan: Plan) -> Bool {
+  if name == goal { return true }
   if plan.areas.first_where(each => each.name == name) is some(area) {
-    return leads_to(area.drains_to, outlet, plan)
+    return leads_to(area.drains_to, goal, plan)
   }
 
-  feature = plan.features.first_where(each => each.name == name) else return name == outlet
-  leads_to(feature.drains_to, outlet, plan)
-    or (feature.overflows_to is some(target) and leads_to(target, outlet, plan))
+  feature = plan.features.first_where(each => each.name == name) else return false
+  leads_to(feature.drains_to, goal, plan)
+    or (feature.overflows_to is some(target) and leads_to(target, goal, plan))
 }
 
 fn compare_with_model(submitted: Plan, city: Standards) {
@@ -358,8 +367,9 @@ test "causes drain to their outlet, and let through enough to explain its shortf
 
 // The model shares the library's idea of a cause, so this asks only whether each one is true.
 test "nothing is blamed for a fault that it doesn't have" (sketch: Sketch) {
-  (plan, city) = (sketch.plan(), sketch.standards())
-  for outlet in Review.of(plan, city).outlets {
+  city = sketch.standards()
+  plan = as_judged(sketch.plan(), city)
+  for outlet in Review.of(sketch.plan(), city).outlets {
     for shortfall in outlet.shortfalls {
       for cause in shortfall.causes {
         expect is_fair(cause, outlet.name, shortfall.measure, plan, city)

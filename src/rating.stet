@@ -133,12 +133,16 @@ pub spec fn Rating.is_fair_to(self, feature: Feature, standards: Standards) -> B
 pub fn rate(feature: Feature, kind: FeatureKind) -> Rating? {
   claim if result is some(rating) { rating.is_for(feature, kind) }
 
-  // Whatever its site says, a feature that gets any credit covers no more or less than the city
-  // allows, and what it stores is within half a millimeter of a depth that the city allows.
+  // Whatever its site says, a feature that gets any credit covers and stores no more or less than
+  // the city allows, and what it stores is within half a millimeter of a depth that the city
+  // allows.
   claim if result is some(rating) and rating.capacity_liters() > 0 {
     units = feature.footprint_m2.units
     every condition in kind.siting {
       (if condition.measurement == "footprint_m2" { is_within(units, condition) })
+        and (if condition.measurement == "storage_liters" {
+          is_within(feature.storage_liters * 1000, condition)
+        })
         and if condition.measurement == "storage_depth_mm" {
           stored = rating.storage_liters * 1_000_000
           (if condition.min is some(least) { stored >= (least.units - 500) * units })

@@ -87,7 +87,10 @@ fn treats_nothing(index: Size, plan: Plan, city: Standards) -> Bool {
 fn is_past_limit(units: Int, drawn: Feature, city: Standards) -> Bool {
   (drawn.max_footprint_m2 is some(room) and room.units < units)
     or city.feature_kinds[drawn.kind].siting.any(each => {
-      each.measurement == "footprint_m2" and each.max is some(most) and most.units < units
+      most = each.max else return false
+      (each.measurement == "footprint_m2" and most.units < units)
+        or (each.measurement == "storage_liters"
+          and most.units < scaled(drawn, units).storage_liters * 1000)
     })
 }
 
@@ -241,12 +244,19 @@ fn with_limits(edit rng: random.Rng, take city: Standards, plan: Plan) -> Standa
     feature = pick(edit rng, plan.features)
     units = feature.footprint_m2.units
     depth = Reading.units((2000 * feature.storage_liters + units) / (2 * units) * 1000)
+    storage = Reading.units(feature.storage_liters * 1000)
     limits = [
       Condition { measurement: "storage_depth_mm", min: depth },
       Condition { measurement: "storage_depth_mm", min: depth, max: depth },
       Condition { measurement: "storage_depth_mm", max: depth - 1 },
       Condition { measurement: "footprint_m2", min: Reading.units(units + rng.below(2)) },
       Condition { measurement: "footprint_m2", max: Reading.units(units + rng.below(1500)) },
+      Condition { measurement: "storage_liters", min: storage + Reading.units(rng.below(2)) },
+      Condition {
+        measurement: "storage_liters",
+        max: storage + Reading.units(rng.below(400) * 500),
+      },
+      Condition { measurement: "drainage_area_m2", max: Reading.units(rng.below(4) * 10_000) },
     ]
 
     city.feature_kinds[feature.kind].siting.push(pick(edit rng, limits))
@@ -255,7 +265,7 @@ fn with_limits(edit rng: random.Rng, take city: Standards, plan: Plan) -> Standa
   city
 }
 
-test "so are those whose city limits footprints and depths" (seed: u32) {
+test "so are those whose city limits the readings that come from the plan" (seed: u32) {
   var rng = random.new(seed)
   for _ in 0..4 {
     (plan, plain_city) = (small_plan(edit rng), small_city(edit rng))
@@ -296,6 +306,7 @@ test "a plan with extreme numbers is sized, unless its review is refused too" (
   drawdown_hours: Amount?,
   least_depth: Reading?,
   most_footprint: Reading?,
+  least_storage: Reading?,
 ) {
   var city = samples.city(), basin = sited("basin", "garden", storage_liters, "creek")
   city.feature_kinds["garden"].drawdown_hours = drawdown_hours
@@ -306,6 +317,10 @@ test "a plan with extreme numbers is sized, unless its review is refused too" (
 
   if most_footprint is some(most) {
     siting.push(Condition { measurement: "footprint_m2", max: most })
+  }
+
+  if least_storage is some(least) {
+    siting.push(Condition { measurement: "storage_liters", min: least })
   }
 
   basin.site[infiltration] = speed

@@ -20,8 +20,17 @@ type SurfaceSketch { losses: Small, dirtiness: Small }
 // `siting` chooses among the conditions of the example's kinds, and none means no conditions.
 type KindSketch { retention: Rate, removal: Rate, drawdown_hours: Small?, siting: Choice? }
 
-// A further condition, on a footprint or a depth.
-type LimitSketch { kind: Choice, is_depth: Bool, is_least: Bool, bound: Small }
+// A bound on one of these readings is a multiple of its step, which is in thousandths. Apart from
+// depth, the features' own figures are such multiples too.
+table Figure | measurement: Str   | step: Int {
+  footprint  | "footprint_m2"     | 625
+  depth      | "storage_depth_mm" | 500
+  storage    | "storage_liters"   | 31_000
+  drainage   | "drainage_area_m2" | 1370
+}
+
+// A further condition, on a reading that comes from the plan.
+type LimitSketch { kind: Choice, figure: Figure, is_least: Bool, bound: Small }
 
 // Where a part is none, the example city's is used.
 type CitySketch {
@@ -59,10 +68,9 @@ fn Rate.percent(self) -> Percent {
   }
 }
 
-// A bound on the footprint is one of the footprints that a feature may have.
 fn LimitSketch.condition(self) -> Condition {
-  measurement: Name = if @is_depth { "storage_depth_mm" } else { "footprint_m2" }
-  bound = Reading.units((@bound + 1) * (if @is_depth { 500 } else { 625 }))
+  measurement = Name(@figure.measurement)
+  bound = Reading.units((@bound + 1) * @figure.step)
   if @is_least {
     Condition { measurement, min: bound }
   } else {
@@ -123,6 +131,8 @@ fn Site.readings(self) -> Map<Text, Reading> {
     ("slope_percent", if self == :steep_and_close { 4.5 } else { 4 }),
     ("footprint_m2", 40),
     ("storage_depth_mm", 100),
+    ("storage_liters", 3000),
+    ("drainage_area_m2", 200),
   ])
 }
 
