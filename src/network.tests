@@ -108,7 +108,7 @@ test "a reading that's too large to count is named, even if the soil takes too m
   var standards = city()
   garden = with_reading(sited("a", "garden", Int.max_value(), "creek"), infiltration, 1)
   standards.feature_kinds["garden"].drawdown_hours = each(24, Int.max_value())
-  measurement: Name = "storage_depth_mm"
+  measurement: Name = each("storage_depth_mm", "storage_liters")
   standards.feature_kinds["garden"].siting.push(Condition { measurement, min: 1 })
   plan = Plan { areas: [paved("lot", 1, "a")], features: [garden], outlets: ["creek"] }
   expect Network.of(plan, standards) fails :reading_too_large("a", measurement)

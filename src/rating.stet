@@ -9,8 +9,9 @@ import ./standards { Condition, FeatureKind, Rates, Reading, Standards }
 // The soil result that says how quickly a feature empties into the ground.
 pub const infiltration = "infiltration_mm_per_hour"
 
-// These two readings come from a feature's own figures, and never from its site.
+// These readings come from a feature's own figures, and never from its site.
 pub const footprint = "footprint_m2"
+pub const storage = "storage_liters"
 pub const storage_depth = "storage_depth_mm"
 
 // A siting condition that a feature fails. `measured` is none if the plan has no such reading.
@@ -53,6 +54,8 @@ pub spec fn is_well_sited(feature: Feature, kind: FeatureKind) -> Bool {
 pub spec fn meets(feature: Feature, condition: Condition) -> Bool {
   if condition.measurement == "footprint_m2" {
     is_within(feature.footprint_m2.units, condition)
+  } else if condition.measurement == "storage_liters" {
+    is_within(feature.storage_liters * 1000, condition)
   } else if condition.measurement == "storage_depth_mm" {
     is_within(depth_mm(feature) * 1000, condition)
   } else {
@@ -72,7 +75,8 @@ pub spec fn depth_mm(feature: Feature) -> Int {
 
 // The feature's own figures give this reading, and it's too large for a Reading.
 pub spec fn is_uncountable(feature: Feature, measurement: Str) -> Bool {
-  measurement == "storage_depth_mm" and depth_mm(feature) * 1000 > Int.max_value()
+  (measurement == "storage_liters" and feature.storage_liters * 1000 > Int.max_value())
+    or (measurement == "storage_depth_mm" and depth_mm(feature) * 1000 > Int.max_value())
 }
 
 pub spec fn needs_uncountable(feature: Feature, kind: FeatureKind) -> Bool {
@@ -183,9 +187,9 @@ pub fn uncountable_reading(feature: Feature, kind: FeatureKind) -> Name? {
   }
 
   for condition in kind.siting {
-    if condition.measurement == storage_depth and depth_of(feature) is none {
-      return condition.measurement
-    }
+    measurement = condition.measurement
+    if measurement == storage and storage_of(feature) is none { return measurement }
+    if measurement == storage_depth and depth_of(feature) is none { return measurement }
   }
 
   none
@@ -215,8 +219,14 @@ fn violation(feature: Feature, condition: Condition) -> Violation? {
 
 fn reading_of(feature: Feature, measurement: Str) -> Reading? {
   if measurement == footprint { return Reading.units(feature.footprint_m2.units) }
+  if measurement == storage { return storage_of(feature) }
   if measurement == storage_depth { return depth_of(feature) }
   feature.site.get(measurement)
+}
+
+// Returns none if the storage is too large to count in thousandths.
+fn storage_of(feature: Feature) -> Reading? {
+  Reading.units(try feature.storage_liters.checked_mul(1000))
 }
 
 // Returns the depth of a feature's storage in whole millimeters, or none if it's too large to

@@ -117,3 +117,11 @@ test "a depth that's too large to count stops a rating only if a condition needs
   expect rate(well, pond_with([slope, deep])) is none
   expect rate(well, pond_with([Condition { measurement: footprint, max: 1 }]))?.violations == []
 }
+
+test "a storage is judged to the liter, up to the largest that can be counted" {
+  small = Condition { measurement: storage, max: 5000 }
+  expect rate(basin(1, 5000), pond_with([small]))?.violations == []
+  expect rate(basin(1, 9_223_372_036_854_775), pond_with([small]))?.violations
+    == [Violation { condition: small, measured: 9_223_372_036_854_775 }]
+  expect rate(basin(1, 9_223_372_036_854_776), pond_with([small])) is none
+}

@@ -3,7 +3,7 @@
 // be badly sited repeats the size before it, so a later step never treats less.
 import ./amounts { Amount }
 import ./plan { Feature }
-import ./rating { Rating, footprint, is_well_sited, rate }
+import ./rating { Rating, footprint, is_well_sited, rate, storage }
 import ./standards { FeatureKind, Positive }
 
 // 0.1 m2, in a footprint's units.
@@ -12,8 +12,8 @@ const step_units = 100
 internal type Sizes {
   pub readonly drawn: Feature,
   pub readonly kind: FeatureKind,
-  // The last step that fits in the feature's room and the city's largest footprint, or 0 if the
-  // feature is badly sited or treats nothing at any size.
+  // The last step that fits in the feature's room and the city's largest footprint and storage, or
+  // 0 if the feature is badly sited or treats nothing at any size.
   pub readonly largest: Amount,
 }
   claim @largest == 0
@@ -85,7 +85,9 @@ fn rating_of(drawn: Feature, kind: FeatureKind, step: Amount) -> Rating {
 fn has_room(drawn: Feature, kind: FeatureKind, step: Amount) -> Bool {
   feature = grown(drawn, step) else return false
   rating = rate(feature, kind) else return false
-  feature.fits_room() and not rating.violations.any(each => each.condition.measurement == footprint)
+  feature.fits_room() and not rating.violations.any(each => {
+    each.condition.measurement == footprint or each.condition.measurement == storage
+  })
 }
 
 // Returns the feature at its drawn depth, or none if its footprint or storage can't be counted.

@@ -87,6 +87,17 @@ test "a feature stops at the city's largest footprint, or sooner if its room is 
   expect pond(30, 1000).under(siting).largest == 0
 }
 
+test "a feature stops at the last size whose storage the city allows" {
+  most: Reading = each(4980, 5009.999)
+  expect pond(10, 3000).under([Condition { measurement: storage, max: most }]).size_to_treat(9000)
+    == (16.6, 4980)
+}
+
+test "or at the last whose storage can be counted as a reading, if a condition needs that" {
+  sizes = pond(1, 4_000_000_000_000_000).under([Condition { measurement: storage, min: 1 }])
+  expect sizes.size_to_treat(Int.max_value()) == (2.3, 9_200_000_000_000_000)
+}
+
 test "a feature that's badly sited stays as drawn, even if a larger one wouldn't be" {
   expect pond(10, 1000).under([Condition { measurement: footprint, min: 10.1 }]).largest == 0
 
