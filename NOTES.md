@@ -17,8 +17,8 @@
 10. Sizing only enlarges well-sited features, never beyond their room, and changes nothing else in the plan.
 11. Nothing is oversized: taking any one enlarged feature down to its next smaller size, or to its drawn size if none lies between, fails an outlet that the proposal passes.
 12. The exit code is the verdict on the plan as drawn, whatever sizing proposes.
-13. A condition on footprint or depth is judged by the feature's own figures, whatever its `site` says.
-14. If the city names neither of those readings, they change no answer.
+13. A condition on footprint, depth, storage or drainage area is judged by the plan's own figures, whatever a `site` says, and no proposed size breaks one.
+14. If the city names none of those readings, they change no answer.
 
 ## Other rules
 SPEC.md gives no formulas. The owner has settled these:
@@ -32,7 +32,10 @@ SPEC.md gives no formulas. The owner has settled these:
 - Either of those parts can be a cause, for failing its siting. Where both are causes of one shortfall, the feature is named once, with their sum.
 - If a split feature's kind has a drawdown time and its infiltration rate is missing, the plan is refused, naming the feature and that reading.
 - Amounts are whole. Runoff and its sediment round to the nearest unit, with halves going up. What a feature lets through, what its soil can take, what an outlet must keep and the main link's share of the credit from upstream all round down.
-- Every feature has two readings that come from its own figures: `footprint_m2`, and `storage_depth_mm`, which is its storage ÷ its footprint, to the nearest millimeter, with halves going up. They're judged and reported like any other, and a `site` reading of the same name is ignored.
+- Every feature has four readings that come from the plan: `footprint_m2`, `storage_liters`, `storage_depth_mm` and `drainage_area_m2`. They're judged and reported like any other, and a `site` reading of the same name is ignored.
+- Its depth is its storage ÷ its footprint, to the nearest millimeter, with halves going up.
+- Its drainage area totals the areas from which any chain of links leads to it, each counted once, even if no water flows. A dry main link doesn't count.
+- Sizing stops at the city's limit on storage.
 - If a condition needs a reading from the plan that's too large to count, the plan is refused, naming the feature and that reading.
 - Names have no limits but those below, and a report's size has none.
 - A feature grows at its drawn depth. Its new footprint is a multiple of 0.1 m2, above the drawn one, and its storage grows in proportion, rounded down. The readings in its `site` stay.
@@ -46,7 +49,7 @@ SPEC.md gives no formulas. The owner has settled these:
 These are the program's own choices:
 - An area may have no size, and a plan that sheds no water passes.
 - A reading that's exactly on a condition's `min` or `max` meets it. A negative infiltration rate fails any kind that has a drawdown time.
-- Apart from footprint and depth, siting uses only the readings in a feature's `site`. If a city limits something such as the area that drains to a feature, the plan has to give that as a reading.
+- Apart from the four readings that come from the plan, siting uses only those in a feature's `site`.
 - All the water that reaches a badly sited feature that isn't split shows as bypassed.
 - A dry main link still decides the order of the report's rows, where a feature comes before any that either of its links names.
 - An outlet that nothing reaches passes.
@@ -58,8 +61,8 @@ These are the program's own choices:
 - A plan is refused if it has no areas, repeats a name, names a surface or a kind that the city lacks, links to anything but a feature or an outlet, drains in a circle, or has amounts that don't fit in 64 bits.
 - A name is one line of text with at least one visible character and no control characters. Names are compared exactly.
 - A room of zero or less is refused under the feature's name, like any other that's too small.
-- A size is too large to count if its footprint in thousandths, its storage or what its soil takes doesn't fit in 64 bits.
-- A depth is too large to count if it doesn't fit in 64 bits in thousandths of a millimeter, like any other reading. Any condition on depth in the feature's kind needs it, even one with only a `min`, or where another condition fails.
-- A feature's sizes are only those at which it's still well sited, by that size's own footprint and depth. "Smallest", "largest" and "next smaller" all choose among those.
+- A size is too large to count if its footprint in thousandths, its storage or what its soil takes doesn't fit in 64 bits, or if a reading that a condition needs is too large to count.
+- A reading is too large to count if it doesn't fit in 64 bits in thousandths. Any condition on it in the feature's kind needs it, even one with only a `min`, or where another condition fails. If several are too large, the refusal names one.
+- A feature's sizes are only those at which it's still well sited, by that size's own footprint, storage and depth. "Smallest", "largest" and "next smaller" all choose among those.
 - In holding features as drawn, one that retains 100% drains only where its overflow goes. Any other drains down both links, even one that carries nothing in this storm. All the outlets that one full size harms are dealt with together.
 - An outlet that fails at full size, but passes once features are cut back, counts as passing and has no section at full size.

@@ -32,15 +32,17 @@ A feature is *split* if its two links name different places and its kind doesn't
 
 A feature may also give `max_footprint_m2`, the room that it has to grow in. That goes beside its `footprint_m2`. The plan is refused if it's inside `site`, or if the room is less than the footprint.
 
-Every feature also has two readings that come from its own figures, and a condition may name either:
+Every feature also has four readings that come from the plan's own figures, and a condition may name any of them:
 - `footprint_m2` is its footprint.
+- `storage_liters` is its storage.
 - `storage_depth_mm` is its storage ÷ its footprint, rounded to the nearest whole millimeter, with halves going up. A liter on a square meter is one millimeter.
+- `drainage_area_m2` totals the areas from which any chain of links leads to it, each counted once, even if no water flows that way. The main link of a feature that retains 100% doesn't count, unless its overflow goes the same way.
 
 The plan needn't give them, and a reading of the same name in a feature's `site` is ignored. They're judged and reported like any other, so a bound itself is allowed. Under `{ "measurement": "storage_depth_mm", "max": 300 }`, a garden that stores 9,000 L on 15 m2 gets:
 
     garden (rain garden) earns no credit: storage_depth_mm is 600, and must be at most 300
 
-If a condition needs a depth that's too large to count, which is over about 9.2 × 10^15 mm, the plan is refused, naming the feature and the reading.
+If a condition needs one of these and it's too large to count, which is over about 9.2 × 10^15, the plan is refused, naming the feature and the reading.
 
 Liters and hours are whole numbers. Percentages may have two decimal places, and other numbers three. An unknown field is refused.
 
@@ -67,7 +69,7 @@ That prints the same report, then a blank line and:
 
 The first line judges the plan with the proposed sizes. **The exit code is still the verdict on the plan as drawn,** so here it's 1. Each outlet that would still fail then has a section such as `Outlet creek at full size: FAIL`, which shows what enlarging leaves unsolved.
 
-A feature grows at its drawn depth, to a multiple of 0.1 m2 that's within its room. Its storage grows in proportion, rounded down, and the readings in its `site` stay. It takes only sizes that meet the city's conditions on footprint and depth. So the city's largest footprint limits it as its room does, and a size is passed over if rounding its storage down leaves it too shallow.
+A feature grows at its drawn depth, to a multiple of 0.1 m2 that's within its room. Its storage grows in proportion, rounded down, and the readings in its `site` stay. It takes only sizes that meet the city's conditions on footprint, storage and depth. So the city's largest footprint or storage limits it as its room does, and a size is passed over if rounding its storage down leaves it too shallow.
 
 1. **Full size.** From upstream down, each feature that overflows takes the smallest size that treats all that now reaches it, or else the largest that its room allows. It stays as drawn if it's badly sited, has no storage, or its soil takes nothing.
 2. **No harm.** If that fails an outlet that passed as drawn, every feature that drains to the outlet is held as drawn, and full size is worked out again.
@@ -80,6 +82,7 @@ A feature grows at its drawn depth, to a multiple of 0.1 m2 that's within its ro
 - Where water divides, its credit is rounded too, so an outlet that meets its requirement exactly can come out slightly short.
 - Names are printed as the applicant wrote them, and an outlet can be named `creek: PASS`. A script should trust the exit code, and not search the report.
 - Every outlet lists all of its causes, so a very long series with many outlets makes a very large report. 2,000 undersized ponds in a series, each with its own outlet, make 100 MB.
+- Totalling drainage areas takes longer the more features are split. With 50,000 of them in one braid, it takes about a second.
 - A proposal isn't always the least total footprint. Where passing comes and goes with size, even by rounding, a feature may stop at any size whose next smaller one fails.
 - Where overflow goes another way than treated water, other sizes may pass though full size fails.
 - A larger feature's setbacks and other `site` readings need checking again. Sizing takes them to be unchanged.
@@ -120,7 +123,7 @@ These are proved of every review that `Review.of` returns. The claims are in [sr
 - A feature or an outlet receives exactly the water and sediment that the plan's links bring it. A feature keeps, releases or bypasses all of that, so it can't remove sediment that doesn't reach it.
 - A feature is rated by its own readings, size and kind. If it fails a siting condition, or lacks a reading that it needs, it keeps nothing.
 - A split feature bypasses just the water that its storage or its soil can't take, whether or not it's well sited. If it needs an infiltration rate, the plan gives one.
-- A condition on footprint or depth is judged by the feature's own footprint and storage, whatever its `site` says.
+- A condition on footprint, storage or depth is judged by the feature's own footprint and storage, whatever its `site` says. One on drainage area is judged by the total in the feature's rating, and never by a `site` reading. **That this total is right is only tested.**
 - No feature has a room inside its `site`, or one that's less than its footprint.
 - What a feature treats, bypasses, retains and removes is exactly what steps 2 to 4 give, rounded as NOTES.md says. The treated water that flows on is no cleaner than the city's removal rate would make it, to within two milligrams.
 - Together, the outlets are credited with just what the features keep. No outlet, or group of outlets, gets more credit than the features that drain to it keep, or more runoff than the areas that drain to it shed.
@@ -133,12 +136,12 @@ In these rules, a feature drains down both of its links, even one that carries n
 
 **Where a feature's two links lead to different outlets, each outlet's exact share of the credit is only tested, and its verdict depends on that share.** The limits above are still proved, and so is the arithmetic of dividing credit at a feature that some water reaches.
 
-It's also proved that a plan which is refused for having no areas, a repeated name, too little room, a room inside `site`, a missing infiltration rate, or an unknown surface, kind or link target really has that fault. So does one that's refused because a feature's depth, or what its soil takes, is too large to count.
+It's also proved that a plan which is refused for having no areas, a repeated name, too little room, a room inside `site`, a missing infiltration rate, or an unknown surface, kind or link target really has that fault. So does one that's refused because a feature's storage or depth, or what its soil takes, is too large to count.
 
 ### A proposal
 These are proved of every proposal that `Sizing.of` returns. The claims are in [src/sizing.stet](src/sizing.stet).
 - Only well-sited features are enlarged, to a multiple of 0.1 m2 that's within their room, with storage in proportion.
-- An enlarged feature is still well sited, going by its new footprint and depth, and by its `site` readings as drawn.
+- An enlarged feature is still well sited, going by its new footprint, storage and depth, and by its `site` readings and drainage area as drawn.
 - Nothing else in the plan changes, and the enlargements list just the features that grew, in the plan's order.
 - The proposal's review is what `Review.of` gives for the resized plan.
 
@@ -154,7 +157,7 @@ These are proved when the command line is valid, and doesn't ask for help. The c
 ### Only tested
 Besides the gaps named above, these are only tested:
 - That every faulty file or plan is refused, and which names are accepted.
-- Which plans are refused for draining in a circle, or for amounts or depths that are too large to count.
+- Which plans are refused for draining in a circle, or for amounts or readings that are too large to count.
 - That pointing a dry link somewhere else changes no amount, verdict or cause.
 - That no cause is left out or repeated, which parts of a badly sited feature's water it's blamed for, and the order of the causes.
 - That nothing is blamed above a feature that makes up for it, and that a kind is blamed only if it really earns too little credit.
@@ -164,4 +167,4 @@ Besides the gaps named above, these are only tested:
 
 Every run checks that no sum overflows, that the features are in order from upstream down, and that sizing never tries a size past a feature's largest. The program would crash if one of those checks failed.
 
-Besides examples, the tests compare every flow, verdict, shortfall and cause with a slow model. They do that for generated plans under generated storms and tables, for pairs of features of many kinds and sizes in a series, and for every way to link three features. Proposals for small plans are compared with a model that tries every size, with and without limits on footprint and depth. Scripts review plans of 50,000 features, and size plans of 200 and 20,000.
+Besides examples, the tests compare every flow, verdict, shortfall and cause with a slow model. They do that for generated plans under generated storms and tables, for pairs of features of many kinds and sizes in a series, and for every way to link three features. Proposals for small plans are compared with a model that tries every size, with and without limits on the readings that come from the plan. Drainage areas in tangled plans are compared with following each area's links. Scripts review plans of 50,000 features, and size plans of 200 and 20,000.

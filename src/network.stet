@@ -6,15 +6,16 @@ pub module
 part proofs/network
 
 import graph
-import ./amounts { Load }
+import ./amounts { Load, Quantity }
 import ./catchment { is_catchment }
+import ./drainage { total_areas }
 import ./names { Name }
 import ./plan { Area, Feature, Plan }
 import ./rating {
-  Rating, has_two_ways, infiltration, is_uncountable, lacks_soil_result, needs_uncountable, rate,
-  soaks_too_much_to_count, uncountable_reading,
+  Rating, drainage_area, has_two_ways, infiltration, is_uncountable, lacks_soil_result,
+  needs_uncountable, rate, soaks_too_much_to_count, uncountable_reading,
 }
-import ./standards { Standards }
+import ./standards { FeatureKind, Standards }
 
 // Why a plan can't be reviewed at all.
 pub type PlanError =
@@ -51,8 +52,8 @@ pub PlanError is Shown {
   }
 }
 
-// The plan really has this fault. Circles, and whether an area's runoff is too large, are left to
-// tests.
+// The plan really has this fault. Circles, and whether runoff or a drainage area is too large, are
+// left to tests.
 pub spec fn PlanError.is_true_of(self, plan: Plan, standards: Standards) -> Bool {
   match self {
     :no_areas => plan.areas.is_empty()
@@ -88,7 +89,7 @@ pub spec fn PlanError.is_true_of(self, plan: Plan, standards: Standards) -> Bool
     :reading_too_large(name, measurement) => any feature in plan.features {
       feature.name == name
         and standards.feature_kinds.get(feature.kind) is some(kind)
-        and is_uncountable(feature, measurement)
+        and (measurement == drainage_area or is_uncountable(feature, measurement))
         and any condition in kind.siting { condition.measurement == measurement }
     }
     :circular_drainage(_) => true
@@ -195,8 +196,9 @@ internal fn Network.of(plan: Plan, standards: Standards) -> Network fails PlanEr
 
   features = upstream_first(plan)
   nodes = number_nodes(features, plan.outlets)
+  drained = drainage_areas(plan.areas, features, standards, nodes)
   sources = plan.areas.map(area => source_for(area, standards, nodes))
-  stages = features.map(feature => stage_for(feature, standards, nodes))
+  stages = features.map(feature => stage_for(feature, drained.get(feature.name), standards, nodes))
   check_total(sources)
 
   network = Network { sources, stages, outlets: plan.outlets }
@@ -250,6 +252,18 @@ fn targets(feature: Feature, nodes: Map<Text, Size>) -> (Size, Size) {
   (drains_to, follow_link(feature.name, overflow_target, nodes))
 }
 
+// No water can take the main link of a kind that retains it all, so no credit or area may either.
+// That link still counts in `upstream_first`, which refuses circles and puts the features in order.
+fn wet_targets(feature: Feature, kind: FeatureKind, nodes: Map<Text, Size>) -> (Size, Size) {
+  (main_target, overflows_to) = targets(feature, nodes)
+  (if kind.credit.retention_percent == 100 { overflows_to } else { main_target }, overflows_to)
+}
+
+fn kind_of(feature: Feature, standards: Standards) -> read FeatureKind {
+  standards.feature_kinds.get(feature.kind)
+    else fail PlanError.unknown_kind(feature.name, feature.kind)
+}
+
 fn upstream_first(plan: Plan) -> List<Feature> {
   proved require plan.features.all_distinct(feature => feature.name)
   claim if succeeds {
@@ -291,6 +305,38 @@ fn upstream_first(plan: Plan) -> List<Feature> {
   order.map(index => plan.features[index])
 }
 
+// Returns the drainage area of each feature whose kind has a condition on it. `features` are in the
+// network's order.
+fn drainage_areas(
+  areas: [Area],
+  features: [Feature],
+  standards: Standards,
+  nodes: Map<Text, Size>,
+) -> Map<Text, Quantity> {
+  var drained = Map<Text, Quantity>()
+  if not features.any(feature => needs_drainage_area(feature, standards)) { return drained }
+
+  var direct = List.filled(nodes.size, i128(0))
+  for area in areas {
+    direct[follow_link(area.name, area.drains_to, nodes)] += area.area_m2.units
+  }
+
+  links = features.map(feature => wet_targets(feature, kind_of(feature, standards), nodes))
+  totals = total_areas(direct, links)
+  for node, feature in features {
+    if not needs_drainage_area(feature, standards) { continue }
+    units = Int.of(totals[node]) else fail PlanError.reading_too_large(feature.name, drainage_area)
+    drained[feature.name] = Quantity.units(units)
+  }
+
+  drained
+}
+
+fn needs_drainage_area(feature: Feature, standards: Standards) -> Bool {
+  standards.feature_kinds.get(feature.kind) is some(kind)
+    and kind.siting.any(condition => condition.measurement == drainage_area)
+}
+
 fn source_for(area: Area, standards: Standards, nodes: Map<Text, Size>) -> Source {
   claim if succeeds {
     result.name == area.name and area.sheds(result.runoff, standards)
@@ -305,7 +351,12 @@ fn source_for(area: Area, standards: Standards, nodes: Map<Text, Size>) -> Sourc
   Source { name: area.name, runoff, drains_to: follow_link(area.name, area.drains_to, nodes) }
 }
 
-fn stage_for(feature: Feature, standards: Standards, nodes: Map<Text, Size>) -> Stage {
+fn stage_for(
+  feature: Feature,
+  drained: Quantity?,
+  standards: Standards,
+  nodes: Map<Text, Size>,
+) -> Stage {
   claim if succeeds {
     result.is_for(feature, standards) and result.is_linked_as(feature, nodes)
   }
@@ -317,23 +368,19 @@ fn stage_for(feature: Feature, standards: Standards, nodes: Map<Text, Size>) -> 
     }
   }
 
-  kind = standards.feature_kinds.get(feature.kind)
-    else fail PlanError.unknown_kind(feature.name, feature.kind)
+  kind = kind_of(feature, standards)
   if feature.site.has("max_footprint_m2") { fail PlanError.room_in_site(feature.name) }
   if not feature.fits_room() { fail PlanError.beyond_room(feature.name) }
   if uncountable_reading(feature, kind) is some(measurement) {
     fail PlanError.reading_too_large(feature.name, measurement)
   }
 
-  rating = rate(feature, kind) else fail PlanError.too_large(feature.name)
-  (main_target, overflows_to) = targets(feature, nodes)
+  rating = rate(feature, drained, kind) else fail PlanError.too_large(feature.name)
+  (drains_to, overflows_to) = wet_targets(feature, kind, nodes)
   if rating.is_split and kind.drawdown_hours is not none and not feature.site.has(infiltration) {
     fail PlanError.no_soil_result(feature.name)
   }
 
-  // No water can take the main link of a kind that retains it all, so no credit may either. That
-  // link still counts in `upstream_first`, which refuses circles and puts the features in order.
-  drains_to = if kind.credit.retention_percent == 100 { overflows_to } else { main_target }
   Stage { name: feature.name, kind: feature.kind, rating, drains_to, overflows_to }
 }
 

@@ -104,6 +104,26 @@ test "soil that could take too much to count is refused, under its feature's nam
   expect Network.of(plan, standards) fails :too_large("a")
 }
 
+test "a drainage area that's too large to count is refused only where a condition needs it" {
+  var standards = city()
+  standards.surfaces["pavement"].runoff_coefficient = 0
+  standards.feature_kinds["garden"].siting.push(Condition { measurement: drainage_area, min: 1 })
+  most = paved("field", 9_223_372_036_854_775.807, "garden")
+  var plan = Plan {
+    areas: [most, paved("step", 0.001, "pond")],
+    features: [sited("garden", "garden", 1, "creek", "pond"), sited("pond", "pond", 1, "creek")],
+    outlets: ["creek"],
+  }
+
+  expect Network.of(plan, standards).stages.map(stage => stage.rating.drainage_area_m2)
+    == [some(most.area_m2), none]
+
+  // The reading is named even if those areas also shed too much to count.
+  standards.surfaces["pavement"].runoff_coefficient = each(0, 1)
+  plan.areas[1].drains_to = "garden"
+  expect Network.of(plan, standards) fails :reading_too_large("garden", "drainage_area_m2")
+}
+
 test "a reading that's too large to count is named, even if the soil takes too much as well" {
   var standards = city()
   garden = with_reading(sited("a", "garden", Int.max_value(), "creek"), infiltration, 1)

@@ -1,7 +1,7 @@
 // Decides whether a feature may be where it is, and how much water it can treat there.
 pub module
 
-import ./amounts { Amount }
+import ./amounts { Amount, Quantity }
 import ./names { Name }
 import ./plan { Feature }
 import ./standards { Condition, FeatureKind, Rates, Reading, Standards }
@@ -9,10 +9,11 @@ import ./standards { Condition, FeatureKind, Rates, Reading, Standards }
 // The soil result that says how quickly a feature empties into the ground.
 pub const infiltration = "infiltration_mm_per_hour"
 
-// These readings come from a feature's own figures, and never from its site.
+// These readings come from the plan's own figures, and never from a feature's site.
 pub const footprint = "footprint_m2"
 pub const storage = "storage_liters"
 pub const storage_depth = "storage_depth_mm"
+pub const drainage_area = "drainage_area_m2"
 
 // A siting condition that a feature fails. `measured` is none if the plan has no such reading.
 pub data Violation { condition: Condition, measured: Reading? }
@@ -24,6 +25,8 @@ pub data Rating {
   storage_liters: Amount,
   // What the soil can take in the drawdown time, or none for a kind that doesn't rely on the soil.
   soil_liters: Amount?,
+  // The total of the areas that drain to it, or none if its kind has no condition on that.
+  drainage_area_m2: Quantity?,
   // Its two links name different places, and its kind doesn't retain 100%.
   is_split: Bool,
 } where not is_split or rates.retention_percent < 100
@@ -45,19 +48,22 @@ pub fn Rating.capacity_liters(self) -> Amount {
 }
 
 // Every condition has a reading in its range, and a kind that relies on the soil has a soil result.
-pub spec fn is_well_sited(feature: Feature, kind: FeatureKind) -> Bool {
+// Here and below, `drained` is the feature's drainage area.
+pub spec fn is_well_sited(feature: Feature, drained: Quantity?, kind: FeatureKind) -> Bool {
   is_soil_tested = feature.site.get(infiltration) is some(speed) and speed >= 0
   (kind.drawdown_hours is none or is_soil_tested)
-    and every condition in kind.siting { meets(feature, condition) }
+    and every condition in kind.siting { meets(feature, drained, condition) }
 }
 
-pub spec fn meets(feature: Feature, condition: Condition) -> Bool {
+pub spec fn meets(feature: Feature, drained: Quantity?, condition: Condition) -> Bool {
   if condition.measurement == "footprint_m2" {
     is_within(feature.footprint_m2.units, condition)
   } else if condition.measurement == "storage_liters" {
     is_within(feature.storage_liters * 1000, condition)
   } else if condition.measurement == "storage_depth_mm" {
     is_within(depth_mm(feature) * 1000, condition)
+  } else if condition.measurement == "drainage_area_m2" {
+    drained is some(area) and is_within(area.units, condition)
   } else {
     feature.site.get(condition.measurement) is some(reading) and is_within(reading.units, condition)
   }
@@ -112,7 +118,7 @@ pub spec fn lacks_soil_result(feature: Feature, kind: FeatureKind) -> Bool {
 
 // The rating comes from this feature's readings and size, and from this kind's row of the table.
 pub spec fn Rating.is_for(self, feature: Feature, kind: FeatureKind) -> Bool {
-  @violations.is_empty() == is_well_sited(feature, kind)
+  @violations.is_empty() == is_well_sited(feature, @drainage_area_m2, kind)
     and @rates == kind.credit
     and @is_split == has_two_ways(feature, kind)
     and @storage_liters == feature.storage_liters
@@ -134,8 +140,10 @@ pub spec fn Rating.is_fair_to(self, feature: Feature, standards: Standards) -> B
 }
 
 // Returns none if the soil's intake, or a reading that a condition needs, is too large to count.
-pub fn rate(feature: Feature, kind: FeatureKind) -> Rating? {
-  claim if result is some(rating) { rating.is_for(feature, kind) }
+pub fn rate(feature: Feature, drained: Quantity?, kind: FeatureKind) -> Rating? {
+  claim if result is some(rating) {
+    rating.is_for(feature, kind) and rating.drainage_area_m2 == drained
+  }
 
   // Whatever its site says, a feature that gets any credit covers and stores no more or less than
   // the city allows, and what it stores is within half a millimeter of a depth that the city
@@ -163,10 +171,11 @@ pub fn rate(feature: Feature, kind: FeatureKind) -> Rating? {
   if uncountable_reading(feature, kind) is not none { return none }
 
   var rating = Rating {
-    violations: violations(feature, kind),
+    violations: violations(feature, drained, kind),
     rates: kind.credit,
     storage_liters: feature.storage_liters,
     soil_liters: none,
+    drainage_area_m2: drained,
     is_split: feature.overflows_to is some(target)
       and target != feature.drains_to
       and kind.credit.retention_percent < 100,
@@ -195,32 +204,33 @@ pub fn uncountable_reading(feature: Feature, kind: FeatureKind) -> Name? {
   none
 }
 
-fn violations(feature: Feature, kind: FeatureKind) -> List<Violation> {
+fn violations(feature: Feature, drained: Quantity?, kind: FeatureKind) -> List<Violation> {
   proved require not needs_uncountable(feature, kind)
-  claim result.is_empty() == is_well_sited(feature, kind)
+  claim result.is_empty() == is_well_sited(feature, drained, kind)
 
-  var found = kind.siting.filter_map(condition => violation(feature, condition))
+  var found = kind.siting.filter_map(condition => violation(feature, drained, condition))
   is_soil_reported = found.any(each => each.condition.measurement == infiltration)
   if kind.drawdown_hours is not none and not is_soil_reported {
     soil_test = Condition { measurement: infiltration, min: 0 }
-    if violation(feature, soil_test) is some(untested) { found.push(untested) }
+    if violation(feature, drained, soil_test) is some(untested) { found.push(untested) }
   }
 
   found
 }
 
-fn violation(feature: Feature, condition: Condition) -> Violation? {
-  reading = reading_of(feature, condition.measurement)
+fn violation(feature: Feature, drained: Quantity?, condition: Condition) -> Violation? {
+  reading = reading_of(feature, drained, condition.measurement)
     else return Violation { condition, measured: none }
   is_low = condition.min is some(least) and reading < least
   is_high = condition.max is some(most) and reading > most
   if is_low or is_high { Violation { condition, measured: reading } } else { none }
 }
 
-fn reading_of(feature: Feature, measurement: Str) -> Reading? {
+fn reading_of(feature: Feature, drained: Quantity?, measurement: Str) -> Reading? {
   if measurement == footprint { return Reading.units(feature.footprint_m2.units) }
   if measurement == storage { return storage_of(feature) }
   if measurement == storage_depth { return depth_of(feature) }
+  if measurement == drainage_area { return Reading.units((try drained).units) }
   feature.site.get(measurement)
 }
 

@@ -20,7 +20,7 @@ fn rated(kind: FeatureKind, readings: [(Text, Reading)]) -> Rating {
     drains_to: "creek",
   }
 
-  rate(feature, kind) else panic("these numbers are small")
+  rate(feature, none, kind) else panic("these numbers are small")
 }
 
 test "both ends of a condition's range are allowed" {
@@ -96,13 +96,13 @@ test "a footprint and a depth that are exactly on their bounds meet them, with o
   ])
 
   feature = each(basin(30, 9000), Feature { ..basin(30, 9000), site: Map() })
-  expect rate(feature, kind) is some(rating) and rating.capacity_liters() == 9000
+  expect rate(feature, none, kind) is some(rating) and rating.capacity_liters() == 9000
 }
 
 test "a site can't vouch for a footprint or a depth, and failures keep the conditions' order" {
   deep = Condition { measurement: storage_depth, max: 300 }
   narrow = Condition { measurement: footprint, min: 25 }
-  expect rate(basin(24.999, 9000), pond_with([deep, slope, narrow]))?.violations == [
+  expect rate(basin(24.999, 9000), none, pond_with([deep, slope, narrow]))?.violations == [
     Violation { condition: deep, measured: 360 },
     Violation { condition: slope, measured: none },
     Violation { condition: narrow, measured: 24.999 },
@@ -111,17 +111,18 @@ test "a site can't vouch for a footprint or a depth, and failures keep the condi
 
 test "a depth that's too large to count stops a rating only if a condition needs it" {
   deep = Condition { measurement: storage_depth, min: 1 }
-  expect rate(basin(1, 9_223_372_036_854_775), pond_with([deep]))?.violations == []
+  expect rate(basin(1, 9_223_372_036_854_775), none, pond_with([deep]))?.violations == []
 
   well = each(basin(1, 9_223_372_036_854_776), basin(0.001, Int.max_value()))
-  expect rate(well, pond_with([slope, deep])) is none
-  expect rate(well, pond_with([Condition { measurement: footprint, max: 1 }]))?.violations == []
+  expect rate(well, none, pond_with([slope, deep])) is none
+  expect rate(well, none, pond_with([Condition { measurement: footprint, max: 1 }]))?.violations
+    == []
 }
 
 test "a storage is judged to the liter, up to the largest that can be counted" {
   small = Condition { measurement: storage, max: 5000 }
-  expect rate(basin(1, 5000), pond_with([small]))?.violations == []
-  expect rate(basin(1, 9_223_372_036_854_775), pond_with([small]))?.violations
+  expect rate(basin(1, 5000), none, pond_with([small]))?.violations == []
+  expect rate(basin(1, 9_223_372_036_854_775), none, pond_with([small]))?.violations
     == [Violation { condition: small, measured: 9_223_372_036_854_775 }]
-  expect rate(basin(1, 9_223_372_036_854_776), pond_with([small])) is none
+  expect rate(basin(1, 9_223_372_036_854_776), none, pond_with([small])) is none
 }

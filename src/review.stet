@@ -77,7 +77,8 @@ pub fn Review.of(plan: Plan, standards: Standards) -> Review fails PlanError {
     every feature in plan.features {
       every found in result.features {
         if found.name == feature.name and found.treatment.kept != Load {} {
-          standards.feature_kinds.get(feature.kind) is some(kind) and is_well_sited(feature, kind)
+          standards.feature_kinds.get(feature.kind) is some(kind)
+            and is_well_sited(feature, found.rating.drainage_area_m2, kind)
         }
       }
     }

@@ -6,7 +6,7 @@ import ./standards { Positive }
 fn draft_of(areas: List<Area>, features: List<Feature>) -> Draft {
   standards = city()
   network = Network.of(Plan { areas, features, outlets: ["creek", "sewer", "lake"] }, standards)
-  sizes = features.map(feature => Sizes.of(feature, standards.feature_kinds[feature.kind]))
+  sizes = features.map(feature => Sizes.of(feature, none, standards.feature_kinds[feature.kind]))
   Draft.as_drawn(network, sizes, standards.required)
 }
 

@@ -5,18 +5,22 @@ import ./standards { Condition, Reading }
 
 fn pond(footprint_m2: Positive, storage_liters: Amount, room: Room? = none) -> Sizes {
   drawn = sited("a", "pond", storage_liters, "creek")
-  Sizes.of(Feature { ..drawn, footprint_m2, max_footprint_m2: room }, city().feature_kinds["pond"])
+  Sizes.of(
+    Feature { ..drawn, footprint_m2, max_footprint_m2: room },
+    none,
+    city().feature_kinds["pond"],
+  )
 }
 
 // The garden has 10 m2, and stores 1,000 L.
 fn garden(mm_per_hour: Reading, hours: Amount) -> Sizes {
   var drawn = sited("a", "garden", 1000, "creek")
   drawn.site[infiltration] = mm_per_hour
-  Sizes.of(drawn, FeatureKind { ..city().feature_kinds["garden"], drawdown_hours: hours })
+  Sizes.of(drawn, none, FeatureKind { ..city().feature_kinds["garden"], drawdown_hours: hours })
 }
 
 fn Sizes.under(self, siting: List<Condition>) -> Sizes {
-  Sizes.of(@drawn, FeatureKind { ..@kind, siting })
+  Sizes.of(@drawn, none, FeatureKind { ..@kind, siting })
 }
 
 fn Sizes.size_at(self, step: Amount) -> (Positive, Amount) {
@@ -55,7 +59,7 @@ test "a feature stops at the last tenth that's in its room" {
 
 test "a feature that treats nothing at any size stays as drawn" {
   drawn = sited("a", "pond", 100, "creek")
-  expect Sizes.of(badly_sited(drawn), city().feature_kinds["pond"]).largest == 0
+  expect Sizes.of(badly_sited(drawn), none, city().feature_kinds["pond"]).largest == 0
   expect pond(10, 0).largest == 0
   expect garden(0, 24).largest == 0
   expect garden(25, 0).largest == 0

@@ -23,15 +23,19 @@ pub data Sizing {
 pub data Enlargement { drawn: Feature, proposed: Feature }
 
 // Well-sited features may have been enlarged, to sizes at which they're still well sited, and
-// nothing else has changed.
-pub spec fn is_resized(proposal: Plan, plan: Plan, standards: Standards) -> Bool {
+// nothing else has changed. Their drainage areas are those in the review of the plan as drawn.
+pub spec fn is_resized(proposal: Plan, plan: Plan, as_drawn: Review, standards: Standards) -> Bool {
   identical(proposal, Plan { ..plan, features: proposal.features })
     and proposal.features.size == plan.features.size
     and every index, drawn in plan.features {
       proposed = proposal.features[index]
       may_grow = standards.feature_kinds.get(drawn.kind) is some(kind)
-        and is_well_sited(drawn, kind)
-        and is_well_sited(proposed, kind)
+        and any found in as_drawn.features {
+          found.name == drawn.name
+            and is_well_sited(drawn, found.rating.drainage_area_m2, kind)
+            and is_well_sited(proposed, found.rating.drainage_area_m2, kind)
+        }
+
       identical(proposed, drawn) or (may_grow and proposed.is_enlarged_from(drawn))
     }
 }
@@ -48,7 +52,13 @@ pub spec fn lists_changes(listed: [Enlargement], before: [Feature], after: [Feat
 
 // Fails just as `Review.of` does, if the plan can't be reviewed.
 pub fn Sizing.of(plan: Plan, standards: Standards) -> Sizing fails PlanError {
-  claim if succeeds { is_resized(result.plan, plan, standards) }
+  claim if succeeds {
+    any Review.of(reviewed, applied) returned as_drawn {
+      identical(reviewed, plan)
+        and identical(applied, standards)
+        and is_resized(result.plan, plan, as_drawn, standards)
+    }
+  }
 
   // The verdicts are those that the proposed plan gets from an ordinary review.
   claim if succeeds { is_review_of(result.review, result.plan, standards) }
@@ -71,7 +81,10 @@ pub fn Sizing.of(plan: Plan, standards: Standards) -> Sizing fails PlanError {
 
   drawn = Review.of(plan, standards)
   network = Network.of(plan, standards) catch _ { panic("a plan that has a review has a network") }
-  sizes = plan.features.map(feature => Sizes.of(feature, standards.feature_kinds[feature.kind]))
+  drained = Map.of(drawn.features, found => (found.name, found.rating.drainage_area_m2))
+  sizes = plan.features.map(
+    feature => Sizes.of(feature, drained[feature.name], standards.feature_kinds[feature.kind])
+  )
 
   var draft = Draft.as_drawn(network, sizes, standards.required)
   passed = draft.verdicts()

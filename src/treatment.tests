@@ -8,6 +8,7 @@ const swale = Rating {
   rates: Rates { retention_percent: 40, sediment_removal_percent: 50 },
   storage_liters: 1000,
   soil_liters: none,
+  drainage_area_m2: none,
   is_split: false,
 }
 

@@ -1,0 +1,47 @@
+// Totals the areas that drain to each node, counting each once however many ways lead there.
+
+// A feature whose links lead to different nodes, and the area that has come to it undivided.
+type Fork { node: Size, area: i128 }
+
+// A set of this many forks fits in a byte.
+const batch_size = 8
+
+// `direct` is the area that drains straight to each node. `links` has the two nodes that each
+// feature drains to, which both come after its own.
+internal fn total_areas(direct: [i128], links: [(Size, Size)]) -> List<i128> {
+  // Until an area comes to a fork, it has only one way to go, and can't be counted twice.
+  var totals = copy direct, forks = List<Fork>()
+  for node, (main, overflow) in links {
+    if main == overflow {
+      totals[main] += totals[node]
+    } else if totals[node] > 0 {
+      forks.push(Fork { node, area: totals[node] })
+    }
+  }
+
+  for batch in forks.chunks(batch_size) { add_below(edit totals, batch, links) }
+  totals
+}
+
+// Adds each fork's area to every node below it, in one pass for all of them.
+fn add_below(edit totals: [i128], forks: [Fork], links: [(Size, Size)]) {
+  // For each node, the set of forks above it, with a bit for each. And for each set, its area.
+  var above = List.filled(totals.size, u8(0)), areas: List<i128> = [0]
+  for bit, fork in forks {
+    pass_down(edit above, links[fork.node], u8(1 << bit))
+    areas += areas.map(area => area + fork.area)
+  }
+
+  for node in forks[0].node..totals.size {
+    set = above[node]
+    if set == 0 { continue }
+
+    totals[node] += areas[set]
+    if node < links.size { pass_down(edit above, links[node], set) }
+  }
+}
+
+fn pass_down(edit above: [u8], targets: (Size, Size), set: u8) {
+  above[targets.0] |= set
+  above[targets.1] |= set
+}
