@@ -919,3 +919,47 @@ test "sizing stops at the city's largest storage, and shows what that leaves" wi
     """
   expect_run("--size city plan", city, lot_above(garden), CommandResult { exit_code: 1, stdout })
 }
+
+test "a garden is enlarged alone if the swale that spills to it is too weak" with scenarios {
+  plan = Plan {
+    areas: [paved("lot", 800, "swale")],
+    features: [
+      typical("swale", "swale", 1500, "creek", overflows_to: "garden"),
+      typical("garden", "rain garden", 6000, "creek"),
+    ],
+    outlets: ["creek"],
+  }
+
+  stdout = """
+    Plan: FAIL (outlets passing: 0 of 1)
+    Runoff 18,000 L = retained 5,400 L + discharged 12,600 L
+
+    Area  Runoff L  Sediment mg
+    lot     18,000    2,700,000
+
+    Feature  Inflow L  Retained L  Released L  Bypassed L  Inflow mg  Removed mg
+    swale      18,000         600         900      16,500  2,700,000     157,500
+    garden     16,500       4,800       1,200      10,500  2,475,000     855,000
+
+    swale (swale) receives 18,000 L, but it stores 1,500 L and its soil takes 3,000 L
+    garden (rain garden) receives 16,500 L, but it stores 6,000 L and its soil takes 12,000 L
+
+    Outlet creek: FAIL
+                      Runoff       Kept  Discharged  Must keep
+      water L         18,000      5,400      12,600      9,000
+      sediment mg  2,700,000  1,012,500   1,687,500  2,160,000
+      Water retention is 3,600 L short:
+        swale is undersized, and lets 16,500 L through
+        garden is undersized, and lets 10,500 L through
+        swale is of a kind that earns too little credit, and lets 900 L through
+      Sediment removal is 1,147,500 mg short:
+        swale is undersized, and lets 2,475,000 mg through
+        garden is undersized, and lets 1,575,000 mg through
+        swale is of a kind that earns too little credit, and lets 67,500 mg through
+
+    Sizing: PASS (outlets passing: 1 of 1)
+      Enlarge garden from 20 m2 and 6,000 L to 46.9 m2 and 14,070 L
+
+    """
+  expect_run("--size city plan", town(), plan, CommandResult { exit_code: 1, stdout })
+}
