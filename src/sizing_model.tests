@@ -6,7 +6,7 @@ import ./names { Name }
 import ./plan { Area, Feature, Plan, Room }
 import ./rating { infiltration }
 import ./review { FeatureReview, Review }
-import ./samples { badly_sited, paved, rates, sited }
+import ./samples { badly_sited, paved, rates, sited, with_reading }
 import ./sizing { Sizing }
 import ./sketches { Sketch }
 import ./standards { Condition, FeatureKind, Positive, Reading, Standards }
@@ -163,13 +163,45 @@ fn cut_back(plan: Plan, full: Plan, city: Standards) -> Plan? {
   }
 }
 
-fn compare_with_model(plan: Plan, city: Standards) {
-  full = harmless_full_size(plan, city)
-  is_gain = not passes_all(verdicts(full, city), plan, city)
-  var proposal = plan
-  if is_gain { proposal = cut_back(plan, full, city) else return }
+// Returns the split features whose kind some shortfall blames.
+fn weak_splits(full: Plan, city: Standards) -> List<Name> {
+  causes = Review.of(full, city).outlets
+    .flat_map(outlet => outlet.shortfalls)
+    .flat_map(each => each.causes)
+  full.features
+    .filter(feature => {
+      (feature.overflows_to else feature.drains_to) != feature.drains_to
+        and city.feature_kinds[feature.kind].credit.retention_percent != 100
+        and causes.any(cause => cause.name == feature.name and cause.reason == :weak_treatment)
+    })
+    .map(feature => feature.name)
+}
 
+// Whether the one plan passes every outlet that the other does, and another too.
+fn is_better(plan: Plan, other: Plan, city: Standards) -> Bool {
+  passes_all(verdicts(other, city), plan, city) and verdicts(plan, city) != verdicts(other, city)
+}
+
+fn proposal_from(plan: Plan, full: Plan, city: Standards) -> Plan? {
+  if is_better(full, plan, city) { cut_back(plan, full, city) } else { plan }
+}
+
+fn compare_with_model(plan: Plan, city: Standards) {
   sizing = Sizing.of(plan, city)
+  var full = harmless_full_size(plan, city)
+  expect passes_all(verdicts(full, city), sizing.plan, city)
+
+  second = harmless_full_size(plan, city, weak_splits(full, city))
+  var proposal = proposal_from(plan, full, city) else return
+  if is_better(second, full, city) {
+    expect passes_all(verdicts(proposal, city), sizing.plan, city)
+    other = proposal_from(plan, second, city) else return
+    if passes_all(verdicts(proposal, city), other, city) {
+      full = second
+      proposal = other
+    }
+  }
+
   expect sizing.plan == proposal
 
   failing =
@@ -236,6 +268,62 @@ test "small plans are sized as the model sizes them" (seed: u32) {
     check_rules(plan, city)
     compare_with_model(plan, city)
   }
+}
+
+// Adds a small swale or pond that spills to a better feature, and a lot that's too much for both.
+fn with_weak_split(edit rng: random.Rng, take plan: Plan) -> Plan {
+  nodes = plan.features.map(each => each.name) + plan.outlets
+  weak = sited("weak", pick(edit rng, ["swale", "pond"]), 20, pick(edit rng, nodes), "strong")
+  below = if rng.below(3) > 0 { weak.drains_to } else { pick(edit rng, nodes) }
+  strong = with_reading(
+    sited("strong", pick(edit rng, ["garden", "cistern"]), 50, below),
+    infiltration,
+    500,
+  )
+  top = sited("top", pick(edit rng, ["cistern", "vault"]), 20, "weak", pick(edit rng, [
+    none,
+    some(pick(edit rng, nodes)),
+  ]))
+  plan.features += [weak, strong, top].map(each => Feature { ..each, footprint_m2: 0.1 })
+  plan.areas.push(paved("yard", 30, pick(edit rng, ["weak", "weak", "top"])))
+  plan
+}
+
+test "so are those in which a weak feature spills to a better one" (seed: u32) {
+  var rng = random.new(seed)
+  for _ in 0..2 {
+    (plain_plan, city) = (small_plan(edit rng), small_city(edit rng))
+    plan = with_weak_split(edit rng, plain_plan)
+    check_rules(plan, city)
+    compare_with_model(plan, city)
+  }
+}
+
+// Cutting back from the first full size returns the spiller to its drawn size, so that the creek
+// passes after all. The second full size passes the lake, but only with a larger spiller.
+test "the second try doesn't lose an outlet that the first passes only once it's cut back" {
+  areas: List<Area> = [
+    paved("yard", 10, "fork"),
+    paved("lot", 10, "spiller"),
+    paved("road", 12, "creek"),
+    paved("field", 10, "pond"),
+    paved("street", 9, "lake"),
+  ]
+
+  features: List<Feature> = [
+    sited("fork", "garden", 10, "creek", "sewer"),
+    sited("spiller", "garden", 10, "lake", "tank"),
+    sited("tank", "cistern", 90, "creek"),
+    sited("pond", "pond", 10, "lake", "garden"),
+    sited("garden", "garden", 90, "lake"),
+  ]
+
+  plan = Plan { areas, features, outlets: ["creek", "sewer", "lake"] }
+  city = samples.city(rates(50, 0))
+  expect verdicts(harmless_full_size(plan, city), city) == [false, true, false]
+  expect verdicts(harmless_full_size(plan, city, ["pond"]), city) == [false, true, true]
+  expect verdicts(Sizing.of(plan, city).plan, city) == [true, true, false]
+  compare_with_model(plan, city)
 }
 
 // Each limit is near one feature's own figures, so that it's likely to decide some size.
