@@ -1,6 +1,7 @@
 # Notes
 
 ## Open questions
+- Should the second try be dropped if it loses an outlet that the first passes only once it's cut back? The owner's test compares the two full sizes, and would use it. But rule 15 says that no such outlet is lost, so the program keeps the first proposal there. It's rare, and src/sizing_model.tests has such a plan.
 - Should sizing enlarge a feature whose only fault is a footprint under the city's `min`? A larger one would be well sited, but rule 10 lets only well-sited features grow. So it stays as drawn, and the report says what footprint it needs.
 - Is it right that sizing never proposes a size that fails a condition on footprint or depth? The owner's rules for sizing are older than those readings, and "the largest in its room" could now earn no credit. So the program stops at the city's largest footprint, and passes over a size whose rounded storage leaves it under the city's least depth.
 
@@ -19,6 +20,7 @@
 12. The exit code is the verdict on the plan as drawn, whatever sizing proposes.
 13. A condition on footprint, depth, storage or drainage area is judged by the plan's own figures, whatever a `site` says, and no proposed size breaks one.
 14. If the city names none of those readings, they change no answer.
+15. Sizing's second try never loses an outlet that the first would pass.
 
 ## Other rules
 SPEC.md gives no formulas. The owner has settled these:
@@ -41,7 +43,9 @@ SPEC.md gives no formulas. The owner has settled these:
 - A feature grows at its drawn depth. Its new footprint is a multiple of 0.1 m2, above the drawn one, and its storage grows in proportion, rounded down. The readings in its `site` stay.
 - `max_footprint_m2` is a feature's room. A plan is refused, naming the feature, if that's less than its footprint, or if its `site` has a reading of that name. The room changes nothing else in a review. A size too large to count is also beyond its room.
 - Sizing first finds full size. From upstream down, each feature that overflows takes the smallest size that treats all that now reaches it, or else the largest in its room. One that treats nothing at any size stays as drawn.
-- If full size fails an outlet that passed as drawn, every feature that drains to it is held as drawn, and full size is worked out again. If no failing outlet then passes, nothing is proposed.
+- If full size fails an outlet that passed as drawn, every feature that drains to it is held as drawn, and full size is worked out again.
+- If any shortfall at full size blames the kind of a split feature, full size is worked out once more, with all such features held as drawn, again doing no harm. That's used instead if every outlet that passed at the first full size still passes, and another does too. Cutting back and the sections at full size then follow from it. There's no third try.
+- If no failing outlet passes at full size, nothing is proposed.
 - Otherwise each enlarged feature is cut back as far as it can go while every outlet that passed at full size still passes. The one that gained the most footprint goes first, ties go in the plan's order, and that repeats until nothing changes. Where passing comes and goes with size, any size will do if the next smaller one fails.
 - An outlet that fails with the proposed sizes is reported as it is at full size.
 - Sizing an ordinary plan of 200 features should take seconds at most. Cutting back keeps its order, with no short cut, even where two features can only shrink by turns and it takes longer.
@@ -65,4 +69,5 @@ These are the program's own choices:
 - A reading is too large to count if it doesn't fit in 64 bits in thousandths. Any condition on it in the feature's kind needs it, even one with only a `min`, or where another condition fails. If several are too large, the refusal names one.
 - A feature's sizes are only those at which it's still well sited, by that size's own footprint, storage and depth. "Smallest", "largest" and "next smaller" all choose among those.
 - In holding features as drawn, one that retains 100% drains only where its overflow goes. Any other drains down both links, even one that carries nothing in this storm. All the outlets that one full size harms are dealt with together.
+- The second try holds only the blamed features, and not those above them. What the first try held to avoid harm may grow again, unless it still does harm.
 - An outlet that fails at full size, but passes once features are cut back, counts as passing and has no section at full size.

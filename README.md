@@ -73,8 +73,9 @@ A feature grows at its drawn depth, to a multiple of 0.1 m2 that's within its ro
 
 1. **Full size.** From upstream down, each feature that overflows takes the smallest size that treats all that now reaches it, or else the largest that its room allows. It stays as drawn if it's badly sited, has no storage, or its soil takes nothing.
 2. **No harm.** If that fails an outlet that passed as drawn, every feature that drains to the outlet is held as drawn, and full size is worked out again.
-3. **No gain.** If no failing outlet passes at full size, nothing is proposed.
-4. **Cutting back.** Otherwise each enlarged feature is cut back as far as it can go while every outlet that passed at full size still passes. The one that gained the most footprint goes first, ties go in the plan's order, and that's repeated until nothing changes.
+3. **Second try.** If a shortfall at full size blames the kind of a split feature, steps 1 and 2 are done once more, with all such features held as drawn. That becomes full size if it passes every outlet that the first did, and another too. It's dropped if its proposal would fail an outlet that the first one's passes.
+4. **No gain.** If no failing outlet passes at full size, nothing is proposed.
+5. **Cutting back.** Otherwise each enlarged feature is cut back as far as it can go while every outlet that passed at full size still passes. The one that gained the most footprint goes first, ties go in the plan's order, and that's repeated until nothing changes.
 
 ## Limits
 
@@ -84,7 +85,7 @@ A feature grows at its drawn depth, to a multiple of 0.1 m2 that's within its ro
 - Every outlet lists all of its causes, so a very long series with many outlets makes a very large report. 2,000 undersized ponds in a series, each with its own outlet, make 100 MB.
 - Totalling drainage areas takes longer the more features are split. With 50,000 of them in one braid, it takes about a second.
 - A proposal isn't always the least total footprint. Where passing comes and goes with size, even by rounding, a feature may stop at any size whose next smaller one fails.
-- Where overflow goes another way than treated water, other sizes may pass though full size fails.
+- Where overflow goes another way than treated water, other sizes may pass though both tries at full size fail. There's no third try, so sizing can miss a cure below two weak features that spill one into the other.
 - A larger feature's setbacks and other `site` readings need checking again. Sizing takes them to be unchanged.
 - Sizing doesn't mend siting. A feature that's too small, too deep or too shallow for the city stays as drawn, even if another size would be allowed.
 - Sizing 200 features usually takes under a second, and a series of 2,000 takes about two. It can take far longer if two features each spill to the other's outlet, and those outlets only just pass, since the two are then cut back by turns, a little at a time. With outlets that have 2 L to spare, a plan of 200 such features takes under a second if the ponds serve lots of 1,000 m2, and over 20 s if they serve 100,000 m2. One such pair of small ponds, beside a series of 196 features, takes about 15 s.
@@ -163,7 +164,7 @@ Besides the gaps named above, these are only tested:
 - That nothing is blamed above a feature that makes up for it, and that a kind is blamed only if it really earns too little credit.
 - Which conditions are listed for a badly sited feature, and the readings shown with them.
 - That a feature's room changes nothing else in a review.
-- That sizing follows its four steps, that nothing is oversized, and which outlets are shown at full size.
+- That sizing follows its five steps, that the second try loses no outlet, that nothing is oversized, and which outlets are shown at full size.
 
 Every run checks that no sum overflows, that the features are in order from upstream down, and that sizing never tries a size past a feature's largest. The program would crash if one of those checks failed.
 

@@ -11,6 +11,8 @@ import ./standards { Rates }
 internal type Draft {
   flows: Flows,
   required: Rates,
+  // The verdicts on the plan as drawn.
+  pub readonly passed: List<Bool> = [],
   // These three have an item for each feature, by its index.
   sizes: List<Sizes>,
   nodes: List<Size>,
@@ -21,18 +23,30 @@ internal fn Draft.as_drawn(network: Network, sizes: [Sizes], required: Rates) ->
   var by_name = Map<Text, Size>()
   for node, stage in network.stages { by_name[stage.name] = node }
 
-  Draft {
+  var draft = Draft {
     flows: Flows.of(network),
     required,
     sizes,
     nodes: sizes.map(each => by_name[each.drawn.name]),
     steps: List.filled(sizes.size, Amount(0)),
   }
+
+  draft.passed = draft.verdicts()
+  draft
 }
 
 // Whether each outlet passes, in the plan's order.
 internal fn Draft.verdicts(self) -> List<Bool> {
   @flows.arrivals[@flows.stages.size..].map(discharge => is_passing(discharge, @required))
+}
+
+// Whether every outlet passes that does so in these verdicts.
+internal fn Draft.passes_all(self, goals: [Bool]) -> Bool {
+  for outlet, passes in @verdicts() {
+    if goals[outlet] and not passes { return false }
+  }
+
+  true
 }
 
 // `reach` has to be this feature's.
@@ -41,9 +55,9 @@ fn Draft.resize(edit self, index: Size, reach: Reach, step: Amount) {
   @flows.rerate(reach, @sizes[index].rating_at(step))
 }
 
-// Takes the features to full size, apart from those that drain to an outlet that this would harm.
-internal fn Draft.enlarge(edit self) {
-  passed = @verdicts()
+// Takes the features to full size, whatever size they have now. Those that are named are as drawn,
+// and so are those that drain to an outlet that this would harm.
+internal fn Draft.enlarge(edit self, left_out: Set<Text> = Set()) {
   upstream_first = List.filled_by(@steps.size, index => index).sorted_by(index => @nodes[index])
   var is_held = List.filled(@flows.arrivals.size, false)
 
@@ -52,13 +66,14 @@ internal fn Draft.enlarge(edit self) {
     for index in upstream_first {
       node = @nodes[index]
       inflow = @flows.arrivals[node].load
-      step = if is_held[node] { 0 } else { @sizes[index].step_to_treat(inflow.liters) }
+      is_as_drawn = is_held[node] or left_out.has(@flows.stages[node].name)
+      step = if is_as_drawn { 0 } else { @sizes[index].step_to_treat(inflow.liters) }
       if step != @steps[index] { @resize(index, @flows.reach(node), step) }
     }
 
     var is_harmed = false
     for outlet, passes in @verdicts() {
-      if passed[outlet] and not passes {
+      if @passed[outlet] and not passes {
         is_held[@flows.stages.size + outlet] = true
         is_harmed = true
       }
@@ -67,6 +82,16 @@ internal fn Draft.enlarge(edit self) {
     if not is_harmed { return }
     hold_upstream(edit is_held, @flows.stages)
   }
+}
+
+// Returns the full size with these features left as drawn, if that passes every outlet that passes
+// now, and another too.
+internal fn Draft.better_without(self, left_out: Set<Text>) -> Draft? {
+  if left_out.is_empty() { return none }
+
+  var second = copy self
+  second.enlarge(left_out)
+  if second.passes_all(@verdicts()) and second.verdicts() != @verdicts() { second } else { none }
 }
 
 // Holds every feature that drains to a node that's held, in the sense of `is_catchment`. The

@@ -87,15 +87,26 @@ pub fn Sizing.of(plan: Plan, standards: Standards) -> Sizing fails PlanError {
   )
 
   var draft = Draft.as_drawn(network, sizes, standards.required)
-  passed = draft.verdicts()
   draft.enlarge()
-  at_full_size = review_again(resized(plan, sizes, draft.steps), standards)
+  var at_full_size = review_again(resized(plan, sizes, draft.steps), standards)
+  var second_try = draft.better_without(weak_splits(at_full_size))
 
   // No outlet was harmed, so any verdict that has changed is a gain.
   var proposal = plan
-  if draft.verdicts() != passed {
+  if draft.verdicts() != draft.passed {
     draft.cut_back()
     proposal = resized(plan, sizes, draft.steps)
+  }
+
+  if edit second_try is some(second) {
+    full_size = resized(plan, sizes, second.steps)
+    second.cut_back()
+
+    // An outlet that failed at the first full size may have passed once that was cut back.
+    if second.passes_all(draft.verdicts()) {
+      at_full_size = review_again(full_size, standards)
+      proposal = resized(plan, sizes, second.steps)
+    }
   }
 
   // The search judges outlets by flows of its own, so a real review has the last word.
@@ -108,6 +119,23 @@ pub fn Sizing.of(plan: Plan, standards: Standards) -> Sizing fails PlanError {
     enlargements: enlargements(plan.features, proposal.features),
     unsolved: unsolved(review, at_full_size),
   }
+}
+
+// Returns the split features whose kind some shortfall blames. Enlarging one of those may take
+// water from a better feature on its overflow link.
+fn weak_splits(review: Review) -> Set<Text> {
+  var blamed = Set<Text>()
+  for outlet in review.outlets {
+    for shortfall in outlet.shortfalls {
+      for cause in shortfall.causes {
+        if cause.reason == :weak_treatment { blamed.add(cause.name) }
+      }
+    }
+  }
+
+  splits =
+    review.features.filter_map(each => if each.rating.is_split { Text(each.name) } else { none })
+  blamed.intersection(Set.of(splits))
 }
 
 fn is_harmless(before: Review, after: Review) -> Bool {

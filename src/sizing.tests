@@ -86,6 +86,50 @@ test "an outlet that fails at full size, and passes once that's cut back, isn't 
   expect sizing.review.passes() and sizing.unsolved == []
 }
 
+// At full size the swale takes the whole lot, and is too weak for it.
+fn swale_above_garden() -> List<Feature> {
+  [sited("swale", "swale", 100, "creek", "garden"), sited("garden", "garden", 100, "creek")]
+}
+
+test "the second try leaves only the weak feature as drawn, and not those above it" {
+  areas: List<Area> = [paved("lot", 100, "tank")]
+  var features = [sited("tank", "cistern", 100, "swale")] + swale_above_garden()
+  features[0].max_footprint_m2 = 15
+  features[2].max_footprint_m2 = 39
+  sizing = sizing_of(areas, features, city(rates(50, 0)))
+  expect sizing.footprints() == [15, 10, 38.7] and sizing.review.passes()
+}
+
+test "the sections at full size come from the second try only if it's used" {
+  lot = paved("lot", 100, "swale")
+  var features = swale_above_garden()
+  features.push(sited("pond", "pond", 100, "sewer", "last"))
+  features.push(Feature { ..sited("last", "garden", 100, "sewer"), max_footprint_m2: 20 })
+  yard = paved("yard", 100, "pond")
+
+  used = sizing_of([lot, yard], features, city(rates(50, 0)))
+  expect used.unsolved.map(outlet => (outlet.name, outlet.kept.liters)) == [("sewer", 160)]
+
+  no_gain = sizing_of([yard], features, city(rates(50, 0)))
+  expect no_gain.unsolved.map(outlet => (outlet.name, outlet.kept.liters)) == [("sewer", 0)]
+}
+
+test "the second try isn't used if it fails an outlet that the first passes" {
+  // The sewer passes only if the fork grows enough to spill nothing there, and the fork is weak
+  // too.
+  features = swale_above_garden() + [sited("fork", "swale", 100, "creek", "sewer")]
+  areas: List<Area> = [paved("lot", 100, "swale"), paved("yard", 50, "fork")]
+  sizing = sizing_of(areas, features, city(rates(50, 0)))
+  expect sizing.review.outlets.map(outlet => outlet.passes()) == [false, true]
+}
+
+test "there's no third try" {
+  // The second swale gets water only once the first is left as drawn, and then takes it all.
+  features = [sited("first", "swale", 100, "creek", "swale")] + swale_above_garden()
+  sizing = sizing_of([paved("lot", 100, "first")], features, city(rates(50, 0)))
+  expect sizing.enlargements == [] and not sizing.review.passes()
+}
+
 test "cutting back is repeated until nothing changes" {
   // Each vault sends its own outlet more, and the other one less, as it grows. Both outlets
   // pass while the vaults are within 21 L of each other, so they can only shrink by turns.
