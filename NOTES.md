@@ -2,8 +2,6 @@
 
 ## Open questions
 - Should the second try be dropped if it loses an outlet that the first passes only once it's cut back? The owner's test compares the two full sizes, and would use it. But rule 15 says that no such outlet is lost, so the program keeps the first proposal there. It's rare, and src/sizing_model.tests has such a plan.
-- Should sizing enlarge a feature whose only fault is a footprint under the city's `min`? A larger one would be well sited, but rule 10 lets only well-sited features grow. So it stays as drawn, and the report says what footprint it needs.
-- Is it right that sizing never proposes a size that fails a condition on footprint or depth? The owner's rules for sizing are older than those readings, and "the largest in its room" could now earn no credit. So the program stops at the city's largest footprint, and passes over a size whose rounded storage leaves it under the city's least depth.
 
 ## Rules that must always hold
 1. Water retained and water discharged add up exactly to the runoff, in whole liters. Sediment adds up too, in whole milligrams. The outlets are credited just once with what the features keep.
@@ -37,10 +35,11 @@ SPEC.md gives no formulas. The owner has settled these:
 - Every feature has four readings that come from the plan: `footprint_m2`, `storage_liters`, `storage_depth_mm` and `drainage_area_m2`. They're judged and reported like any other, and a `site` reading of the same name is ignored.
 - Its depth is its storage ÷ its footprint, to the nearest millimeter, with halves going up.
 - Its drainage area totals the areas from which any chain of links leads to it, each counted once, even if no water flows. A dry main link doesn't count.
-- Sizing stops at the city's limit on storage.
 - If a condition needs a reading from the plan that's too large to count, the plan is refused, naming the feature and that reading.
 - Names have no limits but those below, and a report's size has none.
 - A feature grows at its drawn depth. Its new footprint is a multiple of 0.1 m2, above the drawn one, and its storage grows in proportion, rounded down. The readings in its `site` stay.
+- A feature's sizes are only those at which it's still well sited, by that size's own footprint, storage and depth. So it stops at the city's largest footprint or storage. "Smallest", "largest" and "next smaller" all choose among those sizes.
+- A badly sited feature stays as drawn, even if its only fault is being too small.
 - `max_footprint_m2` is a feature's room. A plan is refused, naming the feature, if that's less than its footprint, or if its `site` has a reading of that name. The room changes nothing else in a review. A size too large to count is also beyond its room.
 - Sizing first finds full size. From upstream down, each feature that overflows takes the smallest size that treats all that now reaches it, or else the largest in its room. One that treats nothing at any size stays as drawn.
 - If full size fails an outlet that passed as drawn, every feature that drains to it is held as drawn, and full size is worked out again.
@@ -67,7 +66,6 @@ These are the program's own choices:
 - A room of zero or less is refused under the feature's name, like any other that's too small.
 - A size is too large to count if its footprint in thousandths, its storage or what its soil takes doesn't fit in 64 bits, or if a reading that a condition needs is too large to count.
 - A reading is too large to count if it doesn't fit in 64 bits in thousandths. Any condition on it in the feature's kind needs it, even one with only a `min`, or where another condition fails. If several are too large, the refusal names one.
-- A feature's sizes are only those at which it's still well sited, by that size's own footprint, storage and depth. "Smallest", "largest" and "next smaller" all choose among those.
 - In holding features as drawn, one that retains 100% drains only where its overflow goes. Any other drains down both links, even one that carries nothing in this storm. All the outlets that one full size harms are dealt with together.
 - The second try holds only the blamed features, and not those above them. What the first try held to avoid harm may grow again, unless it still does harm.
 - An outlet that fails at full size, but passes once features are cut back, counts as passing and has no section at full size.

@@ -81,14 +81,18 @@ A feature grows at its drawn depth, to a multiple of 0.1 m2 that's within its ro
 
 - Amounts are whole, so roundings add up in a plan that's cut into very small parts. Areas that each shed under half a liter count as nothing, and 500 one-liter swales rated at 40% retain 500 L where one 500 L swale retains 200.
 - Where water divides, its credit is rounded too, so an outlet that meets its requirement exactly can come out slightly short.
+- Credit can still reach an outlet that gets only untreated runoff, and pass it. Credit that comes to a split feature with no water takes its main link, even if the feature holds just a liter and the rest would have overflowed elsewhere. A kind that retains 99.99% is credited down its main link too, even when it releases nothing.
 - Names are printed as the applicant wrote them, and an outlet can be named `creek: PASS`. A script should trust the exit code, and not search the report.
 - Every outlet lists all of its causes, so a very long series with many outlets makes a very large report. 2,000 undersized ponds in a series, each with its own outlet, make 100 MB.
 - Totalling drainage areas takes longer the more features are split. With 50,000 of them in one braid, it takes about a second.
 - A proposal isn't always the least total footprint. Where passing comes and goes with size, even by rounding, a feature may stop at any size whose next smaller one fails.
 - Where overflow goes another way than treated water, other sizes may pass though both tries at full size fail. There's no third try, so sizing can miss a cure below two weak features that spill one into the other.
+- A split feature is called undersized when its overflow falls short, even if enlarging it would take water from a better feature and fail the outlet.
+- A feature that sizing holds as drawn may still be called undersized at full size. Nothing says that it was held, or why.
 - A larger feature's setbacks and other `site` readings need checking again. Sizing takes them to be unchanged.
-- Sizing doesn't mend siting. A feature that's too small, too deep or too shallow for the city stays as drawn, even if another size would be allowed.
-- Sizing 200 features usually takes under a second, and a series of 2,000 takes about two. It can take far longer if two features each spill to the other's outlet, and those outlets only just pass, since the two are then cut back by turns, a little at a time. With outlets that have 2 L to spare, a plan of 200 such features takes under a second if the ponds serve lots of 1,000 m2, and over 20 s if they serve 100,000 m2. One such pair of small ponds, beside a series of 196 features, takes about 15 s.
+- Sizing doesn't mend siting. A feature that's too small, too deep or too shallow for the city stays as drawn, even if another size would be allowed. The report says what it needs.
+- Sizing never proposes a size that fails a condition, even if there's room for it. So a city's least depth can make a proposal up to 1.9 m2 larger than the water needs.
+- Sizing 200 features usually takes under a second, and a series of 2,000 takes about two. It can take far longer if two features each spill to the other's outlet, or to a feature that the other drains to, and an outlet only just passes, since the two are then cut back by turns, a little at a time. With outlets that have 2 L to spare, a plan of 200 such features takes under a second if the ponds serve lots of 1,000 m2, and over 20 s if they serve 100,000 m2. One such pair of small ponds, beside a series of 196 features, takes about 15 s, and one outlet is enough for that. Plans of 200 whose overflow links were all drawn at random took up to 4 s with lots of up to 3,000 m2, and up to 50 s with lots of up to 100,000 m2. A second try can double these times.
 
 ## Using the library
 

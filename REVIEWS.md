@@ -36,3 +36,6 @@ The program follows README.md and NOTES.md in each of these, but each could hurt
 2. **The first cause can be a feature that it's harmful to enlarge, and `--size` then misses an easy cure.** 800 m2 drains to a 1,500 L swale, which drains to the creek and overflows to a 6,000 L rain garden. That drains to the creek too. Both shortfalls begin with "swale is undersized". `--size` proposes nothing, and blames only the swale's kind, which reads as if no sizes would do. Yet the plan passes with the garden alone enlarged to 46.9 m2, and `--size` finds that if the swale is given no room. With a 55 m2 garden it passes, and fails again once the swale takes the whole storm. README.md gives this limit, but a weak feature that spills to a better one is an ordinary layout. Should the output warn of it?
 3. **Other limits on a feature's own figures still rest on what the applicant types.** Add `{ "measurement": "storage_liters", "max": 5000 }` to the rain garden's conditions, and drain 400 m2 to one. A 9,000 L garden passes if its `site` says `"storage_liters": 5000`. A 3,000 L one with a true reading gets "Sizing: PASS" at 7,590 L, which is over the limit. Likewise, a `drainage_area_m2` of at most 200 is met by typing 200, though the plan drains 400 m2 there. It's the harm that the last ticket stopped for footprint and depth. Should these two come from the plan as well?
 4. **A feature that's held as drawn is still called undersized at full size, with no word that it was held.** 800 m2 drains to a 300 L swale, which drains to the sewer and overflows to a 3,000 L rain garden with no room, above the creek. 100 m2 more drains to that garden, and 100 m2 to another of 3,000 L, above the sewer. The creek's section at full size begins with "swale is undersized", though the swale's room has no limit. Nothing says that enlarging it would fail the sewer.
+
+## What the owner decided
+The first review's case 1 and the second review's cases 1 to 3 have been mended. The other cases stand as built, and are among README.md's limits.
