@@ -7,7 +7,7 @@
 1. Water retained and water discharged add up exactly to the runoff, in whole liters. Sediment adds up too, in whole milligrams. The outlets are credited just once with what the features keep.
 2. A feature that fails its siting conditions earns no credit. It keeps nothing, and a split one overflows only once it's full.
 3. Features in a series can remove only the sediment that actually reaches them.
-4. A feature is credited only for the water that it can really treat. The rest bypasses it, and keeps its sediment.
+4. A feature is credited only for the water that it can really treat. The rest flows on untreated, and keeps its sediment.
 5. An outlet passes exactly when it meets both requirements, and a plan passes only when every outlet does.
 6. Every shortfall names at least one cause, and never blames anything that doesn't drain to that outlet.
 7. An outlet's credit, runoff and causes come only from the features and areas that drain to it. The main link of a feature that retains 100% counts as draining there only if its overflow goes there too.

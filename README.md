@@ -128,7 +128,7 @@ These are proved of every review that `Review.of` returns. The claims are in [sr
 - A feature or an outlet receives exactly the water and sediment that the plan's links bring it. A feature keeps, releases or bypasses all of that, so it can't remove sediment that doesn't reach it.
 - A feature is rated by its own readings, size and kind. If it fails a siting condition, or lacks a reading that it needs, it keeps nothing.
 - A split feature bypasses just the water that its storage or its soil can't take, whether or not it's well sited. If it needs an infiltration rate, the plan gives one.
-- A condition on footprint, storage or depth is judged by the feature's own footprint and storage, whatever its `site` says. One on drainage area is judged by the total in the feature's rating, and never by a `site` reading. **That this total is right is only tested.**
+- A condition on footprint, storage or depth is judged by the feature's own footprint and storage, whatever its `site` says. One on drainage area is judged by the total in the feature's rating. **That this total is the plan's own, and is right, is only tested.**
 - No feature has a room inside its `site`, or one that's less than its footprint.
 - What a feature treats, bypasses, retains and removes is exactly what steps 2 to 4 give, rounded as NOTES.md says. The treated water that flows on is no cleaner than the city's removal rate would make it, to within two milligrams.
 - Together, the outlets are credited with just what the features keep. No outlet, or group of outlets, gets more credit than the features that drain to it keep, or more runoff than the areas that drain to it shed.
