@@ -257,6 +257,8 @@ internal fn Leaks.causes(self, outlet_node: Size) -> List<Cause> {
     .flat_map(node => @reaching(node).map(leak => leak.cause_among(nodes)))
     .sorted_by(cause => (cause.reason == :weak_treatment, -cause.amount, cause.name[..]))
   prove @is_trail(outlet_node, nodes.keys(), causes)
+
+  // The two leaks of a pair may have given the same cause.
   causes.dedup()
   prove @is_trail(outlet_node, nodes.keys(), causes)
   causes

@@ -164,14 +164,7 @@ pub fn Review.of(plan: Plan, standards: Standards) -> Review fails PlanError {
   network = Network.of(plan, standards)
   routing = route(network)
   review = review_network(network, routing, standards.required)
-  prove every measure: Measure {
-    every node, name in network.names() {
-      review.brought_to(name, plan, measure)
-        == delivered(network, routing.passages, node, :load(measure))
-    }
-  } by {
-    links_agree(review, plan, network, routing, node, measure)
-  }
+  proof inflows_agree(review, plan, network, routing)
 
   prove every names: List<Name> {
     if is_catchment(names, plan, standards) { network.is_catchment(names) }

@@ -49,6 +49,30 @@ proof fn links_agree(
   }
 }
 
+// So each feature and outlet has what the plan's links bring it.
+proof fn inflows_agree(review: Review, plan: Plan, network: Network, routing: Routing) {
+  require network.has_links_of(plan), routing.follows(network), review.reports(network, routing)
+  claim every measure: Measure {
+    every node, found in review.features {
+      found.treatment.kept.amount(measure) <= found.treatment.inflow.amount(measure)
+        and found.treatment.inflow.amount(measure) == review.brought_to(found.name, plan, measure)
+    }
+  } by {
+    links_agree(review, plan, network, routing, node, measure)
+    prove network.names()[node] == found.name
+    prove routing.passages[node].arrived(:load(measure)) == found.treatment.inflow.amount(measure)
+  }
+
+  claim every measure: Measure {
+    every index, outlet in review.outlets {
+      outlet.discharged.amount(measure) == review.brought_to(outlet.name, plan, measure)
+    }
+  } by {
+    links_agree(review, plan, network, routing, network.stages.size + index, measure)
+    prove network.names()[network.stages.size + index] == outlet.name
+  }
+}
+
 // This is `discharge_is_limited` for the credit, and for the load and the credit together.
 proof fn catchment_supplies_itself(
   review: Review,
