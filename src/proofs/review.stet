@@ -59,8 +59,6 @@ proof fn inflows_agree(review: Review, plan: Plan, network: Network, routing: Ro
     }
   } by {
     links_agree(review, plan, network, routing, node, measure)
-    prove network.names()[node] == found.name
-    prove routing.passages[node].arrived(:load(measure)) == found.treatment.inflow.amount(measure)
   }
 
   claim every measure: Measure {
@@ -69,7 +67,6 @@ proof fn inflows_agree(review: Review, plan: Plan, network: Network, routing: Ro
     }
   } by {
     links_agree(review, plan, network, routing, network.stages.size + index, measure)
-    prove network.names()[network.stages.size + index] == outlet.name
   }
 }
 
