@@ -1,9 +1,8 @@
-const city_json: [u8] = embed "examples/city.json"
-const plan_json: [u8] = embed "examples/plan.json"
+import ./src/samples { example_city, example_plan }
 
 test "a plan can be built in code" {
   roof = Area { name: "shed", surface: "roof", area_m2: 40, drains_to: "ditch" }
-  found = Review.of(Plan { areas: [roof], outlets: ["ditch"] }, Standards.from_json(city_json))
+  found = Review.of(Plan { areas: [roof], outlets: ["ditch"] }, Standards.from_json(example_city))
 
   cause = Cause { name: "shed", reason: :untreated_area, amount: 950 }
   expect found.outlets[0].shortfalls[0]
@@ -12,8 +11,8 @@ test "a plan can be built in code" {
 }
 
 test "a caller gets the command's proposal, and a plan that it can review" {
-  city = Standards.from_json(city_json)
-  found = Sizing.of(Plan.from_json(plan_json), city)
+  city = Standards.from_json(example_city)
+  found = Sizing.of(Plan.from_json(example_plan), city)
   expect found.enlargements.map(each => (each.drawn.name, each.proposed.footprint_m2))
     == [("back garden", 40)]
   expect Review.of(found.plan, city) == found.review and found.review.passes()
@@ -22,7 +21,7 @@ test "a caller gets the command's proposal, and a plan that it can review" {
 
 test "a caller's condition on depth is judged by the feature's own figures" {
   shallow = Condition { measurement: "storage_depth_mm", max: 300 }
-  var city = Standards.from_json(city_json), drawn = Plan.from_json(plan_json)
+  var city = Standards.from_json(example_city), drawn = Plan.from_json(example_plan)
   city.feature_kinds["rain garden"].siting.push(shallow)
   drawn.features[2].site["storage_depth_mm"] = 250
 

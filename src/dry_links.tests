@@ -5,44 +5,26 @@ import ./names { Name }
 import ./plan { Area, Feature, Plan }
 import ./rating { infiltration }
 import ./review { OutletReview, Review, Shortfall }
-import ./samples { load, paved, rates, sited }
+import ./samples { load, paved, town, typical, with_reading }
 import ./sketches { Sketch }
-import ./standards { FeatureKind, Standards, Surface }
-
-fn city() -> Standards {
-  Standards {
-    storm_depth_mm: 25,
-    required: rates(50, 80),
-    surfaces: Map.of_pairs([
-      ("pavement", Surface { runoff_coefficient: 0.9, sediment_mg_per_liter: 150 }),
-    ]),
-    feature_kinds: Map.of_pairs([
-      ("cistern", FeatureKind { credit: rates(100, 0), siting: [] }),
-      ("leaky cistern", FeatureKind { credit: rates(99.99, 0), siting: [] }),
-      ("basin", FeatureKind { credit: rates(100, 100), drawdown_hours: 24, siting: [] }),
-      ("swale", FeatureKind { credit: rates(40, 50), siting: [] }),
-      ("pond", FeatureKind { credit: rates(0, 80), siting: [] }),
-    ]),
-  }
-}
 
 // A lot sheds 18,000 L into the first feature.
 fn reviewed(features: List<Feature>, roads: List<Area> = []) -> Review {
   areas = [paved("lot", 800, features[0].name)] + roads
-  Review.of(Plan { areas, features, outlets: ["creek", "sewer"] }, city())
+  Review.of(Plan { areas, features, outlets: ["creek", "sewer"] }, town())
 }
 
 // It sheds 4,500 L.
 fn road_to_creek() -> Area { paved("road", 200, "creek") }
 
 fn tank(storage_liters: Amount, drains_to: Name, overflows_to: Name?) -> Feature {
-  sited("tank", "cistern", storage_liters, drains_to, overflows_to)
+  typical("tank", "cistern", storage_liters, drains_to, overflows_to)
 }
 
 // Its soil takes 7,200 L.
 fn low_basin() -> Feature {
-  basin = sited("low basin", "basin", 9000, "creek", overflows_to: "sewer")
-  Feature { ..basin, footprint_m2: 20, site: Map.of_pairs([(infiltration, 15)]) }
+  basin = typical("low basin", "basin", 9000, "creek", overflows_to: "sewer")
+  with_reading(Feature { ..basin, footprint_m2: 20 }, infiltration, 15)
 }
 
 // Returns what's kept from each outlet, and what it discharges.
@@ -76,7 +58,7 @@ test "a cistern is credited at the outlet that its water was headed for" {
 }
 
 test "credit from upstream follows a basin's overflow too" {
-  review = reviewed([sited("lot swale", "swale", 18_000, "low basin"), low_basin()])
+  review = reviewed([typical("lot swale", "swale", 18_000, "low basin"), low_basin()])
   expect review.balances() == [(Load {}, Load {}), (load(14_400, 2_430_000), load(3600, 270_000))]
   expect review.passes()
 }
@@ -88,7 +70,7 @@ test "so does credit that reaches a basin with no water" {
 
 test "a cistern's credit follows its overflow through another feature" {
   review = reviewed(
-    [tank(15_000, "creek", "low pond"), sited("low pond", "pond", 1000, "sewer")],
+    [tank(15_000, "creek", "low pond"), typical("low pond", "pond", 1000, "sewer")],
     [paved("road", 400, "sewer")],
   )
   expect review.balances()
@@ -109,7 +91,7 @@ test "a cistern with no overflow link is credited where it drains" {
 }
 
 test "a kind that retains 99.99% is credited down its main link" {
-  review = reviewed([sited("tank", "leaky cistern", 17_000, "creek", "sewer")])
+  review = reviewed([typical("tank", "leaky cistern", 17_000, "creek", "sewer")])
   expect review.balances()
     == [(load(16_999, 2_549_850), load(1, 150)), (Load {}, load(1000, 150_000))]
   expect review.outlets[0].passes()
@@ -120,7 +102,7 @@ test "a kind that retains 99.99% is credited down its main link" {
 }
 
 test "even in a storm in which it releases nothing" {
-  review = reviewed([sited("tank", "leaky cistern", 9000, "creek", "sewer")])
+  review = reviewed([typical("tank", "leaky cistern", 9000, "creek", "sewer")])
   expect review.balances() == [(load(9000, 1_350_000), Load {}), (Load {}, load(9000, 1_350_000))]
 }
 
@@ -132,13 +114,13 @@ test "a dry link has to lead to a feature or an outlet" {
 test "a dry link can't close a circle" {
   expect reviewed([tank(18_000, "tank", "sewer")]) fails :circular_drainage(["tank"])
   expect reviewed([
-    sited("a", "pond", 1, "tank"),
+    typical("a", "pond", 1, "tank"),
     tank(18_000, "a", "sewer"),
   ]) fails :circular_drainage(["tank", "a"])
 }
 
 test "a feature is listed before the one that its dry link names" {
-  (cistern, pond) = (tank(18_000, "a", "sewer"), sited("a", "pond", 1, "creek"))
+  (cistern, pond) = (tank(18_000, "a", "sewer"), typical("a", "pond", 1, "creek"))
   features: List<Feature> = if each(true, false) { [cistern, pond] } else { [pond, cistern] }
   expect reviewed(features).features.map(feature => feature.name) == ["tank", "a"]
 }

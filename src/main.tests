@@ -3,12 +3,10 @@ import json
 import server/scenarios { CommandResult, run_command, write_file }
 import ./names { Name }
 import ./plan { Area, Feature }
-import ./samples { paved, town, typical, with_reading, without_reading }
+import ./samples {
+  example_city, example_plan, example_report, paved, town, typical, with_reading, without_reading,
+}
 import ./standards { Condition, Reading }
-
-const example_city: [u8] = embed "../examples/city.json"
-const example_plan: [u8] = embed "../examples/plan.json"
-const example_report: [u8] = embed "../examples/report.txt"
 
 fn with_examples(scene: fn()) {
   scenarios.run(main, autostart: false, () => {

@@ -1,10 +1,14 @@
-// Standards with round numbers, and short ways to write a plan, for the other tests.
+// What the other tests share: the example's files, two cities and short ways to write a plan.
+// `city` has round numbers, and goes with `sited` features. `town` is realistic, and goes with
+// `typical` ones.
 import ./amounts { Amount, Load, Percent, Quantity }
 import ./names { Name }
 import ./plan { Area, Feature }
 import ./standards { Condition, FeatureKind, Positive, Rates, Reading, Standards, Surface }
 
-const example_json: [u8] = embed "../examples/city.json"
+pub const example_city: [u8] = embed "../examples/city.json"
+pub const example_plan: [u8] = embed "../examples/plan.json"
+pub const example_report: [u8] = embed "../examples/report.txt"
 
 pub fn rates(retention_percent: Percent, sediment_removal_percent: Percent) -> Rates {
   Rates { retention_percent, sediment_removal_percent }
@@ -61,10 +65,14 @@ pub fn badly_sited(take feature: Feature) -> Feature {
 
 pub fn load(liters: Amount, sediment_mg: Amount) -> Load { Load { liters, sediment_mg } }
 
-// This is the example's city, with a cistern too. A square meter of its pavement sheds 22.5 liters.
+// This is the example's city, with three more kinds that have no conditions. A square meter of its
+// pavement sheds 22.5 liters.
 pub fn town() -> Standards {
-  var standards = Standards.from_json(example_json)
-  standards.feature_kinds["cistern"] = FeatureKind { credit: rates(100, 0), siting: [] }
+  var standards = Standards.from_json(example_city)
+  edit kinds = standards.feature_kinds
+  kinds["cistern"] = FeatureKind { credit: rates(100, 0), siting: [] }
+  kinds["leaky cistern"] = FeatureKind { credit: rates(99.99, 0), siting: [] }
+  kinds["basin"] = FeatureKind { credit: rates(100, 100), drawdown_hours: 24, siting: [] }
   standards
 }
 

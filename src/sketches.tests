@@ -2,10 +2,9 @@
 import ./amounts { Percent, Quantity }
 import ./names { Name }
 import ./plan { Area, Feature, Plan }
-import ./samples { rates }
+import ./samples { example_city, rates }
 import ./standards { Coefficient, Condition, FeatureKind, Positive, Reading, Standards, Surface }
 
-const city_json: [u8] = embed "../examples/city.json"
 const surface_names: List<Name> = ["roof", "pavement", "lawn"]
 const kind_names: List<Name> = ["rain garden", "swale", "pond"]
 
@@ -79,7 +78,7 @@ fn LimitSketch.condition(self) -> Condition {
 }
 
 pub fn Sketch.standards(self) -> Standards {
-  example = Standards.from_json(city_json)
+  example = Standards.from_json(example_city)
   var standards = Standards {
     ..example,
     required: rates(@city.retention.percent(), @city.removal.percent()),

@@ -1,4 +1,5 @@
-const city: [u8] = embed "../examples/city.json"
+import ./samples { example_city }
+
 const lawn = Surface { runoff_coefficient: 0.2, sediment_mg_per_liter: 54.5 }
 
 test "runoff is area times depth times coefficient, to the nearest liter" {
@@ -12,7 +13,7 @@ test "runoff that's too large to count is refused" {
 }
 
 test "a city's tables are read exactly" {
-  standards = Standards.from_json(city)
+  standards = Standards.from_json(example_city)
   expect standards.surfaces.get("lawn") == lawn
   expect standards.feature_kinds["swale"].siting
     == [Condition { measurement: "slope_percent", min: 0.5, max: 4 }]
@@ -24,7 +25,7 @@ test "a condition may have either bound alone, or two that are equal" {
     (`"max": 4`, Condition { measurement: "slope_percent", max: 4 }),
     (`"min": 4, "max": 4`, Condition { measurement: "slope_percent", min: 4, max: 4 }),
   )
-  standards = Standards.from_json(city.replace(`"min": 0.5, "max": 4`, bounds))
+  standards = Standards.from_json(example_city.replace(`"min": 0.5, "max": 4`, bounds))
   expect standards.feature_kinds["swale"].siting == [condition]
 }
 
@@ -43,7 +44,7 @@ test "a mistake in the tables is refused, with its place" {
       "feature_kinds.pond.siting",
     ),
   )
-  _ = Standards.from_json(city.replace(right, wrong)) catch e {
+  _ = Standards.from_json(example_city.replace(right, wrong)) catch e {
     expect e.path == place
     return
   }
