@@ -1,6 +1,6 @@
 import ./plan { Area, Feature, Plan }
 import ./review { Review }
-import ./samples { badly_sited, city, paved, rates, sited }
+import ./samples { badly_sited, city, paved, plan_of, rates, sited }
 import ./sketches { Sketch }
 import ./standards { FeatureKind }
 
@@ -10,7 +10,7 @@ fn blamed(
   areas: List<Area>,
   features: List<Feature>,
 ) -> List<(Name, Reason, Amount)> {
-  creek = Review.of(Plan { areas, features, outlets: ["sewer", "creek"] }, city()).outlets[1]
+  creek = Review.of(plan_of(areas, features, ["sewer", "creek"]), city()).outlets[1]
   shortfall = creek.shortfalls.first_where(each => each.measure == measure)
     else panic("the creek has no such shortfall")
   shortfall.causes.map(cause => (cause.name, cause.reason, cause.amount))

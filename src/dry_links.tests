@@ -5,13 +5,12 @@ import ./names { Name }
 import ./plan { Area, Feature, Plan }
 import ./rating { infiltration }
 import ./review { OutletReview, Review, Shortfall }
-import ./samples { load, paved, town, typical, with_reading }
+import ./samples { load, paved, plan_of, town, typical, with_reading }
 import ./sketches { Sketch }
 
 // A lot sheds 18,000 L into the first feature.
-fn reviewed(features: List<Feature>, roads: List<Area> = []) -> Review {
-  areas = [paved("lot", 800, features[0].name)] + roads
-  Review.of(Plan { areas, features, outlets: ["creek", "sewer"] }, town())
+fn below_lot(features: List<Feature>, roads: List<Area> = []) -> Plan {
+  plan_of([paved("lot", 800, features[0].name)] + roads, features)
 }
 
 // It sheds 4,500 L.
@@ -48,31 +47,34 @@ fn expect_only_the_road_fails(review: Review) {
 }
 
 test "a cistern's surplus doesn't pass an outlet that gets only untreated runoff" {
-  expect_only_the_road_fails(reviewed([tank(18_000, "creek", "sewer")], [road_to_creek()]))
+  plan = below_lot([tank(18_000, "creek", "sewer")], [road_to_creek()])
+  expect_only_the_road_fails(Review.of(plan, town()))
 }
 
 test "a cistern is credited at the outlet that its water was headed for" {
-  review = reviewed([tank(17_000, "creek", "sewer")])
+  review = Review.of(below_lot([tank(17_000, "creek", "sewer")]), town())
   expect review.balances() == [(Load {}, Load {}), (load(17_000, 2_550_000), load(1000, 150_000))]
   expect review.passes()
 }
 
 test "credit from upstream follows a basin's overflow too" {
-  review = reviewed([typical("lot swale", "swale", 18_000, "low basin"), low_basin()])
+  plan = below_lot([typical("lot swale", "swale", 18_000, "low basin"), low_basin()])
+  review = Review.of(plan, town())
   expect review.balances() == [(Load {}, Load {}), (load(14_400, 2_430_000), load(3600, 270_000))]
   expect review.passes()
 }
 
 test "so does credit that reaches a basin with no water" {
   features: List<Feature> = [tank(18_000, "low basin", none), low_basin()]
-  expect_only_the_road_fails(reviewed(features, [road_to_creek()]))
+  expect_only_the_road_fails(Review.of(below_lot(features, [road_to_creek()]), town()))
 }
 
 test "a cistern's credit follows its overflow through another feature" {
-  review = reviewed(
+  plan = below_lot(
     [tank(15_000, "creek", "low pond"), typical("low pond", "pond", 1000, "sewer")],
     [paved("road", 400, "sewer")],
   )
+  review = Review.of(plan, town())
   expect review.balances()
     == [(Load {}, Load {}), (load(15_000, 2_370_000), load(12_000, 1_680_000))]
   expect review.outlets.map(outlet => outlet.shortfalls) == [
@@ -82,7 +84,7 @@ test "a cistern's credit follows its overflow through another feature" {
 }
 
 test "a cistern with no overflow link is credited where it drains" {
-  review = reviewed([tank(17_000, "creek", none)], [road_to_creek()])
+  review = Review.of(below_lot([tank(17_000, "creek", none)], [road_to_creek()]), town())
   expect review.balances() == [(load(17_000, 2_550_000), load(5500, 825_000)), (Load {}, Load {})]
 
   causes: List<Cause> = [untreated_road(675_000), small_tank(150_000)]
@@ -91,7 +93,8 @@ test "a cistern with no overflow link is credited where it drains" {
 }
 
 test "a kind that retains 99.99% is credited down its main link" {
-  review = reviewed([typical("tank", "leaky cistern", 17_000, "creek", "sewer")])
+  plan = below_lot([typical("tank", "leaky cistern", 17_000, "creek", "sewer")])
+  review = Review.of(plan, town())
   expect review.balances()
     == [(load(16_999, 2_549_850), load(1, 150)), (Load {}, load(1000, 150_000))]
   expect review.outlets[0].passes()
@@ -102,27 +105,29 @@ test "a kind that retains 99.99% is credited down its main link" {
 }
 
 test "even in a storm in which it releases nothing" {
-  review = reviewed([typical("tank", "leaky cistern", 9000, "creek", "sewer")])
+  review = Review.of(below_lot([typical("tank", "leaky cistern", 9000, "creek", "sewer")]), town())
   expect review.balances() == [(load(9000, 1_350_000), Load {}), (Load {}, load(9000, 1_350_000))]
 }
 
 test "a dry link has to lead to a feature or an outlet" {
-  expect reviewed([tank(18_000, "nowhere", "sewer")]) fails :unknown_target("tank", "nowhere")
-  expect reviewed([tank(18_000, "lot", "sewer")]) fails :unknown_target("tank", "lot")
+  to_nowhere = below_lot([tank(18_000, "nowhere", "sewer")])
+  expect Review.of(to_nowhere, town()) fails :unknown_target("tank", "nowhere")
+  to_area = below_lot([tank(18_000, "lot", "sewer")])
+  expect Review.of(to_area, town()) fails :unknown_target("tank", "lot")
 }
 
 test "a dry link can't close a circle" {
-  expect reviewed([tank(18_000, "tank", "sewer")]) fails :circular_drainage(["tank"])
-  expect reviewed([
-    typical("a", "pond", 1, "tank"),
-    tank(18_000, "a", "sewer"),
-  ]) fails :circular_drainage(["tank", "a"])
+  to_itself = below_lot([tank(18_000, "tank", "sewer")])
+  expect Review.of(to_itself, town()) fails :circular_drainage(["tank"])
+  ring = below_lot([typical("a", "pond", 1, "tank"), tank(18_000, "a", "sewer")])
+  expect Review.of(ring, town()) fails :circular_drainage(["tank", "a"])
 }
 
 test "a feature is listed before the one that its dry link names" {
   (cistern, pond) = (tank(18_000, "a", "sewer"), typical("a", "pond", 1, "creek"))
   features: List<Feature> = if each(true, false) { [cistern, pond] } else { [pond, cistern] }
-  expect reviewed(features).features.map(feature => feature.name) == ["tank", "a"]
+  expect Review.of(below_lot(features), town()).features.map(feature => feature.name)
+    == ["tank", "a"]
 }
 
 // The features' rows may come in another order when a link moves.

@@ -1,5 +1,5 @@
 import ./plan { Plan }
-import ./samples { city, example_city, example_plan, example_report, paved, sited }
+import ./samples { city, example_city, example_plan, example_report, paved, plan_of, sited }
 import ./standards { Standards }
 
 fn report_on(plan: [u8]) -> Text {
@@ -35,11 +35,7 @@ test "soil that takes just enough isn't named" {
 }
 
 test "a feature that's just large enough has no finding, but may be too weak" {
-  plan = Plan {
-    areas: [paved("lot", 10, "a")],
-    features: [sited("a", "pond", 100, "creek")],
-    outlets: ["creek"],
-  }
+  plan = plan_of([paved("lot", 10, "a")], [sited("a", "pond", 100, "creek")])
 
   report = text(Review.of(plan, city()))
   expect not report.contains("receives")
@@ -47,6 +43,6 @@ test "a feature that's just large enough has no finding, but may be too weak" {
 }
 
 test "a plan with no features has no table of them" {
-  plan = Plan { areas: [paved("lot", 10, "creek")], outlets: ["creek"] }
+  plan = plan_of([paved("lot", 10, "creek")])
   expect not text(Review.of(plan, city())).contains("Feature")
 }

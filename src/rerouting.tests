@@ -1,5 +1,4 @@
-import ./plan { Plan }
-import ./samples { city, paved, sited }
+import ./samples { city, paved, plan_of, sited }
 import ./sketches { Sketch }
 
 fn check_changes(take network: Network, changes: [(Size, Int)]) {
@@ -27,11 +26,10 @@ test "after any changes, the flows are those of routing the whole network again"
 }
 
 test "the most sediment that can be counted can move from one link to the other" {
-  plan = Plan {
-    areas: [paved("lot", 9_223_372_036_854_775, "a")],
-    features: [sited("a", "vault", 1, "creek", "b"), sited("b", "vault", 1, "creek")],
-    outlets: ["creek"],
-  }
+  plan = plan_of(
+    [paved("lot", 9_223_372_036_854_775, "a")],
+    [sited("a", "vault", 1, "creek", "b"), sited("b", "vault", 1, "creek")],
+  )
 
   check_changes(Network.of(plan, city()), [(0, Int.max_value()), (0, 1)])
 }

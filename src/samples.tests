@@ -3,7 +3,7 @@
 // `typical` ones.
 import ./amounts { Amount, Load, Percent, Quantity }
 import ./names { Name }
-import ./plan { Area, Feature }
+import ./plan { Area, Feature, Plan }
 import ./standards { Condition, FeatureKind, Positive, Rates, Reading, Standards, Surface }
 
 pub const example_city: [u8] = embed "../examples/city.json"
@@ -35,6 +35,14 @@ pub fn city(required: Rates = rates(50, 80)) -> Standards {
       ("vault", kind_with(rates(0, 0))),
     ]),
   }
+}
+
+pub fn plan_of(
+  areas: List<Area>,
+  features: List<Feature> = [],
+  outlets: List<Name> = ["creek", "sewer"],
+) -> Plan {
+  Plan { areas, features, outlets }
 }
 
 pub fn paved(name: Name, area_m2: Quantity, drains_to: Name) -> Area {

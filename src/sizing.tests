@@ -1,17 +1,13 @@
 // Every feature here is drawn with 10 m2.
 import ./plan { Area }
-import ./samples { city, paved, rates, sited }
+import ./samples { city, paved, plan_of, rates, sited }
 import ./standards { Positive }
-
-fn sizing_of(areas: List<Area>, features: List<Feature>, standards: Standards = city()) -> Sizing {
-  Sizing.of(Plan { areas, features, outlets: ["creek", "sewer"] }, standards)
-}
 
 fn Sizing.footprints(self) -> List<Positive> { @plan.features.map(feature => feature.footprint_m2) }
 
 test "a feature is cut back to the smallest size that passes" {
   tank = sited("tank", "cistern", 100, "creek")
-  sizing = sizing_of([paved("lot", 100, "tank")], [tank])
+  sizing = Sizing.of(plan_of([paved("lot", 100, "tank")], [tank]), city())
   proposed = Feature { ..tank, footprint_m2: 80, storage_liters: 800 }
   expect sizing.plan.features == [proposed]
   expect sizing.enlargements == [Enlargement { drawn: tank, proposed }]
@@ -23,24 +19,27 @@ test "the feature that gained the most is cut back first, and a tie goes in the 
     sited("b", "cistern", 100, "creek"),
     sited("a", "cistern", 100, "creek"),
   ]
-  expect sizing_of([paved("x", 50, "a"), paved("y", 50, "b")], features).footprints() == [30, 50]
-  expect sizing_of([paved("x", 51, "a"), paved("y", 49, "b")], features).footprints() == [49, 31]
+  tied = plan_of([paved("x", 50, "a"), paved("y", 50, "b")], features)
+  expect Sizing.of(tied, city()).footprints() == [30, 50]
+  uneven = plan_of([paved("x", 51, "a"), paved("y", 49, "b")], features)
+  expect Sizing.of(uneven, city()).footprints() == [49, 31]
 }
 
 test "it's the gain that counts, and not the footprint or the number of steps" {
   b = sited("b", "cistern", 100, "creek")
   wide = Feature { ..sited("a", "cistern", 1000, "creek"), footprint_m2: 100 }
-  expect sizing_of([paved("x", 130, "a"), paved("y", 50, "b")], [wide, b]).footprints() == [130, 14]
+  with_wide = plan_of([paved("x", 130, "a"), paved("y", 50, "b")], [wide, b])
+  expect Sizing.of(with_wide, city()).footprints() == [130, 14]
 
   // Each of these grows by 398 steps, which is 39.75 m2 for the one and 39.8 m2 for the other.
   odd = Feature { ..sited("a", "cistern", 101, "creek"), footprint_m2: 10.05 }
-  expect sizing_of([paved("x", 50, "a"), paved("y", 49.8, "b")], [odd, b]).footprints()
-    == [49.8, 29.9]
+  with_odd = plan_of([paved("x", 50, "a"), paved("y", 49.8, "b")], [odd, b])
+  expect Sizing.of(with_odd, city()).footprints() == [49.8, 29.9]
 }
 
 test "a feature goes back to its drawn size if that will do" {
   features: List<Feature> = [sited("a", "cistern", 10, "b"), sited("b", "cistern", 100, "creek")]
-  sizing = sizing_of([paved("x", 10, "a"), paved("y", 100, "b")], features)
+  sizing = Sizing.of(plan_of([paved("x", 10, "a"), paved("y", 100, "b")], features), city())
   expect sizing.footprints() == [10, 87]
   expect sizing.enlargements.map(each => each.drawn.name) == ["b"]
 }
@@ -56,12 +55,13 @@ test "it does so even if the sizes in between would fail" {
   ]
 
   areas: List<Area> = [paved("lot", 100, "fork"), paved("yard", 100, "apart")]
-  expect sizing_of(areas, features, city(rates(50, 0))).footprints() == [10, 10, 10, 10, 50]
+  expect Sizing.of(plan_of(areas, features), city(rates(50, 0))).footprints()
+    == [10, 10, 10, 10, 50]
 }
 
 test "nothing is proposed unless a failing outlet passes, but full size is still reported" {
   pond = sited("pond", "pond", 100, "creek")
-  sizing = sizing_of([paved("lot", 100, "pond")], [pond])
+  sizing = Sizing.of(plan_of([paved("lot", 100, "pond")], [pond]), city())
   expect sizing.plan.features == [pond] and sizing.enlargements == []
   expect sizing.review.outlets[0].kept.sediment_mg == 8000
   expect sizing.unsolved.map(outlet => (outlet.name, outlet.kept.sediment_mg))
@@ -81,7 +81,7 @@ test "an outlet that fails at full size, and passes once that's cut back, isn't 
     sited("fork", "garden", 10, "creek", "sewer"),
   ]
 
-  sizing = sizing_of(areas, features, city(rates(50, 0)))
+  sizing = Sizing.of(plan_of(areas, features), city(rates(50, 0)))
   expect sizing.footprints() == [10, 10, 999]
   expect sizing.review.passes() and sizing.unsolved == []
 }
@@ -96,7 +96,7 @@ test "the second try leaves only the weak feature as drawn, and not those above 
   var features = [sited("tank", "cistern", 100, "swale")] + swale_above_garden()
   features[0].max_footprint_m2 = 15
   features[2].max_footprint_m2 = 39
-  sizing = sizing_of(areas, features, city(rates(50, 0)))
+  sizing = Sizing.of(plan_of(areas, features), city(rates(50, 0)))
   expect sizing.footprints() == [15, 10, 38.7] and sizing.review.passes()
 }
 
@@ -107,10 +107,10 @@ test "the sections at full size come from the second try only if it's used" {
   features.push(Feature { ..sited("last", "garden", 100, "sewer"), max_footprint_m2: 20 })
   yard = paved("yard", 100, "pond")
 
-  used = sizing_of([lot, yard], features, city(rates(50, 0)))
+  used = Sizing.of(plan_of([lot, yard], features), city(rates(50, 0)))
   expect used.unsolved.map(outlet => (outlet.name, outlet.kept.liters)) == [("sewer", 160)]
 
-  no_gain = sizing_of([yard], features, city(rates(50, 0)))
+  no_gain = Sizing.of(plan_of([yard], features), city(rates(50, 0)))
   expect no_gain.unsolved.map(outlet => (outlet.name, outlet.kept.liters)) == [("sewer", 0)]
 }
 
@@ -119,14 +119,14 @@ test "the second try isn't used if it fails an outlet that the first passes" {
   // too.
   features = swale_above_garden() + [sited("fork", "swale", 100, "creek", "sewer")]
   areas: List<Area> = [paved("lot", 100, "swale"), paved("yard", 50, "fork")]
-  sizing = sizing_of(areas, features, city(rates(50, 0)))
+  sizing = Sizing.of(plan_of(areas, features), city(rates(50, 0)))
   expect sizing.review.outlets.map(outlet => outlet.passes()) == [false, true]
 }
 
 test "there's no third try" {
   // The second swale gets water only once the first is left as drawn, and then takes it all.
   features = [sited("first", "swale", 100, "creek", "swale")] + swale_above_garden()
-  sizing = sizing_of([paved("lot", 100, "first")], features, city(rates(50, 0)))
+  sizing = Sizing.of(plan_of([paved("lot", 100, "first")], features), city(rates(50, 0)))
   expect sizing.enlargements == [] and not sizing.review.passes()
 }
 
@@ -147,12 +147,12 @@ test "cutting back is repeated until nothing changes" {
     sited("sewer tank", "cistern", 1020, "sewer"),
   ]
 
-  sizing = sizing_of(areas, features, city(rates(50, 0)))
+  sizing = Sizing.of(plan_of(areas, features), city(rates(50, 0)))
   expect sizing.footprints() == [47.9, 10, 10, 10] and sizing.review.passes()
 }
 
 test "a plan that can't be reviewed can't be sized" {
-  expect sizing_of([], []) fails :no_areas
+  expect Sizing.of(plan_of([], []), city()) fails :no_areas
   tank = Feature { ..sited("tank", "cistern", 100, "creek"), max_footprint_m2: 9 }
-  expect sizing_of([paved("lot", 1, "tank")], [tank]) fails :beyond_room("tank")
+  expect Sizing.of(plan_of([paved("lot", 1, "tank")], [tank]), city()) fails :beyond_room("tank")
 }
