@@ -51,7 +51,7 @@ test "a fault that a later feature makes up for isn't blamed" {
   expect blamed(:sediment, areas, features) == [("road", :untreated_area, 500_000)]
 }
 
-test "nor is it blamed if that feature spills a liter" {
+test "a fault isn't blamed if the feature that makes up for it spills only a liter" {
   areas: List<Area> = [paved("lot", 100, "a"), paved("road", 90, "creek")]
   features: List<Feature> = [
     badly_sited(sited("a", "garden", 1000, "b")),
@@ -60,7 +60,7 @@ test "nor is it blamed if that feature spills a liter" {
   expect blamed(:water, areas, features) == [("road", :untreated_area, 900), ("b", :undersized, 1)]
 }
 
-test "but it's blamed at an outlet that gets only the spill" {
+test "a fault above a good feature is blamed at an outlet that gets only that feature's spill" {
   features: List<Feature> = [
     badly_sited(sited("a", "garden", 1000, "b")),
     sited("b", "garden", 900, "sewer", overflows_to: "creek"),
@@ -74,7 +74,7 @@ test "an overflow from elsewhere is blamed on the feature that spills it" {
   expect blamed(:water, [paved("lot", 100, "a")], [garden]) == [("a", :undersized, 100)]
 }
 
-test "a feature that's large enough but too weak is named as that" {
+test "a feature that's large enough but too weak is blamed for its kind" {
   expect blamed(:sediment, [paved("lot", 100, "a")], [sited("a", "swale", 1000, "creek")])
     == [("a", :weak_treatment, 30_000)]
 }
@@ -109,7 +109,7 @@ test "a badly sited split feature is blamed for each part that the outlet falls 
     == [("a", :failed_siting, liters * 100), ("road", :untreated_area, 20_000)]
 }
 
-test "if that's both parts, it's named once, and takes its place by their sum" {
+test "a badly sited feature that's blamed for both parts is named once, and ranked by their sum" {
   areas: List<Area> = [paved("lot", 100, "a"), paved("road", 80, "creek")]
   features: List<Feature> = [
     badly_sited(sited("a", "garden", 500, "creek", overflows_to: "b")),

@@ -57,14 +57,14 @@ test "a cistern is credited at the outlet that its water was headed for" {
   expect review.passes()
 }
 
-test "credit from upstream follows a basin's overflow too" {
+test "credit from upstream follows a basin's overflow" {
   plan = below_lot([typical("lot swale", "swale", 18_000, "low basin"), low_basin()])
   review = Review.of(plan, town())
   expect review.balances() == [(Load {}, Load {}), (load(14_400, 2_430_000), load(3600, 270_000))]
   expect review.passes()
 }
 
-test "so does credit that reaches a basin with no water" {
+test "credit that reaches a basin with no water follows its overflow" {
   features: List<Feature> = [tank(18_000, "low basin", none), low_basin()]
   expect_only_the_road_fails(Review.of(below_lot(features, [road_to_creek()]), town()))
 }
@@ -104,7 +104,7 @@ test "a kind that retains 99.99% is credited down its main link" {
   ]
 }
 
-test "even in a storm in which it releases nothing" {
+test "a kind that retains 99.99% is credited down its main link even if it releases nothing" {
   review = Review.of(below_lot([typical("tank", "leaky cistern", 9000, "creek", "sewer")]), town())
   expect review.balances() == [(load(9000, 1_350_000), Load {}), (Load {}, load(9000, 1_350_000))]
 }

@@ -232,7 +232,7 @@ test "features are enlarged within their room, and listed in the plan's order" w
   expect_proposal(plan, 1, proposal)
 }
 
-test "of two that gain the same, the plan's first is cut back first" with scenarios {
+test "of two features that gain the same, the plan's first is cut back first" with scenarios {
   plan = `{"areas": [{"name": "east lot", "surface": "pavement", "area_m2": 400,`
     + `"drains_to": "east garden"},`
     + `{"name": "west lot", "surface": "pavement", "area_m2": 400, "drains_to": "west garden"}],`
@@ -554,7 +554,7 @@ test "a footprint can be too large, and a feature with no storage too shallow" w
   })
 }
 
-test "a site's footprint and depth can't fail a feature either" with scenarios {
+test "a footprint and a depth in a site can't fail a feature" with scenarios {
   garden = `{"measurement": "footprint_m2", "max": 50},`
     + `{"measurement": "storage_depth_mm", "max": 300}`
   plan = `{"areas": [{"name": "roof", "surface": "roof", "area_m2": 100, "drains_to": "tank"},`
@@ -598,7 +598,7 @@ test "a depth that's too large to count is refused, under the feature's name" wi
   )
 }
 
-test "such a depth is no fault if its own kind has no condition on it" with scenarios {
+test "a depth that's too large to count is no fault if no condition needs it" with scenarios {
   garden = `{"measurement": "storage_depth_mm", "max": 300}`
   plan = `{"areas": [{"name": "roof", "surface": "roof", "area_m2": 100,`
     + `"drains_to": "deep tank"}],`
@@ -727,7 +727,7 @@ test "a badly sited split feature fills first, and is named once for both parts"
   expect_run("city plan", town(), plan, CommandResult { exit_code: 1, stdout })
 }
 
-test "it fills as far as its soil takes, and divides the credit from upstream" with scenarios {
+test "a badly sited split feature fills what its soil takes, and divides credit" with scenarios {
   steep = with_reading(typical("swale", "swale", 9000, "garden", "sewer"), "slope_percent", 6)
   plan = Plan {
     areas: [paved("lot", 800, "cistern")],

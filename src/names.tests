@@ -18,7 +18,7 @@ test "no character that shows nothing makes a name" {
   }
 }
 
-test "any other letter or number does, in any script" {
+test "any letter or number that shows something makes a name, in any script" {
   fillers = Set.of(chars_with("Default_Ignorable_Code_Point"))
   for char in chars_with(each("Letter", "Number")) { expect is_name("{char}") != fillers.has(char) }
 }

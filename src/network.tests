@@ -91,7 +91,7 @@ test "runoff that's too much to count is refused, for one area or in total" {
   expect Network.of(plan, Standards { ..city(), storm_depth_mm: 20 }) fails :too_large("a")
 }
 
-test "so is too much water in total, even if it's clean" {
+test "too much water in total is refused, even if it's clean" {
   var standards = Standards { ..city(), storm_depth_mm: 1000 }
   standards.surfaces["pavement"].sediment_mg_per_liter = 0
   huge = paved("a", 5_000_000_000_000_000, "creek")

@@ -34,7 +34,7 @@ test "either requirement fails an outlet by itself" {
   expect Review.of(garden, city()).outlets[0].missing() == [(:sediment, 4000)]
 }
 
-test "one liter decides" {
+test "one liter decides whether an outlet passes" {
   lot = paved("lot", 100, "a")
   standards = city(rates(50, 0))
   enough = plan_of([lot], [sited("a", "garden", 625, "creek")])

@@ -97,7 +97,7 @@ test "a feature stops at the last size whose storage the city allows" {
     == (16.6, 4980)
 }
 
-test "or at the last whose storage can be counted as a reading, if a condition needs that" {
+test "a feature stops at the last size whose storage can be counted, if a condition needs that" {
   sizes = pond(1, 4_000_000_000_000_000).under([Condition { measurement: storage, min: 1 }])
   expect sizes.size_to_treat(Int.max_value()) == (2.3, 9_200_000_000_000_000)
 }

@@ -25,7 +25,7 @@ test "the feature that gained the most is cut back first, and a tie goes in the 
   expect Sizing.of(uneven, city()).footprints() == [49, 31]
 }
 
-test "it's the gain that counts, and not the footprint or the number of steps" {
+test "cutting back goes by the footprint gained, and not the whole footprint or the steps" {
   b = sited("b", "cistern", 100, "creek")
   wide = Feature { ..sited("a", "cistern", 1000, "creek"), footprint_m2: 100 }
   with_wide = plan_of([paved("x", 130, "a"), paved("y", 50, "b")], [wide, b])
@@ -44,7 +44,7 @@ test "a feature goes back to its drawn size if that will do" {
   expect sizing.enlargements.map(each => each.drawn.name) == ["b"]
 }
 
-test "it does so even if the sizes in between would fail" {
+test "a feature goes back to its drawn size even if the sizes in between would fail" {
   // The tank gets only what the two ponds spill, and they spill least when the fork splits evenly.
   features: List<Feature> = [
     sited("fork", "vault", 10, "east", "west"),
@@ -123,7 +123,7 @@ test "the second try isn't used if it fails an outlet that the first passes" {
   expect sizing.review.outlets.map(outlet => outlet.passes()) == [false, true]
 }
 
-test "there's no third try" {
+test "sizing makes no third try, even if the second uncovers another weak feature" {
   // The second swale gets water only once the first is left as drawn, and then takes it all.
   features = [sited("first", "swale", 100, "creek", "swale")] + swale_above_garden()
   sizing = Sizing.of(plan_of([paved("lot", 100, "first")], features), city(rates(50, 0)))

@@ -289,7 +289,7 @@ fn with_weak_split(edit rng: random.Rng, take plan: Plan) -> Plan {
   plan
 }
 
-test "so are those in which a weak feature spills to a better one" (seed: u32) {
+test "plans in which a weak feature spills to a better one are sized as in the model" (seed: u32) {
   var rng = random.new(seed)
   for _ in 0..2 {
     (plain_plan, city) = (small_plan(edit rng), small_city(edit rng))
@@ -353,7 +353,7 @@ fn with_limits(edit rng: random.Rng, take city: Standards, plan: Plan) -> Standa
   city
 }
 
-test "so are those whose city limits the readings that come from the plan" (seed: u32) {
+test "plans under limits on their own figures are sized as in the model" (seed: u32) {
   var rng = random.new(seed)
   for _ in 0..4 {
     (plan, plain_city) = (small_plan(edit rng), small_city(edit rng))
@@ -363,12 +363,12 @@ test "so are those whose city limits the readings that come from the plan" (seed
   }
 }
 
-test "the rules hold under generated storms and tables" (sketch: Sketch) {
+test "sizing keeps its rules under generated storms and tables" (sketch: Sketch) {
   check_rules(sketch.plan(), sketch.standards())
 }
 
 // In a plan this tangled, rounding alone makes passing come and go from one size to the next.
-test "the rules hold for forty features whose water parts and joins" {
+test "sizing keeps its rules for forty features whose water parts and joins" {
   var rng = random.new(each(1, 2, 3))
   nodes: List<Name> = List.filled_by(44, index => Name("node {index}"))
   kinds: List<Name> = ["garden", "garden", "swale", "pond"]

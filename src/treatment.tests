@@ -38,7 +38,7 @@ test "everything bypasses a feature that fails its siting, unless it's split" {
     == Treatment { inflow, kept: Load {}, released: Load {}, bypassed: inflow }
 }
 
-test "one that's split fills, and releases that water with all of its sediment" {
+test "a badly sited split feature fills, and releases that water with all of its sediment" {
   small = each(Rating { ..swale, storage_liters: 250 }, Rating { ..swale, soil_liters: 250 })
   expect treat(inflow, Rating { ..small, violations: [too_steep], is_split: true }) == Treatment {
     inflow,
