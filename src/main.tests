@@ -16,7 +16,27 @@ fn with_examples(scene: fn()) {
   })
 }
 
-fn refusal(message: Str) -> CommandResult {
+// Runs the command on a machine that has these two files, as "city" and "plan".
+fn run_on_files(
+  command: Str,
+  city: [u8] = example_city,
+  plan: [u8] = example_plan,
+) -> CommandResult {
+  var outcome: CommandResult? = none
+  scenarios.run(main, autostart: false, () => {
+    write_file("city", city)
+    write_file("plan", plan)
+    outcome = run_command(command)
+  })
+
+  outcome else panic("the scene runs the command")
+}
+
+pub fn run_on(command: Str, city: Standards, plan: Plan) -> CommandResult {
+  run_on_files(command, json.encode(city), json.encode(plan))
+}
+
+pub fn refusal(message: Str) -> CommandResult {
   CommandResult { exit_code: 2, stderr: "stormwater: {message}\n" }
 }
 
@@ -173,168 +193,12 @@ test "a file that's missing or isn't the city's is refused" with scenarios {
   })
 }
 
-const sizing_city = `{"storm_depth_mm": 25, "required": {"retention_percent": 50,`
-  + `"sediment_removal_percent": 80}, "surfaces": {"pavement": {"runoff_coefficient": 0.9,`
-  + `"sediment_mg_per_liter": 150}},`
-  + `"feature_kinds": {"rain garden": {"credit": {"retention_percent": 80,`
-  + `"sediment_removal_percent": 75}, "drawdown_hours": 24, "siting": []},`
-  + `"swale": {"credit": {"retention_percent": 40, "sediment_removal_percent": 50},`
-  + `"drawdown_hours": 24, "siting": [{"measurement": "slope_percent", "max": 4}]},`
-  + `"pond": {"credit": {"retention_percent": 0, "sediment_removal_percent": 80},`
-  + `"siting": []}, "cistern": {"credit": {"retention_percent": 100,`
-  + `"sediment_removal_percent": 0}, "siting": []}}}`
-
-// With `--size`, the command prints the usual report, a blank line and the proposal.
-fn expect_proposal(plan: Str, exit_code: u8, proposal: Str, city: Str = sizing_city) {
-  with_examples(() => {
-    write_file("city", city)
-    write_file("plan", plan)
-    stdout = "{run_command("city plan").stdout}\n{proposal}\n"
-    expect run_command("--size city plan") == CommandResult { exit_code, stdout }
-  })
-}
-
 test "a plan that would pass with the proposed sizes still exits with 1" with scenarios {
   with_examples(() => {
     stdout = example_report.utf8_lossy()
       + "\nSizing: PASS (outlets passing: 2 of 2)\n"
       + "  Enlarge back garden from 20 m2 and 10,000 L to 40 m2 and 20,000 L\n"
     expect run_command("--size city plan") == CommandResult { exit_code: 1, stdout }
-  })
-}
-
-test "a plan that passes gets no proposal, and exits with 0" with scenarios {
-  plan = `{"areas": [{"name": "lot", "surface": "pavement", "area_m2": 800,`
-    + `"drains_to": "garden"}],`
-    + `"features": [{"name": "garden", "kind": "rain garden", "storage_liters": 16000,`
-    + `"footprint_m2": 40, "drains_to": "creek", "site": {"infiltration_mm_per_hour": 25},`
-    + `"max_footprint_m2": 40}],`
-    + `"outlets": ["creek"]}`
-  proposal = """
-    Sizing: PASS (outlets passing: 1 of 1)
-    """
-  expect_proposal(plan, 0, proposal)
-}
-
-test "features are enlarged within their room, and listed in the plan's order" with scenarios {
-  plan = `{"areas": [{"name": "lot", "surface": "pavement", "area_m2": 800, "drains_to": "swale"}],`
-    + `"features": [{"name": "garden", "kind": "rain garden", "storage_liters": 3000,`
-    + `"footprint_m2": 10, "drains_to": "creek", "site": {"infiltration_mm_per_hour": 25},`
-    + `"max_footprint_m2": 30.05},`
-    + `{"name": "swale", "kind": "swale", "storage_liters": 3000, "footprint_m2": 20,`
-    + `"drains_to": "garden", "site": {"infiltration_mm_per_hour": 25, "slope_percent": 2}}],`
-    + `"outlets": ["creek"]}`
-  proposal = """
-    Sizing: PASS (outlets passing: 1 of 1)
-      Enlarge garden from 10 m2 and 3,000 L to 30 m2 and 9,000 L
-      Enlarge swale from 20 m2 and 3,000 L to 76.7 m2 and 11,505 L
-    """
-  expect_proposal(plan, 1, proposal)
-}
-
-test "of two features that gain the same, the plan's first is cut back first" with scenarios {
-  plan = `{"areas": [{"name": "east lot", "surface": "pavement", "area_m2": 400,`
-    + `"drains_to": "east garden"},`
-    + `{"name": "west lot", "surface": "pavement", "area_m2": 400, "drains_to": "west garden"}],`
-    + `"features": [{"name": "west garden", "kind": "rain garden", "storage_liters": 3000,`
-    + `"footprint_m2": 10, "drains_to": "creek", "site": {"infiltration_mm_per_hour": 25}},`
-    + `{"name": "east garden", "kind": "rain garden", "storage_liters": 3000,`
-    + `"footprint_m2": 10, "drains_to": "creek", "site": {"infiltration_mm_per_hour": 25}}],`
-    + `"outlets": ["creek"]}`
-  proposal = """
-    Sizing: PASS (outlets passing: 1 of 1)
-      Enlarge west garden from 10 m2 and 3,000 L to 20.6 m2 and 6,180 L
-      Enlarge east garden from 10 m2 and 3,000 L to 30 m2 and 9,000 L
-    """
-  expect_proposal(plan, 1, proposal)
-}
-
-test "an outlet that still fails is shown at full size" with scenarios {
-  plan = `{"areas": [{"name": "lot", "surface": "pavement", "area_m2": 800, "drains_to": "garden"},`
-    + `{"name": "road", "surface": "pavement", "area_m2": 100, "drains_to": "creek"},`
-    + `{"name": "yard", "surface": "pavement", "area_m2": 400, "drains_to": "tank"}],`
-    + `"features": [{"name": "garden", "kind": "rain garden", "storage_liters": 6000,`
-    + `"footprint_m2": 20, "drains_to": "creek", "site": {"infiltration_mm_per_hour": 25},`
-    + `"max_footprint_m2": 45},`
-    + `{"name": "tank", "kind": "cistern", "storage_liters": 2000, "footprint_m2": 1.25,`
-    + `"drains_to": "garden", "overflows_to": "sewer"}],`
-    + `"outlets": ["creek", "sewer"]}`
-  proposal = """
-    Sizing: FAIL (outlets passing: 1 of 2)
-      Enlarge tank from 1.25 m2 and 2,000 L to 4.5 m2 and 7,200 L
-
-    Outlet creek at full size: FAIL
-                      Runoff       Kept  Discharged  Must keep
-      water L         20,250     10,800       9,450     10,125
-      sediment mg  3,037,500  1,923,750   1,113,750  2,430,000
-      Sediment removal is 506,250 mg short:
-        garden is undersized, and lets 675,000 mg through
-        road is untreated, and lets 337,500 mg through
-    """
-  expect_proposal(plan, 1, proposal)
-}
-
-test "features that treat nothing aren't enlarged" with scenarios {
-  plan = `{"areas": [{"name": "lot", "surface": "pavement", "area_m2": 800, "drains_to": "swale"}],`
-    + `"features": [{"name": "swale", "kind": "swale", "storage_liters": 3000,`
-    + `"footprint_m2": 20, "drains_to": "clay garden", "site": {"infiltration_mm_per_hour": 25,`
-    + `"slope_percent": 6}},`
-    + `{"name": "clay garden", "kind": "rain garden", "storage_liters": 6000,`
-    + `"footprint_m2": 20, "drains_to": "pond", "site": {"infiltration_mm_per_hour": 0}},`
-    + `{"name": "pond", "kind": "pond", "storage_liters": 8000, "footprint_m2": 10,`
-    + `"drains_to": "creek"}],`
-    + `"outlets": ["creek"]}`
-  proposal = """
-    Sizing: FAIL (outlets passing: 0 of 1)
-
-    Outlet creek at full size: FAIL
-                      Runoff       Kept  Discharged  Must keep
-      water L         18,000          0      18,000      9,000
-      sediment mg  2,700,000  2,160,000     540,000  2,160,000
-      Water retention is 9,000 L short:
-        clay garden is undersized, and lets 18,000 L through
-        swale fails its siting conditions, and lets 18,000 L through
-        pond is of a kind that earns too little credit, and lets 18,000 L through
-    """
-  expect_proposal(plan, 1, proposal)
-}
-
-test "an outlet that passes isn't harmed for the sake of full size" with scenarios {
-  plan = `{"areas": [{"name": "lot", "surface": "pavement", "area_m2": 800, "drains_to": "pond"},`
-    + `{"name": "yard", "surface": "pavement", "area_m2": 200, "drains_to": "yard garden"}],`
-    + `"features": [{"name": "pond", "kind": "pond", "storage_liters": 2000, "footprint_m2": 2,`
-    + `"drains_to": "creek", "overflows_to": "garden"},`
-    + `{"name": "garden", "kind": "rain garden", "storage_liters": 18000, "footprint_m2": 60,`
-    + `"drains_to": "creek", "site": {"infiltration_mm_per_hour": 25}},`
-    + `{"name": "yard garden", "kind": "rain garden", "storage_liters": 1500, "footprint_m2": 5,`
-    + `"drains_to": "sewer", "site": {"infiltration_mm_per_hour": 25}}],`
-    + `"outlets": ["creek", "sewer"]}`
-  proposal = """
-    Sizing: PASS (outlets passing: 2 of 2)
-      Enlarge yard garden from 5 m2 and 1,500 L to 12.7 m2 and 3,810 L
-    """
-  expect_proposal(plan, 1, proposal)
-}
-
-test "even the largest proposal can be typed into the plan, and passes" with scenarios {
-  plan = `{"areas": [{"name": "lot", "surface": "pavement", "area_m2": 2000000000000000,`
-    + `"drains_to": "tank"}], "outlets": ["creek"], "features": [{"name": "tank",`
-    + `"kind": "cistern", "drains_to": "creek", "footprint_m2": 1, "storage_liters": 7}]}`
-  proposal = """
-    Sizing: PASS (outlets passing: 1 of 1)
-      Enlarge tank from 1 m2 and 7 L to 5142857142857142.9 m2 and 36,000,000,000,000,000 L
-    """
-  expect_proposal(plan, 1, proposal)
-  with_examples(() => {
-    write_file("city", sizing_city)
-    write_file(
-      "plan",
-      plan.replace(
-        `1, "storage_liters": 7`,
-        `5142857142857142.9, "storage_liters": 36000000000000000`,
-      ),
-    )
-    expect run_command("city plan").exit_code == 0
   })
 }
 
@@ -623,47 +487,6 @@ test "a depth that's too large to count is no fault if no condition needs it" wi
   expect_review(city_with(garden: garden), plan, CommandResult { exit_code: 0, stdout })
 }
 
-test "sizing stops at the city's largest footprint, and shows what that leaves" with scenarios {
-  plan = `{"areas": [{"name": "roof", "surface": "roof", "area_m2": 400, "drains_to": "garden"}],`
-    + `"features": [{"name": "garden", "kind": "rain garden", "storage_liters": 3000,`
-    + `"footprint_m2": 10, "site": {"infiltration_mm_per_hour": 25}, "drains_to": "creek"}],`
-    + `"outlets": ["creek"]}`
-  enough = """
-    Sizing: PASS (outlets passing: 1 of 1)
-      Enlarge garden from 10 m2 and 3,000 L to 26.7 m2 and 8,010 L
-    """
-  too_little = """
-    Sizing: FAIL (outlets passing: 0 of 1)
-
-    Outlet creek at full size: FAIL
-                    Runoff     Kept  Discharged  Must keep
-      water L        9,500    6,000       3,500      4,750
-      sediment mg  190,000  142,500      47,500    152,000
-      Sediment removal is 9,500 mg short:
-        garden is undersized, and lets 40,000 mg through
-    """
-  (most, proposal) = each(("28", enough), ("25", too_little))
-  expect_proposal(
-    plan,
-    1,
-    proposal,
-    city_with(`{"measurement": "footprint_m2", "max": ` + most + "}"),
-  )
-}
-
-test "sizing proposes the smallest size that passes and is still deep enough" with scenarios {
-  // Without the condition 53.6 m2 would do, but its 8,013 L are only 149 mm deep.
-  plan = `{"areas": [{"name": "roof", "surface": "roof", "area_m2": 400, "drains_to": "garden"}],`
-    + `"features": [{"name": "garden", "kind": "rain garden", "storage_liters": 2990,`
-    + `"footprint_m2": 20, "site": {"infiltration_mm_per_hour": 25}, "drains_to": "creek"}],`
-    + `"outlets": ["creek"]}`
-  proposal = """
-    Sizing: PASS (outlets passing: 1 of 1)
-      Enlarge garden from 20 m2 and 2,990 L to 54 m2 and 8,073 L
-    """
-  expect_proposal(plan, 1, proposal, city_with(`{"measurement": "storage_depth_mm", "min": 150}`))
-}
-
 fn expect_run(command: Str, city: Standards, plan: Plan, expected: CommandResult) {
   with_examples(() => {
     write_file("city", json.encode(city))
@@ -877,87 +700,4 @@ test "a drainage area has each area once, and none that's behind a dry link" wit
 
     """
   expect_run("city plan", city, plan, CommandResult { exit_code: 1, stdout })
-}
-
-test "sizing stops at the city's largest storage, and shows what that leaves" with scenarios {
-  city = town_with([Condition { measurement: "storage_liters", max: 5000 }])
-  garden = with_reading(typical("garden", "rain garden", 3000, "creek"), "storage_liters", 3000)
-  stdout = """
-    Plan: FAIL (outlets passing: 0 of 1)
-    Runoff 9,000 L = retained 2,400 L + discharged 6,600 L
-
-    Area  Runoff L  Sediment mg
-    lot      9,000    1,350,000
-
-    Feature  Inflow L  Retained L  Released L  Bypassed L  Inflow mg  Removed mg
-    garden      9,000       2,400         600       6,000  1,350,000     427,500
-
-    garden (rain garden) receives 9,000 L, but it stores 3,000 L and its soil takes 6,000 L
-
-    Outlet creek: FAIL
-                      Runoff     Kept  Discharged  Must keep
-      water L          9,000    2,400       6,600      4,500
-      sediment mg  1,350,000  427,500     922,500  1,080,000
-      Water retention is 2,100 L short:
-        garden is undersized, and lets 6,000 L through
-      Sediment removal is 652,500 mg short:
-        garden is undersized, and lets 900,000 mg through
-
-    Sizing: FAIL (outlets passing: 0 of 1)
-
-    Outlet creek at full size: FAIL
-                      Runoff     Kept  Discharged  Must keep
-      water L          9,000    3,984       5,016      4,500
-      sediment mg  1,350,000  709,650     640,350  1,080,000
-      Water retention is 516 L short:
-        garden is undersized, and lets 4,020 L through
-      Sediment removal is 370,350 mg short:
-        garden is undersized, and lets 603,000 mg through
-
-    """
-  expect_run("--size city plan", city, lot_above(garden), CommandResult { exit_code: 1, stdout })
-}
-
-test "a garden is enlarged alone if the swale that spills to it is too weak" with scenarios {
-  plan = Plan {
-    areas: [paved("lot", 800, "swale")],
-    features: [
-      typical("swale", "swale", 1500, "creek", overflows_to: "garden"),
-      typical("garden", "rain garden", 6000, "creek"),
-    ],
-    outlets: ["creek"],
-  }
-
-  stdout = """
-    Plan: FAIL (outlets passing: 0 of 1)
-    Runoff 18,000 L = retained 5,400 L + discharged 12,600 L
-
-    Area  Runoff L  Sediment mg
-    lot     18,000    2,700,000
-
-    Feature  Inflow L  Retained L  Released L  Bypassed L  Inflow mg  Removed mg
-    swale      18,000         600         900      16,500  2,700,000     157,500
-    garden     16,500       4,800       1,200      10,500  2,475,000     855,000
-
-    swale (swale) receives 18,000 L, but it stores 1,500 L and its soil takes 3,000 L
-    garden (rain garden) receives 16,500 L, but it stores 6,000 L and its soil takes 12,000 L
-
-    Outlet creek: FAIL
-                      Runoff       Kept  Discharged  Must keep
-      water L         18,000      5,400      12,600      9,000
-      sediment mg  2,700,000  1,012,500   1,687,500  2,160,000
-      Water retention is 3,600 L short:
-        swale is undersized, and lets 16,500 L through
-        garden is undersized, and lets 10,500 L through
-        swale is of a kind that earns too little credit, and lets 900 L through
-      Sediment removal is 1,147,500 mg short:
-        swale is undersized, and lets 2,475,000 mg through
-        garden is undersized, and lets 1,575,000 mg through
-        swale is of a kind that earns too little credit, and lets 67,500 mg through
-
-    Sizing: PASS (outlets passing: 1 of 1)
-      Enlarge garden from 20 m2 and 6,000 L to 46.9 m2 and 14,070 L
-
-    """
-  expect_run("--size city plan", town(), plan, CommandResult { exit_code: 1, stdout })
 }

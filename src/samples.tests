@@ -3,7 +3,7 @@
 // `typical` ones.
 import ./amounts { Amount, Load, Percent, Quantity }
 import ./names { Name }
-import ./plan { Area, Feature, Plan }
+import ./plan { Area, Feature, Plan, Room }
 import ./standards { Condition, FeatureKind, Positive, Rates, Reading, Standards, Surface }
 
 pub const example_city: [u8] = embed "../examples/city.json"
@@ -49,6 +49,10 @@ pub fn paved(name: Name, area_m2: Quantity, drains_to: Name) -> Area {
   Area { name, surface: "pavement", area_m2, drains_to }
 }
 
+pub fn roof(name: Name, area_m2: Quantity, drains_to: Name) -> Area {
+  Area { name, surface: "roof", area_m2, drains_to }
+}
+
 pub fn sited(
   name: Name,
   kind: Name,
@@ -84,6 +88,12 @@ pub fn town() -> Standards {
   standards
 }
 
+// Returns the standards, with more conditions on one kind.
+pub fn with_conditions(take standards: Standards, kind: Str, more: List<Condition>) -> Standards {
+  standards.feature_kinds[kind].siting += more
+  standards
+}
+
 // The feature is 300 mm deep, and is well sited in the town.
 pub fn typical(
   name: Name,
@@ -102,6 +112,14 @@ pub fn typical(
       ("slope_percent", 2),
     ]),
   }
+}
+
+pub fn with_footprint(
+  take feature: Feature,
+  footprint_m2: Positive,
+  room: Room? = none,
+) -> Feature {
+  Feature { ..feature, footprint_m2, max_footprint_m2: room }
 }
 
 pub fn with_reading(take feature: Feature, measurement: Str, reading: Reading) -> Feature {
