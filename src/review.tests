@@ -1,5 +1,9 @@
 import ./plan { Area, Feature }
-import ./samples { badly_sited, city, load, paved, plan_of, rates, sited }
+import ./samples {
+  badly_sited, city, load, paved, plan_of, rates, sited, town, typical, with_conditions,
+  with_reading,
+}
+import ./standards { Condition, Reading }
 
 fn OutletReview.missing(self) -> List<(Measure, Amount)> {
   @shortfalls.map(shortfall => (shortfall.measure, shortfall.amount))
@@ -63,4 +67,12 @@ test "an outlet can't pass on credit from a link that no water could take" {
   review = Review.of(plan_of(areas, [sited("a", "cistern", 1000, "b"), useless]), city())
   expect review.outlets.map(outlet => outlet.kept) == [load(0, 0), load(1000, 100_000)]
   expect review.outlets[0].missing() == [(:water, 50), (:sediment, 8000)]
+}
+
+test "a garden can't pass a limit on its storage or its drainage area by typing it" {
+  (measurement, most): (Name, Reading) = each(("storage_liters", 5000), ("drainage_area_m2", 200))
+  garden = with_reading(typical("garden", "rain garden", 9000, "creek"), measurement, most)
+  plan = plan_of([paved("lot", 400, "garden")], [garden])
+  strict = with_conditions(town(), "rain garden", [Condition { measurement, max: most }])
+  expect Review.of(plan, town()).passes() and not Review.of(plan, strict).passes()
 }
