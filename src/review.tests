@@ -1,7 +1,7 @@
 import ./plan { Area, Feature }
 import ./samples {
   badly_sited, city, load, paved, plan_of, rates, sited, town, typical, with_conditions,
-  with_reading,
+  with_reading, without_reading,
 }
 import ./standards { Condition, Reading }
 
@@ -75,4 +75,15 @@ test "a garden can't pass a limit on its storage or its drainage area by typing 
   plan = plan_of([paved("lot", 400, "garden")], [garden])
   strict = with_conditions(town(), "rain garden", [Condition { measurement, max: most }])
   expect Review.of(plan, town()).passes() and not Review.of(plan, strict).passes()
+}
+
+test "a plan that fails doesn't pass once its pond's setback is left out" {
+  pond = typical("pond", "pond", 9000, "creek", overflows_to: "garden")
+  features: List<Feature> = [
+    each(pond, without_reading(pond, "building_setback_m")),
+    typical("garden", "rain garden", 9000, "creek"),
+  ]
+
+  review = Review.of(plan_of([paved("lot", 400, "pond")], features), town())
+  expect not review.passes() and review.features[1].treatment.inflow.liters == 0
 }
