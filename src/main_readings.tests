@@ -3,7 +3,7 @@ import server/scenarios { CommandResult }
 import ./main { refusal, run_on }
 import ./plan { Area, Feature, Plan }
 import ./samples {
-  paved, plan_of, roof, town, typical, with_conditions, with_footprint, with_reading,
+  lawn, paved, plan_of, roof, town, typical, with_conditions, with_footprint, with_reading,
 }
 import ./standards { Condition }
 
@@ -325,4 +325,16 @@ test "a refusal names the reading that's too large to count" with scenarios {
   plan = plan_of([paved("lot", 400, "garden")], [garden], ["creek"])
   expect run_on(each("city plan", "--size city plan"), city, plan)
     == refusal(`plan: "garden": storage_depth_mm is too large to count`)
+}
+
+test "a drainage area that's too large to count is refused by name" with scenarios {
+  limit = Condition { measurement: "drainage_area_m2", max: 2000 }
+  areas: List<Area> = [
+    lawn("north field", 9_000_000_000_000_000, "garden"),
+    lawn("south field", 9_000_000_000_000_000, "garden"),
+  ]
+
+  plan = plan_of(areas, [typical("garden", "rain garden", 9000, "creek")], ["creek"])
+  expect run_on("city plan", with_conditions(town(), "rain garden", [limit]), plan)
+    == refusal(`plan: "garden": drainage_area_m2 is too large to count`)
 }

@@ -53,6 +53,10 @@ pub fn roof(name: Name, area_m2: Quantity, drains_to: Name) -> Area {
   Area { name, surface: "roof", area_m2, drains_to }
 }
 
+pub fn lawn(name: Name, area_m2: Quantity, drains_to: Name) -> Area {
+  Area { name, surface: "lawn", area_m2, drains_to }
+}
+
 pub fn sited(
   name: Name,
   kind: Name,
