@@ -137,3 +137,47 @@ test "a reading that's too large to count is named, even if the soil takes too m
   plan = plan_of([paved("lot", 1, "a")], [garden])
   expect Network.of(plan, standards) fails :reading_too_large("a", measurement)
 }
+
+// Each fault is mended in turn, which uncovers the next.
+test "a plan with several faults is refused for the first that's looked for" {
+  var standards = city()
+  standards.feature_kinds["garden"].drawdown_hours = Int.max_value()
+  standards.feature_kinds["garden"].siting += [
+    Condition { measurement: "storage_liters", min: 1 },
+    Condition { measurement: "storage_depth_mm", min: 1 },
+  ]
+
+  garden = Feature {
+    ..sited("a", "moat", Int.max_value(), "a", overflows_to: "sea"),
+    max_footprint_m2: 1,
+    site: Map.of_pairs([("max_footprint_m2", 20), (infiltration, 1)]),
+  }
+
+  var plan = plan_of([], [garden], ["creek", "sewer", "creek"])
+  expect Network.of(plan, standards) fails :no_areas
+  huge = paved("lot", 5_000_000_000_000_000, "creek")
+  plan.areas = [Area { ..huge, surface: "ice", drains_to: "lake" }, Area { ..huge, name: "road" }]
+  expect Network.of(plan, standards) fails :repeated_name("creek")
+  plan.outlets = ["creek", "sewer"]
+  expect Network.of(plan, standards) fails :unknown_target("a", "sea")
+  plan.features[0].overflows_to = "sewer"
+  expect Network.of(plan, standards) fails :circular_drainage(["a"])
+  plan.features[0].drains_to = "creek"
+  expect Network.of(plan, standards) fails :unknown_surface("lot", "ice")
+  plan.areas[0].surface = "pavement"
+  expect Network.of(plan, standards) fails :unknown_target("lot", "lake")
+  plan.areas[0].drains_to = "creek"
+  expect Network.of(plan, standards) fails :unknown_kind("a", "moat")
+  plan.features[0].kind = "garden"
+  expect Network.of(plan, standards) fails :room_in_site("a")
+  plan.features[0].site = Map.of_pairs([(infiltration, 1)])
+  expect Network.of(plan, standards) fails :beyond_room("a")
+  plan.features[0].max_footprint_m2 = none
+  expect Network.of(plan, standards) fails :reading_too_large("a", "storage_liters")
+  plan.features[0].storage_liters = 1
+  expect Network.of(plan, standards) fails :too_large("a")
+  plan.features[0].site = Map()
+  expect Network.of(plan, standards) fails :no_soil_result("a")
+  plan.features[0].site[infiltration] = 0
+  expect Network.of(plan, standards) fails :too_large("road")
+}
