@@ -1,6 +1,6 @@
 // Totals the areas that drain to each node, counting each once however many ways lead there.
 
-// A feature whose links lead to different nodes, and the area that has come to it undivided.
+// A split feature, and the area that has come to it undivided.
 type Fork { node: Size, area: i128 }
 
 // A set of this many forks fits in a byte.

@@ -19,7 +19,7 @@ fn Stream.add(edit self, other: Stream) {
 }
 
 // Returns how much of the measure is still in the stream, and how much was kept from it.
-fn Stream.split(self, measure: Measure) -> (Int, Int) {
+fn Stream.left_and_kept(self, measure: Measure) -> (Int, Int) {
   if measure == :water { (@liters, @retained) } else { (@mg, @removed) }
 }
 
@@ -69,11 +69,11 @@ fn reaching(name: Str, plan: Plan, city: Standards) -> Stream {
 
 fn leaving(feature: Feature, inflow: Stream, city: Standards) -> (Stream, Stream) {
   kind = city.feature_kinds[feature.kind]
-  room = room_in(feature, kind)
-  if room == 0 { return (Stream {}, inflow) }
+  when_full = liters_when_full(feature, kind)
+  if when_full == 0 { return (Stream {}, inflow) }
   if inflow.liters == 0 { return (inflow, Stream {}) }
 
-  treated = min(inflow.liters, room)
+  treated = min(inflow.liters, when_full)
   overflow = Stream {
     liters: inflow.liters - treated,
     mg: inflow.mg * (inflow.liters - treated) / inflow.liters,
@@ -120,7 +120,7 @@ fn is_split(feature: Feature, kind: FeatureKind) -> Bool {
     and hundredths(kind.credit, :water) != 10_000
 }
 
-fn room_in(feature: Feature, kind: FeatureKind) -> Int {
+fn liters_when_full(feature: Feature, kind: FeatureKind) -> Int {
   if not may_be_there(feature, kind) and not is_split(feature, kind) { return 0 }
   hours = kind.drawdown_hours else return feature.storage_liters
   speed = feature.site["infiltration_mm_per_hour"]
@@ -130,7 +130,7 @@ fn room_in(feature: Feature, kind: FeatureKind) -> Int {
 
 // Whether less than the required share of a stream was kept, with no rounding.
 fn falls_short(stream: Stream, measure: Measure, city: Standards) -> Bool {
-  (left, kept) = stream.split(measure)
+  (left, kept) = stream.left_and_kept(measure)
   kept * 10_000 < (left + kept) * hundredths(city.required, measure)
 }
 
@@ -182,7 +182,7 @@ fn faults_above(name: Str, measure: Measure, plan: Plan, city: Standards) -> Lis
   for feature in plan.features.filter(each => each.drains_to == name or each.overflows_to == name) {
     faults = outflows(feature, measure, plan, city).filter_map(((target, stream, reason)) => {
       if target != name or not falls_short(stream, measure, city) { return none }
-      (target, Cause { name: feature.name, reason, amount: stream.split(measure).0 })
+      (target, Cause { name: feature.name, reason, amount: stream.left_and_kept(measure).0 })
     })
 
     for fault in faults { found.push_unique(fault) }
@@ -194,7 +194,7 @@ fn faults_above(name: Str, measure: Measure, plan: Plan, city: Standards) -> Lis
 }
 
 fn shortfall_at(outlet: Str, measure: Measure, plan: Plan, city: Standards) -> Shortfall? {
-  (left, kept) = reaching(outlet, plan, city).split(measure)
+  (left, kept) = reaching(outlet, plan, city).left_and_kept(measure)
   required = (left + kept) * hundredths(city.required, measure) / 10_000
   if kept >= required { return none }
 
@@ -209,7 +209,7 @@ fn shortfall_at(outlet: Str, measure: Measure, plan: Plan, city: Standards) -> S
   }
 
   for area in plan.areas.filter(each => each.drains_to == outlet) {
-    (amount, _) = shed_by(area, city).split(measure)
+    (amount, _) = shed_by(area, city).left_and_kept(measure)
     if amount > 0 {
       causes.push(Cause { name: area.name, reason: :untreated_area, amount })
     }
@@ -281,7 +281,7 @@ test "a missing soil result is refused only where it hides a split feature's wat
   }
 }
 
-// Returns a feature of each kind, with no room, too little or enough, with a good site or a bad
+// Returns a feature of each kind, with no storage, too little or enough, with a good site or a bad
 // one, and with or without an overflow to the sewer.
 fn variations(name: Name, drains_to: Name) -> List<Feature> {
   var features = List<Feature>()
@@ -392,7 +392,7 @@ fn is_fair(cause: Cause, outlet: Str, measure: Measure, plan: Plan, city: Standa
     :untreated_area => false
     :failed_siting => not may_be_there(feature, kind)
     :undersized => may_be_there(feature, kind)
-      and reaching(feature.name, plan, city).liters > room_in(feature, kind)
+      and reaching(feature.name, plan, city).liters > liters_when_full(feature, kind)
     :weak_treatment => {
       removal = if measure == :sediment { hundredths(kind.credit, :sediment) } else { 0 }
       let_through = (10_000 - hundredths(kind.credit, :water)) * (10_000 - removal)

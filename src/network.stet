@@ -12,7 +12,7 @@ import ./drainage { total_areas }
 import ./names { Name }
 import ./plan { Area, Feature, Plan }
 import ./rating {
-  Rating, drainage_area, has_two_ways, infiltration, is_uncountable, lacks_soil_result,
+  Rating, drainage_area, is_split_feature, infiltration, is_uncountable, lacks_soil_result,
   needs_uncountable, rate, soaks_too_much_to_count, uncountable_reading,
 }
 import ./standards { FeatureKind, Standards }
@@ -76,7 +76,7 @@ pub spec fn PlanError.is_true_of(self, plan: Plan, standards: Standards) -> Bool
     :no_soil_result(name) => any feature in plan.features {
       feature.name == name
         and standards.feature_kinds.get(feature.kind) is some(kind)
-        and has_two_ways(feature, kind)
+        and is_split_feature(feature, kind)
         and lacks_soil_result(feature, kind)
     }
     :too_large(name) => (any area in plan.areas { area.name == name })

@@ -106,7 +106,7 @@ pub spec fn soaks_too_much_to_count(feature: Feature, kind: FeatureKind) -> Bool
 }
 
 // The feature's two links name different places, and water can take either.
-pub spec fn has_two_ways(feature: Feature, kind: FeatureKind) -> Bool {
+pub spec fn is_split_feature(feature: Feature, kind: FeatureKind) -> Bool {
   (feature.overflows_to else feature.drains_to) != feature.drains_to
     and kind.credit.retention_percent < 100
 }
@@ -120,7 +120,7 @@ pub spec fn lacks_soil_result(feature: Feature, kind: FeatureKind) -> Bool {
 pub spec fn Rating.is_for(self, feature: Feature, kind: FeatureKind) -> Bool {
   @violations.is_empty() == is_well_sited(feature, @drainage_area_m2, kind)
     and @rates == kind.credit
-    and @is_split == has_two_ways(feature, kind)
+    and @is_split == is_split_feature(feature, kind)
     and @storage_liters == feature.storage_liters
     and if kind.drawdown_hours is some(hours) {
       @soil_liters is some(liters) and liters == soaked_liters(feature, hours)

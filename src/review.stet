@@ -1,7 +1,7 @@
 // The library's entry point, which judges a plan against a city's standards.
 pub module
 
-part terms, proofs/review
+part review_terms, proofs/review
 
 import ./amounts { Amount, Load, Measure, percent_of }
 import ./catchment { is_catchment }
@@ -9,7 +9,7 @@ import ./causes { Cause, Leaks, are_fair, causes_are_fair, is_tight, shortfall_h
 import ./names { Name }
 import ./network { Network, PlanError, catchments_match }
 import ./plan { Feature, Plan }
-import ./rating { Rating, has_two_ways, is_well_sited, lacks_soil_result, soaked_liters }
+import ./rating { Rating, is_split_feature, is_well_sited, lacks_soil_result, soaked_liters }
 import ./routing {
   Flow, Routing, Tally, delivered, discharge_is_limited, route, runoff_to, shed, total_credit,
   total_kept, total_load,

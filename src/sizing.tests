@@ -45,7 +45,7 @@ test "a feature goes back to its drawn size if that will do" {
 }
 
 test "a feature goes back to its drawn size even if the sizes in between would fail" {
-  // The tank gets only what the two ponds spill, and they spill least when the fork splits evenly.
+  // The tank gets only what the two ponds spill, and they spill least when they get equal shares.
   features: List<Feature> = [
     sited("fork", "vault", 10, "east", "west"),
     Feature { ..sited("east", "pond", 400, "creek", "tank"), max_footprint_m2: 10 },

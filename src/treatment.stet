@@ -11,7 +11,7 @@ pub data Treatment {
   kept: Load,
   // The water that flows on by the main link. It was treated, unless the feature is badly sited.
   released: Load,
-  // The water that the feature had no capacity for.
+  // The water that takes the overflow link, which is all that's over the rating's `fill_liters`.
   bypassed: Load,
 }
 
@@ -35,9 +35,9 @@ pub spec fn Treatment.is_earned(self, rating: Rating) -> Bool {
 // Water bypasses a feature only once it's full, and takes its share of the sediment, rounded down.
 // All of it bypasses one that's badly sited and isn't split.
 pub spec fn Treatment.fills_first(self, rating: Rating) -> Bool {
-  room = min(rating.storage_liters, rating.soil_liters else rating.storage_liters)
+  when_full = min(rating.storage_liters, rating.soil_liters else rating.storage_liters)
   taken = if rating.violations.is_empty() or rating.is_split {
-    min(@inflow.liters, room)
+    min(@inflow.liters, when_full)
   } else {
     0
   }

@@ -12,7 +12,7 @@ const swale = Rating {
   is_split: false,
 }
 
-test "a feature that's large enough treats everything, and spare room earns nothing" {
+test "a feature that's large enough treats everything, and spare storage earns nothing" {
   expect treat(inflow, Rating { ..swale, storage_liters: each(1000, 1_000_000) }) == Treatment {
     inflow,
     kept: Load { liters: 400, sediment_mg: 70_000 },

@@ -17,7 +17,7 @@ spec fn received(
 }
 
 // What the areas send to those nodes.
-spec fn drained(
+spec fn sent_by_areas(
   network: Network,
   sources: [Source],
   names: [Name],
@@ -34,7 +34,7 @@ spec fn drained(
 proof fn received_from_areas(network: Network, names: [Name], count: Int, tally: Tally) {
   require count >= 0
   claim received(network, [], names, count, tally)
-    == drained(network, network.sources, names, count, tally)
+    == sent_by_areas(network, network.sources, names, count, tally)
   decreases count
 
   if count > 0 {

@@ -34,7 +34,7 @@ pub spec fn FeatureReview.overflows_once_full(
   kind = standards.feature_kinds.get(feature.kind) else return false
   stored = feature.storage_liters
   soaked = if kind.drawdown_hours is some(hours) { soaked_liters(feature, hours) } else { stored }
-  if has_two_ways(feature, kind) {
+  if is_split_feature(feature, kind) {
     not lacks_soil_result(feature, kind)
       and @treatment.bypassed.liters == max(@treatment.inflow.liters - min(stored, soaked), 0)
   }
