@@ -4,9 +4,9 @@ pub module
 import ./src/amounts
 import ./src/causes
 import ./src/names
-import ./src/network
 import ./src/plan
 import ./src/rating
+import ./src/refusals
 import ./src/report
 import ./src/review
 import ./src/sizing
@@ -36,7 +36,7 @@ pub type Condition = standards.Condition
 pub type Plan = plan.Plan
 pub type Area = plan.Area
 pub type Feature = plan.Feature
-pub type PlanError = network.PlanError
+pub type PlanError = refusals.PlanError
 
 // What `Review.of(plan, standards)` finds.
 pub type Review = review.Review

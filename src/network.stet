@@ -8,93 +8,13 @@ part proofs/network
 import graph
 import ./amounts { Load, Quantity }
 import ./catchment { is_catchment }
+import ./checks { check_names, checked_rating, kind_of }
 import ./drainage { total_areas }
 import ./names { Name }
 import ./plan { Area, Feature, Plan }
-import ./rating {
-  Rating, drainage_area, is_split_feature, infiltration, is_uncountable, lacks_soil_result,
-  needs_uncountable, rate, soaks_too_much_to_count, uncountable_reading,
-}
+import ./rating { Rating, drainage_area }
+import ./refusals { PlanError }
 import ./standards { FeatureKind, Standards }
-
-// Why a plan can't be reviewed at all.
-pub type PlanError =
-  | no_areas
-  | repeated_name(Name)
-  | unknown_surface(area: Name, surface: Name)
-  | unknown_kind(feature: Name, kind: Name)
-  | unknown_target(source: Name, target: Name)
-  | circular_drainage(features: List<Name>)
-  | too_large(Name)
-  | reading_too_large(feature: Name, measurement: Name)
-  | beyond_room(feature: Name)
-  | room_in_site(feature: Name)
-  | no_soil_result(feature: Name)
-
-pub PlanError is Shown {
-  fn text(self) -> Text {
-    match self {
-      :no_areas => "the plan has no areas"
-      :repeated_name(name) => "the name \"{name}\" is used more than once"
-      :unknown_surface(area, surface) => "\"{area}\": the city has no surface \"{surface}\""
-      :unknown_kind(feature, kind) => "\"{feature}\": the city has no feature kind \"{kind}\""
-      :unknown_target(source, target) => "\"{source}\": \"{target}\" isn't a feature or an outlet"
-      :circular_drainage(features) => "water drains in a circle through {features.join(", ")}"
-      :too_large(name) => "\"{name}\": the water or sediment is too much to count"
-      :reading_too_large(feature, measurement) =>
-        "\"{feature}\": {measurement} is too large to count"
-      :beyond_room(feature) => "\"{feature}\": max_footprint_m2 is less than footprint_m2"
-      :room_in_site(feature) =>
-        "\"{feature}\": max_footprint_m2 is in site, but the room belongs beside footprint_m2"
-      :no_soil_result(feature) =>
-        "\"{feature}\": its water can't be followed without {infiltration}"
-    }
-  }
-}
-
-// The plan really has this fault. Circles, and whether runoff or a drainage area is too large, are
-// left to tests.
-pub spec fn PlanError.is_true_of(self, plan: Plan, standards: Standards) -> Bool {
-  match self {
-    :no_areas => plan.areas.is_empty()
-    :repeated_name(name) => plan.repeats(name)
-    :unknown_surface(name, surface) => not standards.surfaces.has(surface)
-      and any area in plan.areas { area.name == name and area.surface == surface }
-    :unknown_kind(name, kind) => not standards.feature_kinds.has(kind)
-      and any feature in plan.features { feature.name == name and feature.kind == kind }
-    :unknown_target(name, target) => (plan.drains(name, target) or plan.overflows(name, target))
-      and not plan.outlets.has(target)
-      and every feature in plan.features { feature.name != target }
-    :beyond_room(name) => any feature in plan.features {
-      feature.name == name
-        and feature.max_footprint_m2 is some(room)
-        and room.units < feature.footprint_m2.units
-    }
-    :room_in_site(name) => any feature in plan.features {
-      feature.name == name and feature.site.has("max_footprint_m2")
-    }
-    :no_soil_result(name) => any feature in plan.features {
-      feature.name == name
-        and standards.feature_kinds.get(feature.kind) is some(kind)
-        and is_split_feature(feature, kind)
-        and lacks_soil_result(feature, kind)
-    }
-    :too_large(name) => (any area in plan.areas { area.name == name })
-      or any feature in plan.features {
-        feature.name == name
-          and standards.feature_kinds.get(feature.kind) is some(kind)
-          and soaks_too_much_to_count(feature, kind)
-          and not needs_uncountable(feature, kind)
-      }
-    :reading_too_large(name, measurement) => any feature in plan.features {
-      feature.name == name
-        and standards.feature_kinds.get(feature.kind) is some(kind)
-        and (measurement == drainage_area or is_uncountable(feature, measurement))
-        and any condition in kind.siting { condition.measurement == measurement }
-    }
-    :circular_drainage(_) => true
-  }
-}
 
 // An area, with its runoff and the node that it drains to.
 internal data Source { name: Name, runoff: Load, drains_to: Size }
@@ -155,6 +75,8 @@ internal spec fn Network.is_catchment(self, names: [Name]) -> Bool {
     }
 }
 
+// A plan with several faults is refused for the first that's found. So the order of the steps below
+// decides which message a user gets, and network.tests holds them to it.
 internal fn Network.of(plan: Plan, standards: Standards) -> Network fails PlanError {
   claim if succeeds {
     result.outlets == plan.outlets and result.sources.size == plan.areas.size
@@ -206,27 +128,6 @@ internal fn Network.of(plan: Plan, standards: Standards) -> Network fails PlanEr
   network
 }
 
-fn check_names(plan: Plan) {
-  claim if succeeds { plan.names().all_distinct(name => name) }
-  claim if fails problem { problem is :repeated_name(name) and plan.repeats(name) }
-
-  names = plan.areas.map(area => area.name) + node_names(plan.features, plan.outlets)
-  var seen = Set<Text>()
-  for index, name in names {
-    invariant every done in 0..index { seen.has(names[done]) }
-    invariant every other in seen {
-      any done in 0..index { names[done] == other }
-    }
-
-    invariant every done in 0..index {
-      every other in 0..done { names[done] != names[other] }
-    }
-
-    if seen.has(name) { fail PlanError.repeated_name(name) }
-    seen.add(name)
-  }
-}
-
 fn node_names(features: [Feature], outlets: [Name]) -> List<Name> {
   features.map(feature => feature.name) + outlets
 }
@@ -257,11 +158,6 @@ fn targets(feature: Feature, nodes: Map<Text, Size>) -> (Size, Size) {
 fn wet_targets(feature: Feature, kind: FeatureKind, nodes: Map<Text, Size>) -> (Size, Size) {
   (main_target, overflows_to) = targets(feature, nodes)
   (if kind.credit.retention_percent == 100 { overflows_to } else { main_target }, overflows_to)
-}
-
-fn kind_of(feature: Feature, standards: Standards) -> read FeatureKind {
-  standards.feature_kinds.get(feature.kind)
-    else fail PlanError.unknown_kind(feature.name, feature.kind)
 }
 
 fn upstream_first(plan: Plan) -> List<Feature> {
@@ -369,18 +265,8 @@ fn stage_for(
   }
 
   kind = kind_of(feature, standards)
-  if feature.site.has("max_footprint_m2") { fail PlanError.room_in_site(feature.name) }
-  if not feature.fits_room() { fail PlanError.beyond_room(feature.name) }
-  if uncountable_reading(feature, kind) is some(measurement) {
-    fail PlanError.reading_too_large(feature.name, measurement)
-  }
-
-  rating = rate(feature, drained, kind) else fail PlanError.too_large(feature.name)
+  rating = checked_rating(feature, drained, kind)
   (drains_to, overflows_to) = wet_targets(feature, kind, nodes)
-  if rating.is_split and kind.drawdown_hours is not none and not feature.site.has(infiltration) {
-    fail PlanError.no_soil_result(feature.name)
-  }
-
   Stage { name: feature.name, kind: feature.kind, rating, drains_to, overflows_to }
 }
 

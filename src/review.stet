@@ -7,9 +7,10 @@ import ./amounts { Amount, Load, Measure, percent_of }
 import ./catchment { is_catchment }
 import ./causes { Cause, Leaks, are_fair, causes_are_fair, is_tight, shortfall_has_cause }
 import ./names { Name }
-import ./network { Network, PlanError, catchments_match }
+import ./network { Network, catchments_match }
 import ./plan { Feature, Plan }
 import ./rating { Rating, is_split_feature, is_well_sited, lacks_soil_result, soaked_liters }
+import ./refusals { PlanError }
 import ./routing {
   Flow, Routing, Tally, delivered, discharge_is_limited, route, runoff_to, shed, total_credit,
   total_kept, total_load,

@@ -2,9 +2,10 @@
 pub module
 
 import ./amounts { Amount }
-import ./network { Network, PlanError }
+import ./network { Network }
 import ./plan { Feature, Plan }
 import ./rating { is_well_sited }
+import ./refusals { PlanError }
 import ./review { OutletReview, Review, is_review_of }
 import ./search { Draft }
 import ./sizes { Sizes }
