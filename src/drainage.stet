@@ -1,4 +1,11 @@
-// Totals the areas that drain to each node, counting each once however many ways lead there.
+// Totals the areas that drain to each feature, counting each once however many ways lead there.
+import ./amounts { Quantity }
+import ./checks { kind_of }
+import ./links { follow_link, wet_targets }
+import ./plan { Area, Feature }
+import ./rating { drainage_area }
+import ./refusals { PlanError }
+import ./standards { Standards }
 
 // A split feature, and the area that has come to it undivided.
 type Fork { node: Size, area: i128 }
@@ -6,9 +13,41 @@ type Fork { node: Size, area: i128 }
 // A set of this many forks fits in a byte.
 const batch_size = 8
 
+// Returns the drainage area of each feature whose kind has a condition on it. `features` are in the
+// network's order.
+internal fn drainage_areas(
+  areas: [Area],
+  features: [Feature],
+  standards: Standards,
+  nodes: Map<Text, Size>,
+) -> Map<Text, Quantity> {
+  var drained = Map<Text, Quantity>()
+  if not features.any(feature => needs_drainage_area(feature, standards)) { return drained }
+
+  var direct = List.filled(nodes.size, i128(0))
+  for area in areas {
+    direct[follow_link(area.name, area.drains_to, nodes)] += area.area_m2.units
+  }
+
+  links = features.map(feature => wet_targets(feature, kind_of(feature, standards), nodes))
+  totals = total_areas(direct, links)
+  for node, feature in features {
+    if not needs_drainage_area(feature, standards) { continue }
+    units = Int.of(totals[node]) else fail PlanError.reading_too_large(feature.name, drainage_area)
+    drained[feature.name] = Quantity.units(units)
+  }
+
+  drained
+}
+
+fn needs_drainage_area(feature: Feature, standards: Standards) -> Bool {
+  standards.feature_kinds.get(feature.kind) is some(kind)
+    and kind.siting.any(condition => condition.measurement == drainage_area)
+}
+
 // `direct` is the area that drains straight to each node. `links` has the two nodes that each
 // feature drains to, which both come after its own.
-internal fn total_areas(direct: [i128], links: [(Size, Size)]) -> List<i128> {
+fn total_areas(direct: [i128], links: [(Size, Size)]) -> List<i128> {
   // Until an area comes to a fork, it has only one way to go, and can't be counted twice.
   var totals = copy direct, forks = List<Fork>()
   for node, (main, overflow) in links {

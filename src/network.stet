@@ -5,16 +5,16 @@ pub module
 
 part proofs/network
 
-import graph
 import ./amounts { Load, Quantity }
 import ./catchment { is_catchment }
 import ./checks { check_names, checked_rating, kind_of }
-import ./drainage { total_areas }
+import ./drainage { drainage_areas }
+import ./links { follow_link, number_nodes, numbers, upstream_first, wet_targets }
 import ./names { Name }
 import ./plan { Area, Feature, Plan }
-import ./rating { Rating, drainage_area }
+import ./rating { Rating }
 import ./refusals { PlanError }
-import ./standards { FeatureKind, Standards }
+import ./standards { Standards }
 
 // An area, with its runoff and the node that it drains to.
 internal data Source { name: Name, runoff: Load, drains_to: Size }
@@ -126,111 +126,6 @@ internal fn Network.of(plan: Plan, standards: Standards) -> Network fails PlanEr
   network = Network { sources, stages, outlets: plan.outlets }
   proof links_match(network, plan, features, nodes)
   network
-}
-
-fn node_names(features: [Feature], outlets: [Name]) -> List<Name> {
-  features.map(feature => feature.name) + outlets
-}
-
-fn number_nodes(features: [Feature], outlets: [Name]) -> Map<Text, Size> {
-  claim numbers(result, features.map(feature => feature.name) + outlets)
-  claim every feature in features { result.has(feature.name) }
-  claim every name in outlets { result.has(name) }
-
-  var nodes = Map<Text, Size>()
-  for node, name in node_names(features, outlets) { nodes[name] = node }
-  nodes
-}
-
-fn follow_link(source: Name, target: Name, nodes: Map<Text, Size>) -> Size {
-  nodes.get(target) else fail PlanError.unknown_target(source, target)
-}
-
-// Returns the nodes that a feature's treated water and its overflow go to.
-fn targets(feature: Feature, nodes: Map<Text, Size>) -> (Size, Size) {
-  drains_to = follow_link(feature.name, feature.drains_to, nodes)
-  overflow_target = feature.overflows_to else return (drains_to, drains_to)
-  (drains_to, follow_link(feature.name, overflow_target, nodes))
-}
-
-// No water can take the main link of a kind that retains it all, so no credit or area may either.
-// That link still counts in `upstream_first`, which refuses circles and puts the features in order.
-fn wet_targets(feature: Feature, kind: FeatureKind, nodes: Map<Text, Size>) -> (Size, Size) {
-  (main_target, overflows_to) = targets(feature, nodes)
-  (if kind.credit.retention_percent == 100 { overflows_to } else { main_target }, overflows_to)
-}
-
-fn upstream_first(plan: Plan) -> List<Feature> {
-  proved require plan.features.all_distinct(feature => feature.name)
-  claim if succeeds {
-    result.size == plan.features.size and result.all_distinct(feature => feature.name)
-  }
-
-  claim if succeeds {
-    every feature in plan.features {
-      any placed in result { identical(placed, feature) }
-    }
-  }
-
-  claim if succeeds {
-    every placed in result {
-      any feature in plan.features { identical(placed, feature) }
-    }
-  }
-
-  claim if fails problem {
-    every standards: Standards { problem.is_true_of(plan, standards) }
-  }
-
-  nodes = number_nodes(plan.features, plan.outlets)
-  var feeders = List.filled(plan.features.size, List<Int>())
-  for index, feature in plan.features {
-    (drains_to, overflows_to) = targets(feature, nodes)
-    for target in [drains_to, overflows_to] {
-      if target < plan.features.size { feeders[target].push(index) }
-    }
-  }
-
-  order = graph.Graph.of_lists(feeders).reverse_toposort() catch cycle {
-    names = cycle.nodes.reversed().map(index => plan.features[index].name)
-    fail PlanError.circular_drainage(names)
-  }
-
-  // The order has every feature and is no longer than the list, so it has none twice.
-  proof pigeonhole(range_list(0, order.size), index => index, order.map(index => Int(index)))
-  order.map(index => plan.features[index])
-}
-
-// Returns the drainage area of each feature whose kind has a condition on it. `features` are in the
-// network's order.
-fn drainage_areas(
-  areas: [Area],
-  features: [Feature],
-  standards: Standards,
-  nodes: Map<Text, Size>,
-) -> Map<Text, Quantity> {
-  var drained = Map<Text, Quantity>()
-  if not features.any(feature => needs_drainage_area(feature, standards)) { return drained }
-
-  var direct = List.filled(nodes.size, i128(0))
-  for area in areas {
-    direct[follow_link(area.name, area.drains_to, nodes)] += area.area_m2.units
-  }
-
-  links = features.map(feature => wet_targets(feature, kind_of(feature, standards), nodes))
-  totals = total_areas(direct, links)
-  for node, feature in features {
-    if not needs_drainage_area(feature, standards) { continue }
-    units = Int.of(totals[node]) else fail PlanError.reading_too_large(feature.name, drainage_area)
-    drained[feature.name] = Quantity.units(units)
-  }
-
-  drained
-}
-
-fn needs_drainage_area(feature: Feature, standards: Standards) -> Bool {
-  standards.feature_kinds.get(feature.kind) is some(kind)
-    and kind.siting.any(condition => condition.measurement == drainage_area)
 }
 
 fn source_for(area: Area, standards: Standards, nodes: Map<Text, Size>) -> Source {

@@ -112,7 +112,11 @@ test "soil that could take too much to count is refused, under its feature's nam
 test "a drainage area that's too large to count is refused only where a condition needs it" {
   var standards = city()
   standards.surfaces["pavement"].runoff_coefficient = 0
-  standards.feature_kinds["garden"].siting.push(Condition { measurement: drainage_area, min: 1 })
+  standards.feature_kinds["garden"].siting.push(Condition {
+    measurement: "drainage_area_m2",
+    min: 1,
+  })
+
   most = paved("field", 9_223_372_036_854_775.807, "garden")
   var plan = plan_of(
     [most, paved("step", 0.001, "pond")],

@@ -12,13 +12,6 @@ proof fn names_differ(plan: Plan) {
   }
 }
 
-// Each name in the map leads to a node of that name.
-spec fn numbers(nodes: Map<Text, Size>, names: [Name]) -> Bool {
-  every name: Text {
-    if nodes.get(name) is some(node) { node < names.size and names[node] == name }
-  }
-}
-
 spec fn has_nodes_of(nodes: Map<Text, Size>, plan: Plan) -> Bool {
   (every feature in plan.features { nodes.has(feature.name) })
     and every name in plan.outlets { nodes.has(name) }
