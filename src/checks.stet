@@ -1,7 +1,7 @@
 // Refuses a plan for a fault in its names, or in one of its features.
-import ./amounts { Quantity }
 import ./plan { Feature, Plan }
-import ./rating { Rating, infiltration, rate, uncountable_reading }
+import ./rating { Rating, infiltration, rate }
+import ./readings { Subject }
 import ./refusals { PlanError }
 import ./standards { FeatureKind, Standards }
 
@@ -34,14 +34,13 @@ internal fn kind_of(feature: Feature, standards: Standards) -> read FeatureKind 
 
 // Rates a feature, unless it has one of these faults. If it has several, the user is told of the
 // first, so their order matters.
-internal fn checked_rating(feature: Feature, drained: Quantity?, kind: FeatureKind) -> Rating {
+internal fn checked_rating(subject: Subject) -> Rating {
+  Subject { feature, kind, .. } = subject
   if feature.site.has("max_footprint_m2") { fail PlanError.room_in_site(feature.name) }
   if not feature.fits_room() { fail PlanError.beyond_room(feature.name) }
-  if uncountable_reading(feature, kind) is some(measurement) {
-    fail PlanError.reading_too_large(feature.name, measurement)
-  }
 
-  rating = rate(feature, drained, kind) else fail PlanError.too_large(feature.name)
+  // This fails if a reading, or else what the soil takes, is too large to count.
+  rating = rate(subject)
   if rating.is_split and kind.drawdown_hours is not none and not feature.site.has(infiltration) {
     fail PlanError.no_soil_result(feature.name)
   }

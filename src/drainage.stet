@@ -3,7 +3,7 @@ import ./amounts { Quantity }
 import ./checks { kind_of }
 import ./links { follow_link, wet_targets }
 import ./plan { Area, Feature }
-import ./rating { drainage_area }
+import ./readings { PlanReading }
 import ./refusals { PlanError }
 import ./standards { Standards }
 
@@ -21,8 +21,8 @@ internal fn drainage_areas(
   standards: Standards,
   nodes: Map<Text, Size>,
 ) -> Map<Text, Quantity> {
-  var drained = Map<Text, Quantity>()
-  if not features.any(feature => needs_drainage_area(feature, standards)) { return drained }
+  var found = Map<Text, Quantity>()
+  if not features.any(feature => is_needed(feature, standards)) { return found }
 
   var direct = List.filled(nodes.size, i128(0))
   for area in areas {
@@ -32,17 +32,18 @@ internal fn drainage_areas(
   links = features.map(feature => wet_targets(feature, kind_of(feature, standards), nodes))
   totals = total_areas(direct, links)
   for node, feature in features {
-    if not needs_drainage_area(feature, standards) { continue }
-    units = Int.of(totals[node]) else fail PlanError.reading_too_large(feature.name, drainage_area)
-    drained[feature.name] = Quantity.units(units)
+    if not is_needed(feature, standards) { continue }
+    units =
+      Int.of(totals[node]) else fail PlanError.reading_too_large(feature.name, "drainage_area_m2")
+    found[feature.name] = Quantity.units(units)
   }
 
-  drained
+  found
 }
 
-fn needs_drainage_area(feature: Feature, standards: Standards) -> Bool {
+fn is_needed(feature: Feature, standards: Standards) -> Bool {
   standards.feature_kinds.get(feature.kind) is some(kind)
-    and kind.siting.any(condition => condition.measurement == drainage_area)
+    and PlanReading.drainage_area_m2.is_needed_by(kind)
 }
 
 // `direct` is the area that drains straight to each node. `links` has the two nodes that each

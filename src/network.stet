@@ -13,6 +13,7 @@ import ./links { follow_link, number_nodes, numbers, upstream_first, wet_targets
 import ./names { Name }
 import ./plan { Area, Feature, Plan }
 import ./rating { Rating }
+import ./readings { Subject }
 import ./refusals { PlanError }
 import ./standards { Standards }
 
@@ -118,9 +119,9 @@ internal fn Network.of(plan: Plan, standards: Standards) -> Network fails PlanEr
 
   features = upstream_first(plan)
   nodes = number_nodes(features, plan.outlets)
-  drained = drainage_areas(plan.areas, features, standards, nodes)
+  totals = drainage_areas(plan.areas, features, standards, nodes)
   sources = plan.areas.map(area => source_for(area, standards, nodes))
-  stages = features.map(feature => stage_for(feature, drained.get(feature.name), standards, nodes))
+  stages = features.map(feature => stage_for(feature, totals.get(feature.name), standards, nodes))
   check_total(sources)
 
   network = Network { sources, stages, outlets: plan.outlets }
@@ -144,7 +145,7 @@ fn source_for(area: Area, standards: Standards, nodes: Map<Text, Size>) -> Sourc
 
 fn stage_for(
   feature: Feature,
-  drained: Quantity?,
+  drainage_area_m2: Quantity?,
   standards: Standards,
   nodes: Map<Text, Size>,
 ) -> Stage {
@@ -160,7 +161,7 @@ fn stage_for(
   }
 
   kind = kind_of(feature, standards)
-  rating = checked_rating(feature, drained, kind)
+  rating = checked_rating(Subject { feature, kind, drainage_area_m2 })
   (drains_to, overflows_to) = wet_targets(feature, kind, nodes)
   Stage { name: feature.name, kind: feature.kind, rating, drains_to, overflows_to }
 }

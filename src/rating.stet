@@ -2,18 +2,13 @@
 pub module
 
 import ./amounts { Amount, Quantity }
-import ./names { Name }
 import ./plan { Feature }
+import ./readings { Subject }
+import ./refusals { PlanError }
 import ./standards { Condition, FeatureKind, Rates, Reading, Standards }
 
 // The soil result that says how quickly a feature empties into the ground.
 pub const infiltration = "infiltration_mm_per_hour"
-
-// These readings come from the plan's own figures, and never from a feature's site.
-pub const footprint = "footprint_m2"
-pub const storage = "storage_liters"
-pub const storage_depth = "storage_depth_mm"
-pub const drainage_area = "drainage_area_m2"
 
 // A siting condition that a feature fails. `measured` is none if the plan has no such reading.
 pub data Violation { condition: Condition, measured: Reading? }
@@ -48,14 +43,17 @@ pub fn Rating.capacity_liters(self) -> Amount {
 }
 
 // Every condition has a reading in its range, and a kind that relies on the soil has a soil result.
-// Here and below, `drained` is the feature's drainage area.
-pub spec fn is_well_sited(feature: Feature, drained: Quantity?, kind: FeatureKind) -> Bool {
+pub spec fn is_well_sited(
+  feature: Feature,
+  drainage_area_m2: Quantity?,
+  kind: FeatureKind,
+) -> Bool {
   is_soil_tested = feature.site.get(infiltration) is some(speed) and speed >= 0
   (kind.drawdown_hours is none or is_soil_tested)
-    and every condition in kind.siting { meets(feature, drained, condition) }
+    and every condition in kind.siting { meets(feature, drainage_area_m2, condition) }
 }
 
-pub spec fn meets(feature: Feature, drained: Quantity?, condition: Condition) -> Bool {
+pub spec fn meets(feature: Feature, drainage_area_m2: Quantity?, condition: Condition) -> Bool {
   if condition.measurement == "footprint_m2" {
     is_within(feature.footprint_m2.units, condition)
   } else if condition.measurement == "storage_liters" {
@@ -63,7 +61,7 @@ pub spec fn meets(feature: Feature, drained: Quantity?, condition: Condition) ->
   } else if condition.measurement == "storage_depth_mm" {
     is_within(depth_mm(feature) * 1000, condition)
   } else if condition.measurement == "drainage_area_m2" {
-    drained is some(area) and is_within(area.units, condition)
+    drainage_area_m2 is some(area) and is_within(area.units, condition)
   } else {
     feature.site.get(condition.measurement) is some(reading) and is_within(reading.units, condition)
   }
@@ -139,16 +137,32 @@ pub spec fn Rating.is_fair_to(self, feature: Feature, standards: Standards) -> B
     and not (@is_split and lacks_soil_result(feature, kind))
 }
 
-// Returns none if the soil's intake, or a reading that a condition needs, is too large to count.
-pub fn rate(feature: Feature, drained: Quantity?, kind: FeatureKind) -> Rating? {
-  claim if result is some(rating) {
-    rating.is_for(feature, kind) and rating.drainage_area_m2 == drained
+// The problem is that a condition needs a reading that's too large to count, or else that what the
+// soil takes is.
+pub spec fn is_too_large(problem: PlanError, feature: Feature, kind: FeatureKind) -> Bool {
+  match problem {
+    :reading_too_large(name, measurement) => name == feature.name
+      and is_uncountable(feature, measurement)
+      and any condition in kind.siting { condition.measurement == measurement }
+    :too_large(name) => name == feature.name
+      and soaks_too_much_to_count(feature, kind)
+      and not needs_uncountable(feature, kind)
+    else => false
+  }
+}
+
+internal fn rate(subject: Subject) -> Rating fails PlanError {
+  spec feature = subject.feature
+  spec kind = subject.kind
+
+  claim if succeeds {
+    result.is_for(feature, kind) and result.drainage_area_m2 == subject.drainage_area_m2
   }
 
   // Whatever its site says, a feature that gets any credit covers and stores no more or less than
   // the city allows, and what it stores is within half a millimeter of a depth that the city
   // allows.
-  claim if result is some(rating) and rating.capacity_liters() > 0 {
+  claim if succeeds and result.capacity_liters() > 0 {
     units = feature.footprint_m2.units
     every condition in kind.siting {
       (if condition.measurement == "footprint_m2" { is_within(units, condition) })
@@ -156,101 +170,58 @@ pub fn rate(feature: Feature, drained: Quantity?, kind: FeatureKind) -> Rating? 
           is_within(feature.storage_liters * 1000, condition)
         })
         and if condition.measurement == "storage_depth_mm" {
-          stored = rating.storage_liters * 1_000_000
+          stored = result.storage_liters * 1_000_000
           (if condition.min is some(least) { stored >= (least.units - 500) * units })
             and (if condition.max is some(most) { stored < (most.units + 500) * units })
         }
     }
   }
 
-  claim if needs_uncountable(feature, kind) { result is none }
-  claim if result is none and not needs_uncountable(feature, kind) {
-    soaks_too_much_to_count(feature, kind)
-  }
+  claim if needs_uncountable(feature, kind) { fails }
+  claim if fails problem { is_too_large(problem, feature, kind) }
 
-  if uncountable_reading(feature, kind) is not none { return none }
-
+  Subject { feature, kind, drainage_area_m2 } = subject
   var rating = Rating {
-    violations: violations(feature, drained, kind),
+    violations: violations(subject),
     rates: kind.credit,
     storage_liters: feature.storage_liters,
     soil_liters: none,
-    drainage_area_m2: drained,
+    drainage_area_m2,
     is_split: feature.overflows_to is some(target)
       and target != feature.drains_to
       and kind.credit.retention_percent < 100,
   }
 
-  if kind.drawdown_hours is some(hours) { rating.soil_liters = try soil_liters(feature, hours) }
+  if kind.drawdown_hours is some(hours) {
+    rating.soil_liters = soil_liters(feature, hours) else fail PlanError.too_large(feature.name)
+  }
+
   rating
 }
 
-// Returns the first reading that a condition needs from the feature's own figures, but that's too
-// large to count.
-pub fn uncountable_reading(feature: Feature, kind: FeatureKind) -> Name? {
-  claim if result is some(measurement) {
-    is_uncountable(feature, measurement)
-      and any condition in kind.siting { condition.measurement == measurement }
-  } else {
-    not needs_uncountable(feature, kind)
+fn violations(subject: Subject) -> List<Violation> fails PlanError {
+  claim fails == needs_uncountable(subject.feature, subject.kind)
+  claim if fails problem { is_too_large(problem, subject.feature, subject.kind) }
+  claim if succeeds {
+    result.is_empty() == is_well_sited(subject.feature, subject.drainage_area_m2, subject.kind)
   }
 
-  for condition in kind.siting {
-    measurement = condition.measurement
-    if measurement == storage and storage_of(feature) is none { return measurement }
-    if measurement == storage_depth and depth_of(feature) is none { return measurement }
-  }
-
-  none
-}
-
-fn violations(feature: Feature, drained: Quantity?, kind: FeatureKind) -> List<Violation> {
-  proved require not needs_uncountable(feature, kind)
-  claim result.is_empty() == is_well_sited(feature, drained, kind)
-
-  var found = kind.siting.filter_map(condition => violation(feature, drained, condition))
+  var found = subject.kind.siting.filter_map(condition => violation(subject, condition))
   is_soil_reported = found.any(each => each.condition.measurement == infiltration)
-  if kind.drawdown_hours is not none and not is_soil_reported {
+  if subject.kind.drawdown_hours is not none and not is_soil_reported {
     soil_test = Condition { measurement: infiltration, min: 0 }
-    if violation(feature, drained, soil_test) is some(untested) { found.push(untested) }
+    if violation(subject, soil_test) is some(untested) { found.push(untested) }
   }
 
   found
 }
 
-fn violation(feature: Feature, drained: Quantity?, condition: Condition) -> Violation? {
-  reading = reading_of(feature, drained, condition.measurement)
+fn violation(subject: Subject, condition: Condition) -> Violation? {
+  reading = subject.reading(condition.measurement)
     else return Violation { condition, measured: none }
   is_low = condition.min is some(least) and reading < least
   is_high = condition.max is some(most) and reading > most
   if is_low or is_high { Violation { condition, measured: reading } } else { none }
-}
-
-fn reading_of(feature: Feature, drained: Quantity?, measurement: Str) -> Reading? {
-  if measurement == footprint { return Reading.units(feature.footprint_m2.units) }
-  if measurement == storage { return storage_of(feature) }
-  if measurement == storage_depth { return depth_of(feature) }
-  if measurement == drainage_area { return Reading.units((try drained).units) }
-  feature.site.get(measurement)
-}
-
-// Returns none if the storage is too large to count in thousandths.
-fn storage_of(feature: Feature) -> Reading? {
-  Reading.units(try feature.storage_liters.checked_mul(1000))
-}
-
-// Returns the depth of a feature's storage in whole millimeters, or none if it's too large to
-// count.
-fn depth_of(feature: Feature) -> Reading? {
-  claim if result is some(depth) {
-    depth.units == depth_mm(feature) * 1000
-  } else {
-    depth_mm(feature) * 1000 > Int.max_value()
-  }
-
-  // The footprint and the reading are both counted in thousandths.
-  millimeters = try feature.storage_liters.mul_div(1000, feature.footprint_m2.units, :half_up)
-  Reading.units(try millimeters.checked_mul(1000))
 }
 
 // Returns the whole liters that soak through a feature's footprint in this many hours, or none if

@@ -1,3 +1,4 @@
+import ./samples { alone }
 import ./standards { Positive }
 
 const slope = Condition { measurement: "slope", min: 0.5, max: 4 }
@@ -20,7 +21,7 @@ fn rated(kind: FeatureKind, readings: [(Text, Reading)]) -> Rating {
     drains_to: "creek",
   }
 
-  rate(feature, none, kind) else panic("these numbers are small")
+  rate(alone(feature, kind))
 }
 
 test "both ends of a condition's range are allowed" {
@@ -70,7 +71,7 @@ fn basin(footprint_m2: Positive, storage_liters: Amount) -> Feature {
     kind: "pond",
     storage_liters,
     footprint_m2,
-    site: Map.of_pairs([(footprint, 40), (storage_depth, 250)]),
+    site: Map.of_pairs([("footprint_m2", 40), ("storage_depth_mm", 250)]),
     drains_to: "creek",
   }
 }
@@ -78,6 +79,8 @@ fn basin(footprint_m2: Positive, storage_liters: Amount) -> Feature {
 fn pond_with(siting: List<Condition>) -> FeatureKind {
   FeatureKind { ..swale, drawdown_hours: none, siting }
 }
+
+fn depth_of(feature: Feature) -> Reading? { alone(feature, swale).reading("storage_depth_mm") }
 
 test "a depth is rounded to the nearest millimeter, with halves going up" {
   expect depth_of(basin(15, 9000)) == 600
@@ -91,18 +94,18 @@ test "a depth is rounded to the nearest millimeter, with halves going up" {
 
 test "a footprint and a depth that are exactly on their bounds meet them, with or without a site" {
   kind = pond_with([
-    Condition { measurement: footprint, min: 30, max: 30 },
-    Condition { measurement: storage_depth, min: 300, max: 300 },
+    Condition { measurement: "footprint_m2", min: 30, max: 30 },
+    Condition { measurement: "storage_depth_mm", min: 300, max: 300 },
   ])
 
   feature = each(basin(30, 9000), Feature { ..basin(30, 9000), site: Map() })
-  expect rate(feature, none, kind) is some(rating) and rating.capacity_liters() == 9000
+  expect rate(alone(feature, kind)).capacity_liters() == 9000
 }
 
 test "a site can't vouch for a footprint or a depth, and failures keep the conditions' order" {
-  deep = Condition { measurement: storage_depth, max: 300 }
-  narrow = Condition { measurement: footprint, min: 25 }
-  expect rate(basin(24.999, 9000), none, pond_with([deep, slope, narrow]))?.violations == [
+  deep = Condition { measurement: "storage_depth_mm", max: 300 }
+  narrow = Condition { measurement: "footprint_m2", min: 25 }
+  expect rate(alone(basin(24.999, 9000), pond_with([deep, slope, narrow]))).violations == [
     Violation { condition: deep, measured: 360 },
     Violation { condition: slope, measured: none },
     Violation { condition: narrow, measured: 24.999 },
@@ -110,19 +113,22 @@ test "a site can't vouch for a footprint or a depth, and failures keep the condi
 }
 
 test "a depth that's too large to count stops a rating only if a condition needs it" {
-  deep = Condition { measurement: storage_depth, min: 1 }
-  expect rate(basin(1, 9_223_372_036_854_775), none, pond_with([deep]))?.violations == []
+  deep = Condition { measurement: "storage_depth_mm", min: 1 }
+  expect rate(alone(basin(1, 9_223_372_036_854_775), pond_with([deep]))).violations == []
 
   well = each(basin(1, 9_223_372_036_854_776), basin(0.001, Int.max_value()))
-  expect rate(well, none, pond_with([slope, deep])) is none
-  expect rate(well, none, pond_with([Condition { measurement: footprint, max: 1 }]))?.violations
-    == []
+  strict = pond_with([slope, deep])
+  expect rate(alone(well, strict)) fails :reading_too_large("basin", "storage_depth_mm")
+  expect rate(alone(well, pond_with([
+    Condition { measurement: "footprint_m2", max: 1 },
+  ]))).violations == []
 }
 
 test "a storage is judged to the liter, up to the largest that can be counted" {
-  small = Condition { measurement: storage, max: 5000 }
-  expect rate(basin(1, 5000), none, pond_with([small]))?.violations == []
-  expect rate(basin(1, 9_223_372_036_854_775), none, pond_with([small]))?.violations
+  small = Condition { measurement: "storage_liters", max: 5000 }
+  expect rate(alone(basin(1, 5000), pond_with([small]))).violations == []
+  expect rate(alone(basin(1, 9_223_372_036_854_775), pond_with([small]))).violations
     == [Violation { condition: small, measured: 9_223_372_036_854_775 }]
-  expect rate(basin(1, 9_223_372_036_854_776), none, pond_with([small])) is none
+  vast = basin(1, 9_223_372_036_854_776)
+  expect rate(alone(vast, pond_with([small]))) fails :reading_too_large("basin", "storage_liters")
 }

@@ -4,8 +4,8 @@ pub module
 import ./names { Name }
 import ./plan { Plan }
 import ./rating {
-  drainage_area, infiltration, is_split_feature, is_uncountable, lacks_soil_result,
-  needs_uncountable, soaks_too_much_to_count,
+  infiltration, is_split_feature, is_uncountable, lacks_soil_result, needs_uncountable,
+  soaks_too_much_to_count,
 }
 import ./standards { Standards }
 
@@ -81,7 +81,7 @@ pub spec fn PlanError.is_true_of(self, plan: Plan, standards: Standards) -> Bool
     :reading_too_large(name, measurement) => any feature in plan.features {
       feature.name == name
         and standards.feature_kinds.get(feature.kind) is some(kind)
-        and (measurement == drainage_area or is_uncountable(feature, measurement))
+        and (measurement == "drainage_area_m2" or is_uncountable(feature, measurement))
         and any condition in kind.siting { condition.measurement == measurement }
     }
     :circular_drainage(_) => true

@@ -4,6 +4,7 @@
 import ./amounts { Amount, Load, Percent, Quantity }
 import ./names { Name }
 import ./plan { Area, Feature, Plan, Room }
+import ./readings { Subject }
 import ./standards { Condition, FeatureKind, Positive, Rates, Reading, Standards, Surface }
 
 pub const example_city: [u8] = embed "../examples/city.json"
@@ -77,6 +78,11 @@ pub fn sited(
 
 pub fn badly_sited(take feature: Feature) -> Feature {
   Feature { ..feature, site: Map.of_pairs([("setback_m", 1)]) }
+}
+
+// The feature is to be rated by itself, so it has no drainage area.
+pub fn alone(feature: Feature, kind: FeatureKind) -> Subject {
+  Subject { feature, kind, drainage_area_m2: none }
 }
 
 pub fn load(liters: Amount, sediment_mg: Amount) -> Load { Load { liters, sediment_mg } }

@@ -1,11 +1,11 @@
 // Every feature here is drawn with 10 m2.
 import ./plan { Area, Feature, Plan }
-import ./samples { badly_sited, city, paved, plan_of, sited }
+import ./samples { alone, badly_sited, city, paved, plan_of, sited }
 import ./standards { Positive }
 
 fn as_drawn(plan: Plan) -> Draft {
   standards = city()
-  sizes = plan.features.map(each => Sizes.of(each, none, standards.feature_kinds[each.kind]))
+  sizes = plan.features.map(each => Sizes.of(alone(each, standards.feature_kinds[each.kind])))
   Draft.as_drawn(Network.of(plan, standards), sizes, standards.required)
 }
 

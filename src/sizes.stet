@@ -3,7 +3,8 @@
 // be badly sited repeats the size before it, so a later step never treats less.
 import ./amounts { Amount, Quantity }
 import ./plan { Feature }
-import ./rating { Rating, footprint, is_well_sited, rate, storage }
+import ./rating { Rating, is_well_sited, rate }
+import ./readings { PlanReading, Subject }
 import ./standards { FeatureKind, Positive }
 
 // 0.1 m2, in a footprint's units.
@@ -11,15 +12,16 @@ const step_units = 100
 
 internal type Sizes {
   pub readonly drawn: Feature,
-  // Its drainage area, which is the same at any size.
-  pub readonly drained: Quantity?,
+  // This is the same at any size.
+  pub readonly drainage_area_m2: Quantity?,
   pub readonly kind: FeatureKind,
   // The last step that fits in the feature's room and the city's largest footprint and storage, or
   // 0 if the feature is badly sited or treats nothing at any size.
   pub readonly largest: Amount,
 }
   claim @largest == 0
-    or (is_well_sited(@drawn, @drained, @kind) and is_in_room(@drawn, units_at(@drawn, @largest)))
+    or (is_well_sited(@drawn, @drainage_area_m2, @kind)
+      and is_in_room(@drawn, units_at(@drawn, @largest)))
 
 spec fn units_at(drawn: Feature, step: Int) -> Int { (drawn.footprint_m2.units / 100 + step) * 100 }
 
@@ -27,41 +29,39 @@ spec fn is_in_room(drawn: Feature, units: Int) -> Bool {
   if drawn.max_footprint_m2 is some(room) { units <= room.units }
 }
 
-internal fn Sizes.of(drawn: Feature, drained: Quantity?, kind: FeatureKind) -> Sizes {
-  claim identical(result.drawn, drawn)
-    and result.drained == drained
-    and identical(result.kind, kind)
+internal fn Sizes.of(drawn: Subject) -> Sizes {
+  claim identical(result.drawn, drawn.feature)
+    and result.drainage_area_m2 == drawn.drainage_area_m2
+    and identical(result.kind, drawn.kind)
+
+  Subject { feature, kind, drainage_area_m2 } = drawn
+  var sizes = Sizes { drawn: feature, drainage_area_m2, kind, largest: 0 }
 
   // A larger size might meet the conditions that this one fails, but sizing doesn't mend siting.
-  if not rating_of(drawn, drained, kind, 0).violations.is_empty() {
-    return Sizes { drawn, drained, kind, largest: 0 }
-  }
+  if not sizes.exact_rating(0).violations.is_empty() { return sizes }
 
-  largest = Int.max_value().partition_point(step => has_room(drawn, drained, kind, step + 1))
+  largest = Int.max_value().partition_point(step => sizes.has_room(step + 1))
 
   // Slow soil may take under a liter as drawn, and still take some at a larger size.
-  treats_any =
-    rating_of(drawn, drained, kind, sited_step(drawn, drained, kind, largest)).capacity_liters() > 0
-  Sizes { drawn, drained, kind, largest: if treats_any { largest } else { 0 } }
+  if sizes.exact_rating(sizes.sited_step(largest)).capacity_liters() > 0 { sizes.largest = largest }
+  sizes
 }
 
 internal fn Sizes.feature_at(self, step: Amount) -> Feature {
   require step <= @largest
   claim identical(result, @drawn)
-    or (is_well_sited(@drawn, @drained, @kind) and result.is_enlarged_from(@drawn))
-  claim identical(result, @drawn) or is_well_sited(result, @drained, @kind)
+    or (is_well_sited(@drawn, @drainage_area_m2, @kind) and result.is_enlarged_from(@drawn))
+  claim identical(result, @drawn) or is_well_sited(result, @drainage_area_m2, @kind)
 
-  grown(@drawn, sited_step(@drawn, @drained, @kind, step))
-    else panic("a size can be counted if a larger one can")
+  grown(@drawn, @sited_step(step)) else panic("a size can be counted if a larger one can")
 }
 
 internal fn Sizes.rating_at(self, step: Amount) -> Rating {
   require step <= @largest
 
   // The search spends its time here, so a size that's well sited is rated only once.
-  rating = rating_of(@drawn, @drained, @kind, step)
-  if rating.violations.is_empty() { return rating }
-  rating_of(@drawn, @drained, @kind, sited_step(@drawn, @drained, @kind, step))
+  rating = @exact_rating(step)
+  if rating.violations.is_empty() { rating } else { @exact_rating(@sited_step(step)) }
 }
 
 // Returns the smallest step that treats all of this water, or else the largest.
@@ -72,31 +72,35 @@ internal fn Sizes.step_to_treat(self, liters: Amount) -> Amount {
 // Returns the last step up to this one at which the feature is well sited, or else 0. Rounding its
 // storage down can leave it under the city's least depth. That never happens at a multiple of 2 m2,
 // where any depth in half millimeters is whole liters, so this goes back at most 19 steps.
-fn sited_step(drawn: Feature, drained: Quantity?, kind: FeatureKind, step: Amount) -> Amount {
+fn Sizes.sited_step(self, step: Amount) -> Amount {
   claim result <= step
   claim result == 0
-    or (grown(drawn, result) is some(feature) and is_well_sited(feature, drained, kind))
+    or (grown(@drawn, result) is some(feature) and is_well_sited(feature, @drainage_area_m2, @kind))
 
   var sited = step
-  while sited > 0 and not rating_of(drawn, drained, kind, sited).violations.is_empty() {
-    sited -= 1
-  }
-
+  while sited > 0 and not @exact_rating(sited).violations.is_empty() { sited -= 1 }
   sited
 }
 
-fn rating_of(drawn: Feature, drained: Quantity?, kind: FeatureKind, step: Amount) -> Rating {
-  feature = grown(drawn, step) else panic("a size can be counted if a larger one can")
-  rate(feature, drained, kind) else panic("a size can be rated if a larger one can")
+// Rates the feature at just this step, even if it would be badly sited there.
+fn Sizes.exact_rating(self, step: Amount) -> Rating {
+  feature = grown(@drawn, step) else panic("a size can be counted if a larger one can")
+  @rating_of(feature) catch _ { panic("a size can be rated if a larger one can") }
 }
 
 // A size that's too large to count, or larger than the city allows, is also beyond the room.
-fn has_room(drawn: Feature, drained: Quantity?, kind: FeatureKind, step: Amount) -> Bool {
-  feature = grown(drawn, step) else return false
-  rating = rate(feature, drained, kind) else return false
-  feature.fits_room() and not rating.violations.any(each => {
-    each.condition.measurement == footprint or each.condition.measurement == storage
+fn Sizes.has_room(self, step: Amount) -> Bool {
+  feature = grown(@drawn, step) else return false
+  if not feature.fits_room() { return false }
+
+  rating = @rating_of(feature) catch _ { return false }
+  not rating.violations.any(each => {
+    PlanReading.from_name(each.condition.measurement) is some(reading) and reading.grows
   })
+}
+
+fn Sizes.rating_of(self, feature: Feature) -> Rating {
+  rate(Subject { feature, kind: @kind, drainage_area_m2: @drainage_area_m2 })
 }
 
 // Returns the feature at its drawn depth, or none if its footprint or storage can't be counted.

@@ -1,14 +1,12 @@
 import ./plan { Room }
-import ./rating { infiltration, storage_depth }
-import ./samples { badly_sited, city, sited }
+import ./rating { infiltration }
+import ./samples { alone, badly_sited, city, sited }
 import ./standards { Condition, Reading }
 
 fn pond(footprint_m2: Positive, storage_liters: Amount, room: Room? = none) -> Sizes {
   drawn = sited("a", "pond", storage_liters, "creek")
   Sizes.of(
-    Feature { ..drawn, footprint_m2, max_footprint_m2: room },
-    none,
-    city().feature_kinds["pond"],
+    alone(Feature { ..drawn, footprint_m2, max_footprint_m2: room }, city().feature_kinds["pond"])
   )
 }
 
@@ -16,11 +14,11 @@ fn pond(footprint_m2: Positive, storage_liters: Amount, room: Room? = none) -> S
 fn garden(mm_per_hour: Reading, hours: Amount) -> Sizes {
   var drawn = sited("a", "garden", 1000, "creek")
   drawn.site[infiltration] = mm_per_hour
-  Sizes.of(drawn, none, FeatureKind { ..city().feature_kinds["garden"], drawdown_hours: hours })
+  Sizes.of(alone(drawn, FeatureKind { ..city().feature_kinds["garden"], drawdown_hours: hours }))
 }
 
 fn Sizes.under(self, siting: List<Condition>) -> Sizes {
-  Sizes.of(@drawn, none, FeatureKind { ..@kind, siting })
+  Sizes.of(alone(@drawn, FeatureKind { ..@kind, siting }))
 }
 
 fn Sizes.size_at(self, step: Amount) -> (Positive, Amount) {
@@ -59,7 +57,7 @@ test "a feature stops at the last tenth that's in its room" {
 
 test "a feature that treats nothing at any size stays as drawn" {
   drawn = sited("a", "pond", 100, "creek")
-  expect Sizes.of(badly_sited(drawn), none, city().feature_kinds["pond"]).largest == 0
+  expect Sizes.of(alone(badly_sited(drawn), city().feature_kinds["pond"])).largest == 0
   expect pond(10, 0).largest == 0
   expect garden(0, 24).largest == 0
   expect garden(25, 0).largest == 0
@@ -80,8 +78,8 @@ test "a footprint, a storage or a soil's intake that's too large to count is bey
 
 test "a feature stops at the city's largest footprint, or sooner if its room is less" {
   siting: List<Condition> = [
-    Condition { measurement: footprint, min: 10, max: 50 },
-    Condition { measurement: footprint, max: each(30, 30.099) },
+    Condition { measurement: "footprint_m2", min: 10, max: 50 },
+    Condition { measurement: "footprint_m2", max: each(30, 30.099) },
   ]
 
   expect pond(10, 1000).under(siting).size_to_treat(2000) == (20, 2000)
@@ -93,26 +91,30 @@ test "a feature stops at the city's largest footprint, or sooner if its room is 
 
 test "a feature stops at the last size whose storage the city allows" {
   most: Reading = each(4980, 5009.999)
-  expect pond(10, 3000).under([Condition { measurement: storage, max: most }]).size_to_treat(9000)
+  expect pond(10, 3000)
+      .under([Condition { measurement: "storage_liters", max: most }])
+      .size_to_treat(9000)
     == (16.6, 4980)
 }
 
 test "a feature stops at the last size whose storage can be counted, if a condition needs that" {
-  sizes = pond(1, 4_000_000_000_000_000).under([Condition { measurement: storage, min: 1 }])
+  sizes =
+    pond(1, 4_000_000_000_000_000).under([Condition { measurement: "storage_liters", min: 1 }])
   expect sizes.size_to_treat(Int.max_value()) == (2.3, 9_200_000_000_000_000)
 }
 
 test "a feature that's badly sited stays as drawn, even if a larger one wouldn't be" {
-  expect pond(10, 1000).under([Condition { measurement: footprint, min: 10.1 }]).largest == 0
+  expect pond(10, 1000).under([Condition { measurement: "footprint_m2", min: 10.1 }]).largest == 0
 
   // This is 300.5 mm deep, and its storage is rounded down to less than that at 20.1 m2.
-  expect pond(20, 6010, 20.1).under([Condition { measurement: storage_depth, max: 300 }]).largest
+  expect pond(20, 6010, 20.1)
+      .under([Condition { measurement: "storage_depth_mm", max: 300 }]).largest
     == 0
 }
 
 // As drawn, the pond is 149.5 mm deep, and it's less at any size whose storage has to be rounded.
 fn barely_deep_enough(room: Room? = none) -> Sizes {
-  pond(20, 2990, room).under([Condition { measurement: storage_depth, min: 150 }])
+  pond(20, 2990, room).under([Condition { measurement: "storage_depth_mm", min: 150 }])
 }
 
 test "a size that rounding leaves too shallow is passed over" {
@@ -133,7 +135,7 @@ test "a feature that's deep enough as drawn is so at every multiple of 2 m2" (
   depth_mm = (2000 * sizes.drawn.storage_liters + units) / (2 * units)
   depth = Reading.units(depth_mm * 1000)
   step = (units / 2000 + 1 + count) * 20 - units / 100
-  expect sizes.under([Condition { measurement: storage_depth, min: depth, max: depth }])
+  expect sizes.under([Condition { measurement: "storage_depth_mm", min: depth, max: depth }])
       .size_at(step)
     == sizes.size_at(step)
 }

@@ -5,6 +5,7 @@ import ./amounts { Amount }
 import ./network { Network }
 import ./plan { Feature, Plan }
 import ./rating { is_well_sited }
+import ./readings { Subject }
 import ./refusals { PlanError }
 import ./review { OutletReview, Review, is_review_of }
 import ./search { Draft }
@@ -82,10 +83,11 @@ pub fn Sizing.of(plan: Plan, standards: Standards) -> Sizing fails PlanError {
 
   drawn = Review.of(plan, standards)
   network = Network.of(plan, standards) catch _ { panic("a plan that has a review has a network") }
-  drained = Map.of(drawn.features, found => (found.name, found.rating.drainage_area_m2))
-  sizes = plan.features.map(
-    feature => Sizes.of(feature, drained[feature.name], standards.feature_kinds[feature.kind])
-  )
+  totals = Map.of(drawn.features, found => (found.name, found.rating.drainage_area_m2))
+  sizes = plan.features.map(feature => {
+    kind = standards.feature_kinds[feature.kind]
+    Sizes.of(Subject { feature, kind, drainage_area_m2: totals[feature.name] })
+  })
 
   var draft = Draft.as_drawn(network, sizes, standards.required)
   draft.enlarge()
