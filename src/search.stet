@@ -1,7 +1,7 @@
-// Chooses a size for each of a plan's features. A feature's index is its place in the plan, and its
-// node is its place in the network.
+// Tries sizes on a plan's features, for the steps in sizing.stet. A feature's index is its place in
+// the plan, and its node is its place in the network.
 import ./amounts { Amount }
-import ./network { Network, Stage }
+import ./network { Network }
 import ./rerouting { Flows, Reach }
 import ./review { is_passing }
 import ./sizes { Sizes }
@@ -11,42 +11,59 @@ import ./standards { Rates }
 internal type Draft {
   flows: Flows,
   required: Rates,
-  // The verdicts on the plan as drawn.
-  pub readonly passed: List<Bool> = [],
   // These three have an item for each feature, by its index.
-  sizes: List<Sizes>,
+  pub readonly sizes: [Sizes],
   nodes: List<Size>,
   pub readonly steps: List<Amount>,
 }
 
 internal fn Draft.as_drawn(network: Network, sizes: [Sizes], required: Rates) -> Draft {
+  from sizes
+
   var by_name = Map<Text, Size>()
   for node, stage in network.stages { by_name[stage.name] = node }
 
-  var draft = Draft {
+  Draft {
     flows: Flows.of(network),
     required,
     sizes,
     nodes: sizes.map(each => by_name[each.drawn.name]),
     steps: List.filled(sizes.size, Amount(0)),
   }
-
-  draft.passed = draft.verdicts()
-  draft
 }
 
 // Whether each outlet passes, in the plan's order.
-internal fn Draft.verdicts(self) -> List<Bool> {
+fn Draft.verdicts(self) -> List<Bool> {
   @flows.arrivals[@flows.stages.size..].map(discharge => is_passing(discharge, @required))
 }
 
-// Whether every outlet passes that does so in these verdicts.
-internal fn Draft.passes_all(self, goals: [Bool]) -> Bool {
-  for outlet, passes in @verdicts() {
-    if goals[outlet] and not passes { return false }
+// Returns the nodes of the outlets that pass in the other draft, and fail in this one.
+internal fn Draft.losses_since(self, other: Draft) -> List<Size> {
+  (before, after) = (other.verdicts(), @verdicts())
+  var lost = List<Size>()
+  for outlet, passed in before {
+    if passed and not after[outlet] { lost.push(@flows.stages.size + outlet) }
   }
 
-  true
+  lost
+}
+
+// Whether this passes every outlet that the other does, and another too.
+internal fn Draft.beats(self, other: Draft) -> Bool {
+  @losses_since(other).is_empty() and @verdicts() != other.verdicts()
+}
+
+// Returns the names of the features that drain to these nodes, in the sense of `is_catchment`. The
+// network has already moved the main link of a feature that retains 100%.
+internal fn Draft.features_above(self, outlets: [Size]) -> List<Text> {
+  var is_found = List.filled(@flows.arrivals.size, false), names = List<Text>()
+  for node in outlets { is_found[node] = true }
+  for node, stage in reverse @flows.stages {
+    is_found[node] = is_found[stage.drains_to] or is_found[stage.overflows_to]
+    if is_found[node] { names.push(stage.name) }
+  }
+
+  names
 }
 
 // `reach` has to be this feature's.
@@ -55,50 +72,14 @@ fn Draft.resize(edit self, index: Size, reach: Reach, step: Amount) {
   @flows.rerate(reach, @sizes[index].rating_at(step))
 }
 
-// Takes the features to full size, whatever size they have now. Those that are named are as drawn,
-// and so are those that drain to an outlet that this would harm.
-internal fn Draft.enlarge(edit self, left_out: Set<Text> = Set()) {
-  upstream_first = List.filled_by(@steps.size, index => index).sorted_by(index => @nodes[index])
-  var is_held = List.filled(@flows.arrivals.size, false)
-
-  // An outlet that's held gets the flow that it got as drawn, so each is harmed at most once.
-  loop {
-    for index in upstream_first {
-      node = @nodes[index]
-      inflow = @flows.arrivals[node].load
-      is_as_drawn = is_held[node] or left_out.has(@flows.stages[node].name)
-      step = if is_as_drawn { 0 } else { @sizes[index].step_to_treat(inflow.liters) }
-      if step != @steps[index] { @resize(index, @flows.reach(node), step) }
-    }
-
-    var is_harmed = false
-    for outlet, passes in @verdicts() {
-      if @passed[outlet] and not passes {
-        is_held[@flows.stages.size + outlet] = true
-        is_harmed = true
-      }
-    }
-
-    if not is_harmed { return }
-    hold_upstream(edit is_held, @flows.stages)
-  }
-}
-
-// Returns the full size with these features left as drawn, if that passes every outlet that passes
-// now, and another too.
-internal fn Draft.better_without(self, left_out: Set<Text>) -> Draft? {
-  if left_out.is_empty() { return none }
-
-  var second = copy self
-  second.enlarge(left_out)
-  if second.passes_all(@verdicts()) and second.verdicts() != @verdicts() { second } else { none }
-}
-
-// Holds every feature that drains to a node that's held, in the sense of `is_catchment`. The
-// network has already moved the main link of a feature that retains 100%.
-fn hold_upstream(edit is_held: [Bool], stages: [Stage]) {
-  for node, stage in reverse stages {
-    is_held[node] = is_held[stage.drains_to] or is_held[stage.overflows_to]
+// From upstream down, sizes each feature for all that now reaches it, whatever size it has now.
+// Those that are held get their drawn size.
+internal fn Draft.enlarge(edit self, held: Set<Text>) {
+  for index in List.filled_by(@steps.size, index => index).sorted_by(index => @nodes[index]) {
+    node = @nodes[index]
+    liters = @flows.arrivals[node].load.liters
+    step = if held.has(@flows.stages[node].name) { 0 } else { @sizes[index].step_to_treat(liters) }
+    if step != @steps[index] { @resize(index, @flows.reach(node), step) }
   }
 }
 

@@ -89,28 +89,11 @@ pub fn Sizing.of(plan: Plan, standards: Standards) -> Sizing fails PlanError {
     Sizes.of(Subject { feature, kind, drainage_area_m2: totals[feature.name] })
   })
 
-  var draft = Draft.as_drawn(network, sizes, standards.required)
-  draft.enlarge()
-  var at_full_size = review_again(resized(plan, sizes, draft.steps), standards)
-  var second_try = draft.better_without(weak_splits(at_full_size))
-
-  // No outlet was harmed, so any verdict that has changed is a gain.
-  var proposal = plan
-  if draft.verdicts() != draft.passed {
-    draft.cut_back()
-    proposal = resized(plan, sizes, draft.steps)
-  }
-
-  if edit second_try is some(second) {
-    full_size = resized(plan, sizes, second.steps)
-    second.cut_back()
-
-    // An outlet that failed at the first full size may have passed once that was cut back.
-    if second.passes_all(draft.verdicts()) {
-      at_full_size = review_again(full_size, standards)
-      proposal = resized(plan, sizes, second.steps)
-    }
-  }
+  as_drawn = Draft.as_drawn(network, sizes, standards.required)
+  sizer = Sizer { plan, standards, as_drawn }
+  first = sizer.attempt(sizer.full_size(as_drawn, Set()))
+  chosen = sizer.second_try(first) else first
+  proposal = resized(plan, sizes, chosen.proposal.steps)
 
   // The search judges outlets by flows of its own, so a real review has the last word.
   review = review_again(proposal, standards)
@@ -120,8 +103,55 @@ pub fn Sizing.of(plan: Plan, standards: Standards) -> Sizing fails PlanError {
     plan: proposal,
     review,
     enlargements: enlargements(plan.features, proposal.features),
-    unsolved: unsolved(review, at_full_size),
+    unsolved: unsolved(review, chosen.at_full_size),
   }
+}
+
+// What every try starts from. Its methods are the five steps that README.md gives.
+type Sizer { plan: read Plan, standards: read Standards, as_drawn: read Draft }
+
+// One try: its full size, the review of that, and the sizes that it would propose.
+type Attempt { full_size: Draft, at_full_size: Review, proposal: Draft }
+
+// The features that are named in `held` stay as drawn.
+fn Sizer.full_size(self, take draft: Draft, take held: Set<Text>) -> Draft {
+  loop {
+    // Step 1: full size.
+    draft.enlarge(held)
+
+    // Step 2: no harm. Once all that's above an outlet is held, it gets the flow that it got as
+    // drawn, so each is harmed at most once.
+    harmed = draft.losses_since(@as_drawn)
+    if harmed.is_empty() { return draft }
+    held.extend(draft.features_above(harmed))
+  }
+}
+
+// Step 3: the second try. Returns none if the first stands.
+fn Sizer.second_try(self, first: Attempt) -> Attempt? {
+  held = weak_splits(first.at_full_size)
+  if held.is_empty() { return none }
+
+  full_size = @full_size(first.full_size, held)
+  if not full_size.beats(first.full_size) { return none }
+
+  // An outlet that failed at the first full size may have passed once that was cut back.
+  second = @attempt(full_size)
+  if second.proposal.losses_since(first.proposal).is_empty() { second } else { none }
+}
+
+fn Sizer.attempt(self, take full_size: Draft) -> Attempt {
+  at_full_size = review_again(resized(@plan, full_size.sizes, full_size.steps), @standards)
+
+  // Step 4: no gain.
+  if not full_size.beats(@as_drawn) {
+    return Attempt { full_size, at_full_size, proposal: @as_drawn }
+  }
+
+  // Step 5: cutting back.
+  var proposal = copy full_size
+  proposal.cut_back()
+  Attempt { full_size, at_full_size, proposal }
 }
 
 // Returns the split features whose kind some shortfall blames. Enlarging one of those may take
