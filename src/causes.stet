@@ -54,36 +54,45 @@ pub spec fn Cause.fits_feature(
   }
 }
 
-// `node` is the feature that it comes from, or none for an area.
-type Leak { node: Size?, cause: Cause, pair: Pair? = none }
+// What a feature lets through to one node, and why.
+type Leak { to: Size, reason: Reason, amount: Amount }
 
-// A badly sited feature that leaks by both of its links, and what it lets through in all.
-type Pair { drains_to: Size, overflows_to: Size, amount: Amount }
+// A feature, with a leak for each of its links that has one.
+type Culprit { name: Name, leaks: List<Leak> }
+  claim @leaks.size <= 2
 
-// If both leaks of a pair reach these nodes, each gives the same cause, with their sum.
-fn Leak.cause_among(self, nodes: Set<Size>) -> Cause {
-  if @pair is some(pair) and nodes.has(pair.drains_to) and nodes.has(pair.overflows_to) {
-    Cause { ..@cause, amount: pair.amount }
-  } else {
-    @cause
+// Returns a cause for each leak that goes to a node on the trail, unless that node makes up for it.
+// A badly sited feature is named only once, so if both leaks count, they're one cause with their
+// sum.
+fn Culprit.causes(self, trail: Set<Size>, adequate: Set<Size>) -> List<Cause> {
+  claim every cause in result { @gives(cause) }
+  claim every leak in @leaks {
+    if trail.has(leak.to) and not adequate.has(leak.to) { not result.is_empty() }
   }
+
+  blamed = @leaks.filter(leak => trail.has(leak.to) and not adequate.has(leak.to))
+  if blamed is [release, overflow] and release.reason == :failed_siting {
+    return [Cause { name: @name, reason: :failed_siting, amount: release.amount + overflow.amount }]
+  }
+
+  blamed.map(leak => Cause { name: @name, reason: leak.reason, amount: leak.amount })
 }
 
-// A flow on its way to a node, with what's at fault if it's a leak.
-type Link { to: Size, flow: Flow, reason: Reason }
-
-fn Link.cause(self, name: Name, measure: Measure) -> Cause {
-  Cause { name, reason: @reason, amount: @flow.load.amount(measure) }
-}
-
-// The leaks of water, or else of sediment, that reach each node.
+// The leaks of water, or else of sediment, in a network.
 internal type Leaks {
   pub readonly measure: Measure,
   pub readonly required: Percent,
-  into: Map<Size, List<Leak>> = Map(),
+  // The areas that leak straight into each outlet.
+  untreated: Map<Size, List<Cause>>,
+  // Each feature, by its node.
+  culprits: List<Culprit>,
+  // For each node, the features that leak into it.
+  feeders: List<List<Size>>,
   // Leaks aren't followed upstream past these features.
   adequate: Set<Size>,
 }
+  claim lists_feeders(@feeders, @culprits)
+  claim every node in @adequate { node < @culprits.size }
 
 internal fn Leaks.find(
   network: Network,
@@ -97,40 +106,64 @@ internal fn Leaks.find(
   claim result.is_complete(network, passages)
   claim result.is_sound(network, passages)
 
-  adequate = adequate_features(network, passages, measure, required)
-  var leaks = Leaks { measure, required, adequate }
-  for index, source in network.sources {
-    invariant every outlet: Size {
-      if outlet >= network.stages.size and leaks.reaching(outlet).is_empty() {
-        every done in network.sources[..index] {
-          done.drains_to != outlet or is_tight(Flow { load: done.runoff }, measure, required)
-        }
-      }
+  culprits = List.filled_by(
+    passages.size,
+    node => culprit(network.stages[node], passages[node], measure, required),
+  )
+  Leaks {
+    measure,
+    required,
+    untreated: untreated_areas(network, measure, required),
+    feeders: feeders(culprits, network.node_count()),
+    culprits,
+    adequate: adequate_features(network, passages, measure, required),
+  }
+}
+
+fn untreated_areas(
+  network: Network,
+  measure: Measure,
+  required: Percent,
+) -> Map<Size, List<Cause>> {
+  claim every outlet: Size {
+    every cause in causes_at(result, outlet) {
+      cause.amount > 0 and cause.is_area_at(outlet, network, measure)
     }
+  }
 
-    flow = Flow { load: source.runoff }
-    link = Link { to: source.drains_to, flow, reason: :untreated_area }
+  claim every source in network.sources {
+    source.drains_to < network.stages.size
+      or is_tight(Flow { load: source.runoff }, measure, required)
+      or not causes_at(result, source.drains_to).is_empty()
+  }
 
+  var found = Map<Size, List<Cause>>()
+  for source in network.sources {
     // Once an area drains to a feature, that feature answers for it.
-    if link.to >= network.stages.size { leaks.add_if_leaking(source.name, none, link, none) }
-  }
+    if source.drains_to < network.stages.size { continue }
+    if not is_leak(Flow { load: source.runoff }, measure, required) { continue }
 
-  spec from_areas = leaks
-  for node, stage in network.stages {
-    // Only real leaks are recorded, and a node has none only if none was sent to it.
-    invariant leaks.is_sound(network, passages)
-    invariant every target: Size {
-      if leaks.reaching(target).is_empty() {
-        from_areas.reaching(target).is_empty() and every done in 0..node {
-          sends_no_leak(network.stages[done], passages[done], target, measure, required)
-        }
-      }
+    cause = Cause {
+      name: source.name,
+      reason: :untreated_area,
+      amount: source.runoff.amount(measure),
     }
 
-    leaks.add_feature(node, stage, passages[node])
+    found.get_or_insert(source.drains_to, []).push(cause)
   }
 
-  leaks
+  found
+}
+
+fn feeders(culprits: [Culprit], node_count: Size) -> List<List<Size>> {
+  claim lists_feeders(result, culprits)
+
+  var found = List.filled(node_count, List<Size>())
+  for node, each in culprits {
+    for leak in each.leaks { found[leak.to].push(node) }
+  }
+
+  found
 }
 
 fn is_leak(flow: Flow, measure: Measure, required: Percent) -> Bool {
@@ -145,6 +178,8 @@ fn adequate_features(
   measure: Measure,
   required: Percent,
 ) -> Set<Size> {
+  claim every node in result { node < network.stages.size }
+
   // For each node, the last one that all of its water passes through.
   var ends = List.filled_by(network.node_count(), node => node)
   var adequate = Set<Size>()
@@ -162,46 +197,22 @@ fn adequate_features(
   adequate
 }
 
-fn Leaks.add_feature(edit self, node: Size, stage: Stage, passage: Passage) {
+// A flow on its way to a node, with what's at fault if it's a leak.
+type Link { to: Size, flow: Flow, reason: Reason }
+
+fn culprit(stage: Stage, passage: Passage, measure: Measure, required: Percent) -> Culprit {
   proved require passage.is_right(stage.rating)
+  claim result.is_real(stage, passage, measure)
   claim every target: Size {
-    every leak in @reaching(target) {
-      (old self).reaching(target).has(leak)
-        or (leak.node == node and leak.leaves(stage, passage, target, @measure))
-    }
+    result.leaks_to(target) or sends_no_leak(stage, passage, target, measure, required)
   }
 
-  claim every target: Size {
-    if @reaching(target).is_empty() {
-      (old self).reaching(target).is_empty()
-        and sends_no_leak(stage, passage, target, @measure, @required)
-    }
-  }
+  leaks = links_from(stage, passage, measure).filter_map(link => {
+    if not is_leak(link.flow, measure, required) { return none }
+    Leak { to: link.to, reason: link.reason, amount: link.flow.load.amount(measure) }
+  })
 
-  links = links_from(stage, passage, @measure)
-  pair = @pair_from(stage, passage)
-  for index, link in links {
-    invariant every target: Size {
-      if @reaching(target).is_empty() {
-        (old self).reaching(target).is_empty() and every done in 0..index {
-          links[done].to != target or is_tight(links[done].flow, @measure, @required)
-        }
-      }
-    }
-
-    @add_if_leaking(stage.name, node, link, pair)
-  }
-}
-
-fn Leaks.pair_from(self, stage: Stage, passage: Passage) -> Pair? {
-  Passage { release, overflow, .. } = passage
-  if stage.rating.violations.is_empty() { return none }
-  if not (is_leak(release, @measure, @required) and is_leak(overflow, @measure, @required)) {
-    return none
-  }
-
-  amount = release.load.amount(@measure) + overflow.load.amount(@measure)
-  Pair { drains_to: stage.drains_to, overflows_to: stage.overflows_to, amount }
+  Culprit { name: stage.name, leaks }
 }
 
 fn links_from(stage: Stage, passage: Passage, measure: Measure) -> List<Link> {
@@ -223,48 +234,27 @@ fn reduces(rates: Rates, measure: Measure) -> Bool {
   rates.retention_percent > 0 or rates.percent(measure) > 0
 }
 
-fn Leaks.add_if_leaking(edit self, name: Name, node: Size?, link: Link, pair: Pair?) {
-  claim every target: Size {
-    if @reaching(target).is_empty() {
-      (old self).reaching(target).is_empty()
-        and (link.to != target or is_tight(link.flow, @measure, @required))
-    }
-  }
-
-  claim every target: Size {
-    every leak in @reaching(target) {
-      is_new = target == link.to and leak == Leak { node, cause: link.cause(name, @measure), pair }
-      (old self).reaching(target).has(leak) or (is_new and leak.cause.amount > 0)
-    }
-  }
-
-  if not is_leak(link.flow, @measure, @required) { return }
-
-  cause = link.cause(name, @measure)
-  @into.get_or_insert(link.to, []).push(Leak { node, cause, pair })
-}
-
 // Returns the causes of a shortfall at a node, largest first. Features that work as well as the
 // table allows come after the others.
 internal fn Leaks.causes(self, outlet_node: Size) -> List<Cause> {
   claim @explains(outlet_node, result)
 
-  nodes = graph.reachable([outlet_node], node => {
-    @reaching(node).filter_map(leak => leak.node).filter(feeder => not @adequate.has(feeder))
+  // This has the outlet, and each feature that leaks into it by a way that's followed.
+  trail =
+    graph.reachable([outlet_node], node => if @adequate.has(node) { [] } else { @feeders[node] })
+
+  features = trail.keys().flat_map(node => {
+    feature = @culprits.get(node) else return []
+    feature.causes(trail, @adequate)
   })
 
-  var causes = nodes.keys()
-    .flat_map(node => @reaching(node).map(leak => leak.cause_among(nodes)))
-    .sorted_by(cause => (cause.reason == :weak_treatment, -cause.amount, cause.name[..]))
-  prove @is_trail(outlet_node, nodes.keys(), causes)
-
-  // The two leaks of a pair may have given the same cause.
-  causes.dedup()
-  prove @is_trail(outlet_node, nodes.keys(), causes)
+  var causes = features + causes_at(@untreated, outlet_node)
+  causes.sort_by(cause => (cause.reason == :weak_treatment, -cause.amount, cause.name[..]))
+  prove @is_trail(outlet_node, trail.keys(), causes)
   causes
 }
 
-fn Leaks.reaching(self, node: Size) -> [Leak] {
-  leaks = @into.get(node) else return []
-  leaks
+fn causes_at(untreated: Map<Size, List<Cause>>, outlet: Size) -> [Cause] {
+  causes = untreated.get(outlet) else return []
+  causes
 }

@@ -31,12 +31,31 @@ spec fn sends_no_leak(
   )
 }
 
+spec fn Culprit.leaks_to(self, target: Int) -> Bool {
+  any leak in @leaks { leak.to == target }
+}
+
+// Each node's list has just the features that leak into it.
+spec fn lists_feeders(feeders: [List<Size>], culprits: [Culprit]) -> Bool {
+  every target, listed in feeders {
+    (every node in listed { node < culprits.size and culprits[node].leaks_to(target) })
+      and every node, each in culprits {
+        if each.leaks_to(target) { listed.has(node) }
+      }
+  }
+}
+
+// No leak into this node is on record.
+spec fn Leaks.is_spared(self, node: Size) -> Bool {
+  causes_at(@untreated, node).is_empty() and every each in @culprits { not each.leaks_to(node) }
+}
+
 // An outlet has a leak on record unless all that's sent to it would meet the requirement.
 internal spec fn Leaks.is_complete(self, network: Network, passages: [Passage]) -> Bool {
   opaque
 
-  passages.size == network.stages.size and every node: Size {
-    if node >= network.stages.size and @reaching(node).is_empty() {
+  passages.size == network.stages.size and @culprits.size == passages.size and every node: Size {
+    if node >= network.stages.size and @is_spared(node) {
       (every source in network.sources {
         source.drains_to != node or is_tight(Flow { load: source.runoff }, @measure, @required)
       })
@@ -51,26 +70,31 @@ internal spec fn Leaks.is_complete(self, network: Network, passages: [Passage]) 
 internal spec fn Leaks.explains(self, node: Size, causes: [Cause]) -> Bool {
   opaque
 
-  (@reaching(node).is_empty() or not causes.is_empty())
+  (node < @culprits.size or @is_spared(node) or not causes.is_empty())
     and any nodes: List<Size> { @is_trail(node, nodes, causes) }
 }
 
-// The cause is the leak's own, or else that of its pair.
-spec fn Leak.gives(self, cause: Cause) -> Bool {
-  cause == @cause or (@pair is some(pair) and cause == Cause { ..@cause, amount: pair.amount })
+// The cause is one of the feature's leaks, or both of them if it's badly sited.
+spec fn Culprit.gives(self, cause: Cause) -> Bool {
+  is_one = any leak in @leaks { cause.reason == leak.reason and cause.amount == leak.amount }
+  is_both = @leaks is [release, overflow]
+    and release.reason == :failed_siting
+    and cause.reason == :failed_siting
+    and cause.amount == release.amount + overflow.amount
+  cause.name == @name and (is_one or is_both)
 }
 
-// The nodes were found by following leaks up from the outlet, and each cause reaches one of them.
+// The nodes were found by following leaks up from the outlet, and each cause is one of those, or an
+// area that leaks straight into the outlet.
 spec fn Leaks.is_trail(self, outlet: Size, nodes: [Size], causes: [Cause]) -> Bool {
   (every at, node in nodes {
-    node == outlet or any earlier in 0..at {
-      any leak in @reaching(nodes[earlier]) { leak.node == node }
-    }
+    node == outlet
+      or (node < @culprits.size
+        and any earlier in 0..at { @culprits[node].leaks_to(nodes[earlier]) })
   })
     and every cause in causes {
-      any node in nodes {
-        any leak in @reaching(node) { leak.gives(cause) }
-      }
+      causes_at(@untreated, outlet).has(cause)
+        or any node in nodes { node < @culprits.size and @culprits[node].gives(cause) }
     }
 }
 
@@ -106,19 +130,16 @@ internal proof fn shortfall_has_cause(
   }
 }
 
-// The feature really lets this much through to the target, for this reason.
-spec fn Leak.leaves(self, stage: Stage, passage: Passage, target: Int, measure: Measure) -> Bool {
+// The feature's leaks take its own links, and it really lets through what any cause of theirs says.
+spec fn Culprit.is_real(self, stage: Stage, passage: Passage, measure: Measure) -> Bool {
   opaque
 
-  (stage.drains_to == target or stage.overflows_to == target)
-    and @cause.name == stage.name
-    and @cause.amount > 0
-    and @cause.fits_feature(stage.rating, passage.treatment, measure)
-    and if @pair is some(pair) {
-      pair.amount > 0
-        and Cause { ..@cause, amount: pair.amount }.fits_feature(
-          stage.rating, passage.treatment, measure,
-        )
+  @name == stage.name
+    and (every leak in @leaks { leak.to == stage.drains_to or leak.to == stage.overflows_to })
+    and every cause: Cause {
+      if @gives(cause) {
+        cause.amount > 0 and cause.fits_feature(stage.rating, passage.treatment, measure)
+      }
     }
 }
 
@@ -128,29 +149,17 @@ spec fn Cause.is_area_at(self, target: Int, network: Network, measure: Measure) 
   }
 }
 
-spec fn Leak.is_real(
-  self,
-  network: Network,
-  passages: [Passage],
-  target: Int,
-  measure: Measure,
-) -> Bool {
-  if @node is some(node) {
-    node < network.stages.size
-      and node < passages.size
-      and @leaves(network.stages[node], passages[node], target, measure)
-  } else {
-    target >= network.stages.size
-      and @pair is none
-      and @cause.amount > 0
-      and @cause.is_area_at(target, network, measure)
-  }
-}
-
 internal spec fn Leaks.is_sound(self, network: Network, passages: [Passage]) -> Bool {
-  every target: Size {
-    every leak in @reaching(target) { leak.is_real(network, passages, target, @measure) }
-  }
+  @culprits.size == network.stages.size
+    and passages.size == network.stages.size
+    and (every node, each in @culprits {
+      each.is_real(network.stages[node], passages[node], @measure)
+    })
+    and every outlet: Size {
+      every cause in causes_at(@untreated, outlet) {
+        cause.amount > 0 and cause.is_area_at(outlet, network, @measure)
+      }
+    }
 }
 
 // The cause is an area that drains straight to the outlet, or a feature, and fits it.
@@ -204,21 +213,11 @@ internal proof fn causes_are_fair(
       are_fair(causes, network, routing.passages, outlet, leaks.measure)
     }
   } by {
-    prove every node in nodes { node == outlet or node < network.stages.size }
-
     prove every names: List<Name> {
       if network.is_catchment(names) and network.is_among(outlet, names) {
         every cause in causes { names.has(cause.name) }
       }
     } by {
-      prove every node in nodes {
-        every leak in leaks.reaching(node) {
-          if network.is_among(node, names) {
-            names.has(leak.cause.name) and network.is_among(leak.node else node, names)
-          }
-        }
-      }
-
       prove every count in 0..nodes.size + 1 {
         every at in 0..count { network.is_among(nodes[at], names) }
       }
