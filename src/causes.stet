@@ -91,7 +91,7 @@ internal type Leaks {
   // Leaks aren't followed upstream past these features.
   adequate: Set<Size>,
 }
-  claim lists_feeders(@feeders, @culprits)
+  claim @culprits.size <= @feeders.size and lists_feeders(@feeders, @culprits)
   claim every node in @adequate { node < @culprits.size }
 
 internal fn Leaks.find(
@@ -156,7 +156,7 @@ fn untreated_areas(
 }
 
 fn feeders(culprits: [Culprit], node_count: Size) -> List<List<Size>> {
-  claim lists_feeders(result, culprits)
+  claim result.size == node_count and lists_feeders(result, culprits)
 
   var found = List.filled(node_count, List<Size>())
   for node, each in culprits {
@@ -200,6 +200,13 @@ fn adequate_features(
 // A flow on its way to a node, with what's at fault if it's a leak.
 type Link { to: Size, flow: Flow, reason: Reason }
 
+fn Link.leak(self, measure: Measure, required: Percent) -> Leak? {
+  claim (result is none) == is_tight(@flow, measure, required)
+
+  if not is_leak(@flow, measure, required) { return none }
+  Leak { to: @to, reason: @reason, amount: @flow.load.amount(measure) }
+}
+
 fn culprit(stage: Stage, passage: Passage, measure: Measure, required: Percent) -> Culprit {
   proved require passage.is_right(stage.rating)
   claim result.is_real(stage, passage, measure)
@@ -207,10 +214,11 @@ fn culprit(stage: Stage, passage: Passage, measure: Measure, required: Percent) 
     result.leaks_to(target) or sends_no_leak(stage, passage, target, measure, required)
   }
 
-  leaks = links_from(stage, passage, measure).filter_map(link => {
-    if not is_leak(link.flow, measure, required) { return none }
-    Leak { to: link.to, reason: link.reason, amount: link.flow.load.amount(measure) }
-  })
+  links = links_from(stage, passage, measure)
+  leaks = links.filter_map(link => link.leak(measure, required))
+  prove every link in links {
+    is_tight(link.flow, measure, required) or any leak in leaks { leak.to == link.to }
+  }
 
   Culprit { name: stage.name, leaks }
 }
@@ -239,19 +247,47 @@ fn reduces(rates: Rates, measure: Measure) -> Bool {
 internal fn Leaks.causes(self, outlet_node: Size) -> List<Cause> {
   claim @explains(outlet_node, result)
 
-  // This has the outlet, and each feature that leaks into it by a way that's followed.
-  trail =
-    graph.reachable([outlet_node], node => if @adequate.has(node) { [] } else { @feeders[node] })
-
-  features = trail.keys().flat_map(node => {
-    feature = @culprits.get(node) else return []
-    feature.causes(trail, @adequate)
-  })
-
-  var causes = features + causes_at(@untreated, outlet_node)
+  trail = @trail(outlet_node)
+  var causes = @causes_along(trail) + causes_at(@untreated, outlet_node)
   causes.sort_by(cause => (cause.reason == :weak_treatment, -cause.amount, cause.name[..]))
   prove @is_trail(outlet_node, trail.keys(), causes)
   causes
+}
+
+// Returns the outlet, and each feature that leaks into it by a way that's followed.
+fn Leaks.trail(self, outlet: Size) -> Set<Size> {
+  require outlet < @feeders.size
+  claim result.has(outlet) and @leads_to(outlet, result.keys())
+  claim every node, feature in @culprits {
+    if outlet >= @culprits.size and feature.leaks_to(outlet) { result.has(node) }
+  }
+
+  graph.reachable([outlet], node => @followed_from(node))
+}
+
+fn Leaks.followed_from(self, node: Size) -> List<Size> {
+  claim every feeder in result { feeder < @culprits.size and @culprits[feeder].leaks_to(node) }
+  claim every feeder, feature in @culprits {
+    if node >= @culprits.size and feature.leaks_to(node) { result.has(feeder) }
+  }
+
+  if @adequate.has(node) { [] } else { @feeders[node] }
+}
+
+fn Leaks.causes_along(self, trail: Set<Size>) -> List<Cause> {
+  claim every cause in result { @is_given_by(trail.keys(), cause) }
+  claim every node, feature in @culprits {
+    every leak in feature.leaks {
+      if trail.has(node) and trail.has(leak.to) and leak.to >= @culprits.size {
+        not result.is_empty()
+      }
+    }
+  }
+
+  trail.keys().flat_map(node => {
+    feature = @culprits.get(node) else return []
+    feature.causes(trail, @adequate)
+  })
 }
 
 fn causes_at(untreated: Map<Size, List<Cause>>, outlet: Size) -> [Cause] {

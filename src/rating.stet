@@ -207,8 +207,10 @@ fn violations(subject: Subject) -> List<Violation> fails PlanError {
   }
 
   var found = subject.kind.siting.filter_map(condition => violation(subject, condition))
-  is_soil_reported = found.any(each => each.condition.measurement == infiltration)
-  if subject.kind.drawdown_hours is not none and not is_soil_reported {
+  if subject.kind.drawdown_hours is none { return found }
+
+  // The soil has to have a result, even if the city has no condition on that.
+  if not found.any(each => each.condition.measurement == infiltration) {
     soil_test = Condition { measurement: infiltration, min: 0 }
     if violation(subject, soil_test) is some(untested) { found.push(untested) }
   }
@@ -217,6 +219,10 @@ fn violations(subject: Subject) -> List<Violation> fails PlanError {
 }
 
 fn violation(subject: Subject, condition: Condition) -> Violation? {
+  claim if succeeds {
+    (result is none) == meets(subject.feature, subject.drainage_area_m2, condition)
+  }
+
   reading = subject.reading(condition.measurement)
     else return Violation { condition, measured: none }
   is_low = condition.min is some(least) and reading < least

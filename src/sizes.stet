@@ -61,7 +61,8 @@ internal fn Sizes.rating_at(self, step: Amount) -> Rating {
 
   // The search spends its time here, so a size that's well sited is rated only once.
   rating = @exact_rating(step)
-  if rating.violations.is_empty() { rating } else { @exact_rating(@sited_step(step)) }
+  if rating.violations.is_empty() { return rating }
+  @exact_rating(@sited_step(step))
 }
 
 // Returns the smallest step that treats all of this water, or else the largest.

@@ -84,18 +84,24 @@ spec fn Culprit.gives(self, cause: Cause) -> Bool {
   cause.name == @name and (is_one or is_both)
 }
 
-// The nodes were found by following leaks up from the outlet, and each cause is one of those, or an
-// area that leaks straight into the outlet.
-spec fn Leaks.is_trail(self, outlet: Size, nodes: [Size], causes: [Cause]) -> Bool {
-  (every at, node in nodes {
+// The nodes were found by following leaks up from the outlet.
+spec fn Leaks.leads_to(self, outlet: Size, nodes: [Size]) -> Bool {
+  every at, node in nodes {
     node == outlet
       or (node < @culprits.size
         and any earlier in 0..at { @culprits[node].leaks_to(nodes[earlier]) })
-  })
-    and every cause in causes {
-      causes_at(@untreated, outlet).has(cause)
-        or any node in nodes { node < @culprits.size and @culprits[node].gives(cause) }
-    }
+  }
+}
+
+spec fn Leaks.is_given_by(self, nodes: [Size], cause: Cause) -> Bool {
+  any node in nodes { node < @culprits.size and @culprits[node].gives(cause) }
+}
+
+// Each cause is a feature on the way to the outlet, or an area that leaks straight into it.
+spec fn Leaks.is_trail(self, outlet: Size, nodes: [Size], causes: [Cause]) -> Bool {
+  @leads_to(outlet, nodes) and every cause in causes {
+    causes_at(@untreated, outlet).has(cause) or @is_given_by(nodes, cause)
+  }
 }
 
 internal proof fn shortfall_has_cause(
