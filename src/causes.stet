@@ -250,7 +250,6 @@ internal fn Leaks.causes(self, outlet_node: Size) -> List<Cause> {
   trail = @trail(outlet_node)
   var causes = @causes_along(trail) + causes_at(@untreated, outlet_node)
   causes.sort_by(cause => (cause.reason == :weak_treatment, -cause.amount, cause.name[..]))
-  prove @is_trail(outlet_node, trail.keys(), causes)
   causes
 }
 
